@@ -1,0 +1,13 @@
+// The quantities that contracts, certificates and invoices are written in. All of them are exact.
+
+pub type FourPlaces = Decimal(4)
+pub type FivePlaces = Decimal(5)
+
+// A percentage as a laboratory or a contract gives it, down to one part per million.
+pub type Percent = FourPlaces where 0 <= it <= 100
+
+// A percentage that the library works out. Its extra place holds the average of two Percents
+// without rounding.
+pub type Grade = FivePlaces where 0 <= it <= 100
+
+pub fn to_grade(percent: Percent) -> Grade { FivePlaces.units(percent.units * 10) }
