@@ -11,3 +11,14 @@ pub type Percent = FourPlaces where 0 <= it <= 100
 pub type Grade = FivePlaces where 0 <= it <= 100
 
 pub fn to_grade(percent: Percent) -> Grade { FivePlaces.units(percent.units * 10) }
+
+// 100%, counted in a Grade's units.
+pub const whole_grade = 10_000_000
+
+pub type Kilograms = Int where it >= 0
+
+// Whether `rounded` is the whole number nearest to `numerator / denominator`, with a half rounded
+// up. Every rounding in the library is of this kind.
+pub spec fn is_rounded(rounded: Int, numerator: Int, denominator: Int) -> Bool {
+  -denominator < 2 * (rounded * denominator - numerator) <= denominator
+}
