@@ -1,5 +1,7 @@
 // The quantities that contracts, certificates and invoices are written in. All of them are exact.
 
+pub type Name = Text where not it.is_blank(), "can't be blank"
+
 pub type FourPlaces = Decimal(4)
 pub type FivePlaces = Decimal(5)
 

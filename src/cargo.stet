@@ -1,0 +1,85 @@
+// A barge's lots, with their weights and the laboratories' certificates.
+import json { Json }
+import unicode
+import ./assay { Results }
+import ./contract { Analyte }
+import ./units { Kilograms, Name, Percent }
+
+pub data Cargo { barge: Name, lots: List<Lot> }
+
+pub data Lot {
+  name: Name,
+  wet_kg: Kilograms,
+  seller: Certificate,
+  buyer: Certificate,
+  umpire: Certificate? = none,
+}
+
+// One laboratory's results for one lot. Moisture is a percentage of the wet mass, and the others
+// are percentages of the dry mass. An umpire only has to report what's in dispute.
+pub data Certificate {
+  laboratory: Name,
+  number: Name,
+  nickel: Percent? = none,
+  moisture: Percent? = none,
+  impurities: Map<Text, Percent> = Map(),
+}
+
+pub Cargo is Json
+
+pub type Party = seller | buyer
+
+// A mistake in a cargo's papers, which no umpire's result would mend.
+pub type Mistake =
+  | no_lots
+  | repeated_lot(lot: Text)
+  | missing_result(lot: Text, party: Party, analyte: Analyte)
+  | umpire_not_independent(lot: Text, party: Party)
+
+pub Mistake is Shown {
+  fn text(self) -> Text {
+    match self {
+      :no_lots => "the cargo has no lots"
+      :repeated_lot(lot) => "lot {lot} is listed twice"
+      :missing_result(lot, party, analyte) => "lot {lot}: the {party.name} has no {analyte} result"
+      :umpire_not_independent(lot, party) =>
+        "lot {lot}: the umpire is the {party.name}'s own laboratory"
+    }
+  }
+}
+
+pub fn Certificate.reported(self, analyte: Analyte) -> Percent? {
+  match analyte {
+    :nickel => @nickel
+    :moisture => @moisture
+    :impurity(name) => @impurities.get(name)
+  }
+}
+
+// Collects one analyte's results from the lot's certificates.
+pub fn Lot.results(self, analyte: Analyte) -> Results {
+  seller = @seller.reported(analyte) else fail Mistake.missing_result(@name, :seller, analyte)
+  buyer = @buyer.reported(analyte) else fail Mistake.missing_result(@name, :buyer, analyte)
+  Results { seller, buyer, umpire: @umpire?.reported(analyte) }
+}
+
+// Fails unless there are lots, each is listed once, and each umpire is a third laboratory.
+pub fn Cargo.check(self) {
+  if @lots.is_empty() { fail Mistake.no_lots }
+
+  var seen = Set<Text>()
+  for lot in @lots {
+    if not seen.add(unicode.name_key(lot.name)) { fail Mistake.repeated_lot(lot.name) }
+    lot.check_umpire()
+  }
+}
+
+fn Lot.check_umpire(self) {
+  umpire = @umpire else return
+  if is_same_laboratory(umpire, @seller) { fail Mistake.umpire_not_independent(@name, :seller) }
+  if is_same_laboratory(umpire, @buyer) { fail Mistake.umpire_not_independent(@name, :buyer) }
+}
+
+fn is_same_laboratory(one: Certificate, other: Certificate) -> Bool {
+  unicode.name_key(one.laboratory) == unicode.name_key(other.laboratory)
+}

@@ -1,0 +1,41 @@
+import ./samples { agreed_lot, cargo_of, certificate }
+
+test "each result comes from its own certificate" {
+  lot = Lot {
+    name: "A",
+    wet_kg: 1000,
+    seller: certificate("Mine Lab", 1.9, 30, 17),
+    buyer: certificate("Smelter Lab", 1.7, 31, 18),
+    umpire: Certificate { laboratory: "Third Lab", number: "9", nickel: 1.8 },
+  }
+
+  expect lot.results(:nickel) == Results { seller: 1.9, buyer: 1.7, umpire: 1.8 }
+  expect lot.results(:moisture) == Results { seller: 30, buyer: 31 }
+  expect lot.results(:impurity("Fe")) == Results { seller: 17, buyer: 18 }
+}
+
+test "a missing result isn't taken for zero" {
+  var lot = agreed_lot("A", 1000)
+  lot.buyer.moisture = none
+  expect lot.results(:moisture) fails Mistake.missing_result("A", :buyer, :moisture)
+  expect lot.results(:impurity("P")) fails Mistake.missing_result("A", :seller, :impurity("P"))
+}
+
+test "a cargo has lots, each listed once however its name is typed" {
+  cargo_of([agreed_lot("A", 1000), agreed_lot("B", 1000)]).check()
+  expect cargo_of([]).check() fails Mistake.no_lots
+
+  again: Name = each("A", "a", " A ")
+  expect cargo_of([agreed_lot("A", 1000), agreed_lot("B", 1000), agreed_lot(again, 5)])
+    .check() fails Mistake.repeated_lot(again)
+}
+
+test "the umpire is a third laboratory" {
+  var lot = agreed_lot("A", 1000)
+  lot.umpire = certificate("Third Lab", 1.8, 30, 18)
+  cargo_of([lot]).check()
+  lot.umpire = certificate("MINE LAB", 1.8, 30, 18)
+  expect cargo_of([lot]).check() fails Mistake.umpire_not_independent("A", :seller)
+  lot.umpire = certificate("Smelter Lab ", 1.8, 30, 18)
+  expect cargo_of([lot]).check() fails Mistake.umpire_not_independent("A", :buyer)
+}

@@ -1,0 +1,46 @@
+// Papers that several modules' tests share.
+import ./cargo { Cargo, Certificate, Lot }
+import ./contract { Contract, ImpurityTerms, MoistureTerms, NickelTerms }
+import ./units { Kilograms, Name, Percent }
+
+pub fn sample_contract() -> Contract {
+  Contract {
+    reference: "C-1",
+    nickel: NickelTerms { tolerance: 0.05 },
+    moisture: MoistureTerms { tolerance: 0.5 },
+    impurities: [ImpurityTerms { name: "Fe", tolerance: 0.5 }],
+  }
+}
+
+pub fn certificate(
+  laboratory: Name,
+  nickel: Percent,
+  moisture: Percent,
+  iron: Percent,
+) -> Certificate {
+  Certificate {
+    laboratory,
+    number: "1",
+    nickel,
+    moisture,
+    impurities: Map.of_pairs([("Fe", iron)]),
+  }
+}
+
+// A lot for which both parties report the same figures.
+pub fn agreed_lot(
+  name: Name,
+  wet_kg: Kilograms,
+  nickel: Percent = 1.8,
+  moisture: Percent = 30,
+  iron: Percent = 18,
+) -> Lot {
+  Lot {
+    name,
+    wet_kg,
+    seller: certificate("Mine Lab", nickel, moisture, iron),
+    buyer: certificate("Smelter Lab", nickel, moisture, iron),
+  }
+}
+
+pub fn cargo_of(lots: List<Lot>) -> Cargo { Cargo { barge: "BG 1", lots } }
