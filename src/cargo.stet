@@ -32,6 +32,7 @@ pub type Party = seller | buyer
 // A mistake in a cargo's papers, which no umpire's result would mend.
 pub type Mistake =
   | no_lots
+  | no_dry_ore
   | repeated_lot(lot: Text)
   | missing_result(lot: Text, party: Party, analyte: Analyte)
   | umpire_not_independent(lot: Text, party: Party)
@@ -40,6 +41,7 @@ pub Mistake is Shown {
   fn text(self) -> Text {
     match self {
       :no_lots => "the cargo has no lots"
+      :no_dry_ore => "the cargo has no dry ore, so it has no grade"
       :repeated_lot(lot) => "lot {lot} is listed twice"
       :missing_result(lot, party, analyte) => "lot {lot}: the {party.name} has no {analyte} result"
       :umpire_not_independent(lot, party) =>

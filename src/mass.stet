@@ -1,5 +1,5 @@
 // Divides a weighed mass into dry ore and water.
-import ./units { Grade, Kilograms, is_rounded, whole_grade }
+import ./units { Grade, Kilograms, TooLarge, is_rounded, whole_grade }
 
 pub type Mass {
   pub readonly wet_kg: Kilograms,
@@ -17,4 +17,11 @@ pub fn Mass.split(wet_kg: Kilograms, moisture: Grade) -> Mass {
   // Only the dry mass is rounded. If the water were too, a half would be counted twice.
   dry_kg = wet_kg.mul_div(whole_grade - moisture.units, whole_grade, :half_up) else never
   Mass { wet_kg, dry_kg, water_kg: wet_kg - dry_kg }
+}
+
+pub fn Mass.zero() -> Mass { Mass { wet_kg: 0, dry_kg: 0, water_kg: 0 } }
+
+pub fn Mass.plus(self, other: Mass) -> Mass {
+  wet_kg = @wet_kg.checked_add(other.wet_kg) else fail TooLarge {}
+  Mass { wet_kg, dry_kg: @dry_kg + other.dry_kg, water_kg: @water_kg + other.water_kg }
 }

@@ -19,6 +19,13 @@ pub const whole_grade = 10_000_000
 
 pub type Kilograms = Int where it >= 0
 
+// A total doesn't fit in 63 bits, counted in kilograms or in cents.
+pub data TooLarge {}
+
+pub TooLarge is Shown {
+  fn text(self) -> Text { "a weight or an amount is too large to work out" }
+}
+
 // Whether `rounded` is the whole number nearest to `numerator / denominator`, with a half rounded
 // up. Every rounding in the library is of this kind.
 pub spec fn is_rounded(rounded: Int, numerator: Int, denominator: Int) -> Bool {

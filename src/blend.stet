@@ -1,0 +1,72 @@
+// Combines the settled lots into figures for the whole cargo.
+import ./cargo { Mistake }
+import ./mass { Mass }
+import ./settlement { SettledLot }
+import ./units { FivePlaces, Grade, is_rounded, whole_grade }
+
+// The impurities are in the contract's order.
+pub data Blend { mass: Mass, moisture: Grade, nickel: Grade, impurities: List<Grade> }
+
+pub spec fn dry_total(lots: [SettledLot]) -> Int { lots.sum(lot => lot.mass.dry_kg) }
+
+pub spec fn nickel_total(lots: [SettledLot]) -> Int {
+  lots.sum(lot => lot.mass.dry_kg * lot.nickel.value.units)
+}
+
+pub spec fn impurity_total(lots: [SettledLot], index: Int) -> Int {
+  lots.sum(lot => lot.mass.dry_kg * (lot.impurities.get(index)?.value.units else 0))
+}
+
+pub spec fn is_blend_of(blend: Blend, lots: [SettledLot], impurity_count: Int) -> Bool {
+  blend.mass.wet_kg == lots.sum(lot => lot.mass.wet_kg)
+    and blend.mass.dry_kg == dry_total(lots)
+    and is_rounded(blend.moisture.units, blend.mass.water_kg * 10_000_000, blend.mass.wet_kg)
+    and is_rounded(blend.nickel.units, nickel_total(lots), dry_total(lots))
+    and blend.impurities.size == impurity_count
+    and every i, grade in blend.impurities {
+      is_rounded(grade.units, impurity_total(lots, i), dry_total(lots))
+    }
+}
+
+pub fn Blend.of(lots: [SettledLot], impurity_count: Size) -> Blend {
+  require every lot in lots { lot.impurities.size == impurity_count }
+  claim if succeeds { is_blend_of(result, lots, impurity_count) }
+
+  var mass = Mass.zero()
+  for lot in lots { mass = mass.plus(lot.mass) }
+  if mass.dry_kg == 0 { fail Mistake.no_dry_ore }
+
+  // Moisture is a share of the wet mass, so weighting it by dry mass would understate it.
+  moisture = mass.water_kg.mul_div(whole_grade, mass.wet_kg, :half_up) else never
+  nickel = weighted_grade(lots, mass.dry_kg, lot => lot.nickel.value)
+  var impurities = List<Grade>()
+  for i in 0..impurity_count {
+    invariant impurities.size == i
+    invariant every done, grade in impurities {
+      is_rounded(grade.units, impurity_total(lots, done), dry_total(lots))
+    }
+
+    impurities.push(weighted_grade(lots, mass.dry_kg, lot => lot.impurities[i].value))
+  }
+
+  Blend { mass, moisture: FivePlaces.units(moisture), nickel, impurities }
+}
+
+fn weighted_grade(
+  lots: [SettledLot],
+  dry_kg: Int,
+  grade_of: pure fn(SettledLot) -> Grade,
+) -> Grade {
+  proved require dry_kg == dry_total(lots) and dry_kg > 0
+  claim is_rounded(result.units, lots.sum(lot => lot.mass.dry_kg * grade_of(lot).units), dry_kg)
+
+  var total: i128 = 0
+  for at, lot in lots {
+    invariant total == lots[..at].sum(done => done.mass.dry_kg * grade_of(done).units)
+    invariant 0 <= total <= dry_total(lots[..at]) * whole_grade
+
+    total += i128(lot.mass.dry_kg) * grade_of(lot).units
+  }
+
+  FivePlaces.units(Int(total.div_round(dry_kg, :half_up) else never))
+}
