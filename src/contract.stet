@@ -1,6 +1,6 @@
 // The terms that the buyer and the seller have agreed.
 import json { Json }
-import ./units { Name, Percent }
+import ./units { Amount, Name, Percent }
 
 // Something that the laboratories test for.
 pub type Analyte = nickel | moisture | impurity(Name)
@@ -24,9 +24,21 @@ pub data Contract {
   impurities: List<ImpurityTerms> = [],
 } where are_distinct(impurities), "an impurity is listed twice"
 
-pub data NickelTerms { tolerance: Percent }
+pub data NickelTerms {
+  tolerance: Percent,
+  usd_per_tonne: Amount,     // of nickel metal
+  payable: Percent,          // the share of that price that the buyer pays
+  bonuses: List<Rate> = [],  // each applies on top of the others
+}
+
 pub data MoistureTerms { tolerance: Percent }
-pub data ImpurityTerms { name: Name, tolerance: Percent }
+pub data ImpurityTerms { name: Name, tolerance: Percent, penalty: Rate }
+
+// So many dollars on each dry tonne, for each step by which the cargo's grade is above a threshold.
+// A part of a step counts pro rata.
+pub data Rate { above: Percent, step: Step, usd_per_dry_tonne: Amount }
+
+pub type Step = Percent where it > 0
 
 pub Contract is Json
 

@@ -1,14 +1,25 @@
 // Papers that several modules' tests share.
 import ./cargo { Cargo, Certificate, Lot }
-import ./contract { Contract, ImpurityTerms, MoistureTerms, NickelTerms }
+import ./contract { Contract, ImpurityTerms, MoistureTerms, NickelTerms, Rate }
 import ./units { Kilograms, Name, Percent }
 
 pub fn sample_contract() -> Contract {
   Contract {
     reference: "C-1",
-    nickel: NickelTerms { tolerance: 0.05 },
+    nickel: NickelTerms {
+      tolerance: 0.05,
+      usd_per_tonne: 16_000,
+      payable: 19,
+      bonuses: [Rate { above: 1.8, step: 0.1, usd_per_dry_tonne: 3 }],
+    },
     moisture: MoistureTerms { tolerance: 0.5 },
-    impurities: [ImpurityTerms { name: "Fe", tolerance: 0.5 }],
+    impurities: [
+      ImpurityTerms {
+        name: "Fe",
+        tolerance: 0.5,
+        penalty: Rate { above: 18, step: 1, usd_per_dry_tonne: 0.5 },
+      },
+    ],
   }
 }
 

@@ -19,6 +19,9 @@ pub const whole_grade = 10_000_000
 
 pub type Kilograms = Int where it >= 0
 
+pub type Usd = Decimal(2)
+pub type Amount = Usd where it >= 0
+
 // A total doesn't fit in 63 bits, counted in kilograms or in cents.
 pub data TooLarge {}
 

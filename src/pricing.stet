@@ -1,0 +1,126 @@
+// Prices a cargo from its dry mass and its grades. Each figure is rounded once, from figures that
+// the invoice shows, so that either party can check it by hand.
+import ./blend { Blend }
+import ./contract { Analyte, Contract, ImpurityTerms, NickelTerms, Rate }
+import ./units { Amount, Grade, Kilograms, TooLarge, Usd, is_rounded, to_grade, whole_grade }
+
+const kg_per_tonne = 1000
+
+// A bonus or a penalty. Its amount is zero if the grade isn't above the rate's threshold.
+pub data Adjustment { analyte: Analyte, grade: Grade, rate: Rate, amount: Amount }
+
+// The total is negative if the penalties are more than the cargo is worth.
+pub data Pricing {
+  nickel_kg: Kilograms,
+  metal_value: Amount,
+  bonuses: List<Adjustment>,
+  penalties: List<Adjustment>,
+  total: Usd,
+}
+
+// Cents = tonnes × (excess / step) × cents per tonne. A Grade's unit is a tenth of a Percent's.
+pub spec fn is_charged_at(line: Adjustment, rate: Rate, grade: Grade, dry_kg: Int) -> Bool {
+  excess = max(grade.units - 10 * rate.above.units, 0)
+  line.rate == rate
+    and line.grade == grade
+    and is_rounded(
+      line.amount.units,
+      dry_kg * excess * rate.usd_per_dry_tonne.units,
+      1000 * 10 * rate.step.units,
+    )
+}
+
+pub spec fn are_bonuses(lines: [Adjustment], blend: Blend, rates: [Rate]) -> Bool {
+  lines.size == rates.size and every i, line in lines {
+    is_charged_at(line, rates[i], blend.nickel, blend.mass.dry_kg)
+  }
+}
+
+pub spec fn are_penalties(lines: [Adjustment], blend: Blend, impurities: [ImpurityTerms]) -> Bool {
+  lines.size == impurities.size and lines.size <= blend.impurities.size and every i, line in lines {
+    is_charged_at(line, impurities[i].penalty, blend.impurities[i], blend.mass.dry_kg)
+  }
+}
+
+pub spec fn is_pricing_of(pricing: Pricing, blend: Blend, contract: Contract) -> Bool {
+  terms = contract.nickel
+  is_rounded(pricing.nickel_kg, blend.mass.dry_kg * blend.nickel.units, 10_000_000)
+    and is_rounded(
+      pricing.metal_value.units,
+      pricing.nickel_kg * terms.payable.units * terms.usd_per_tonne.units,
+      1000 * 1_000_000,
+    )
+    and are_bonuses(pricing.bonuses, blend, terms.bonuses)
+    and are_penalties(pricing.penalties, blend, contract.impurities)
+    and pricing.total.units
+      == pricing.metal_value.units
+        + pricing.bonuses.sum(line => line.amount.units)
+        - pricing.penalties.sum(line => line.amount.units)
+}
+
+pub fn Pricing.of(blend: Blend, contract: Contract) -> Pricing {
+  require blend.impurities.size == contract.impurities.size
+  claim if succeeds { is_pricing_of(result, blend, contract) }
+
+  nickel_kg = blend.mass.dry_kg.mul_div(blend.nickel.units, whole_grade, :half_up) else never
+  metal_value = value_of_metal(nickel_kg, contract.nickel)
+
+  bonuses = bonuses_for(blend, contract.nickel.bonuses)
+  penalties = penalties_for(blend, contract.impurities)
+  total = to_usd(i128(metal_value.units) + cents_in(bonuses) - cents_in(penalties))
+  Pricing { nickel_kg, metal_value, bonuses, penalties, total }
+}
+
+fn value_of_metal(nickel_kg: Kilograms, terms: NickelTerms) -> Amount {
+  payable = i128(nickel_kg) * to_grade(terms.payable).units
+  cents = payable.mul_div(terms.usd_per_tonne.units, kg_per_tonne * whole_grade, :half_up)
+  to_usd(cents else fail TooLarge {})
+}
+
+fn bonuses_for(blend: Blend, rates: [Rate]) -> List<Adjustment> {
+  claim if succeeds { are_bonuses(result, blend, rates) }
+
+  var lines = List<Adjustment>()
+  for at, rate in rates {
+    invariant are_bonuses(lines, blend, rates[..at])
+
+    lines.push(adjust(:nickel, rate, blend.nickel, blend.mass.dry_kg))
+  }
+
+  lines
+}
+
+fn penalties_for(blend: Blend, impurities: [ImpurityTerms]) -> List<Adjustment> {
+  proved require blend.impurities.size == impurities.size
+  claim if succeeds { are_penalties(result, blend, impurities) }
+
+  var lines = List<Adjustment>()
+  for at, terms in impurities {
+    invariant are_penalties(lines, blend, impurities[..at])
+
+    lines.push(
+      adjust(:impurity(terms.name), terms.penalty, blend.impurities[at], blend.mass.dry_kg)
+    )
+  }
+
+  lines
+}
+
+fn adjust(analyte: Analyte, rate: Rate, grade: Grade, dry_kg: Kilograms) -> Adjustment {
+  claim if succeeds { is_charged_at(result, rate, grade, dry_kg) }
+
+  // Ore that's within the threshold is never penalized, and earns no bonus.
+  claim if grade.units <= 10 * rate.above.units { succeeds and result.amount == 0 }
+
+  threshold = to_grade(rate.above)
+  if grade <= threshold { return Adjustment { analyte, grade, rate, amount: 0 } }
+
+  excess = i128(dry_kg) * (grade - threshold).units
+  divisor = kg_per_tonne * to_grade(rate.step).units
+  cents = excess.mul_div(rate.usd_per_dry_tonne.units, divisor, :half_up) else fail TooLarge {}
+  Adjustment { analyte, grade, rate, amount: to_usd(cents) }
+}
+
+fn cents_in(lines: [Adjustment]) -> i128 { lines.sum(line => i128(line.amount.units)) }
+
+fn to_usd(cents: i128) -> Usd { Usd.units(Int.of(cents) else fail TooLarge {}) }
