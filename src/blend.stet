@@ -29,7 +29,7 @@ pub spec fn is_blend_of(blend: Blend, lots: [SettledLot], impurity_count: Int) -
 }
 
 pub fn Blend.of(lots: [SettledLot], impurity_count: Size) -> Blend {
-  require every lot in lots { lot.impurities.size == impurity_count }
+  proved require every lot in lots { lot.impurities.size == impurity_count }
   claim if succeeds { is_blend_of(result, lots, impurity_count) }
 
   var mass = Mass.zero()

@@ -1,0 +1,54 @@
+// The library's entry point: `Invoice.issue(contract, cargo)`.
+import ./blend { Blend, is_blend_of }
+import ./cargo { Cargo }
+import ./contract { Contract }
+import ./pricing { Pricing, is_pricing_of }
+import ./settlement { AwaitingUmpire, SettledLot, is_disputed, is_settlement_of, settle_cargo }
+import ./units { Name }
+
+must not panic
+
+// A final invoice. Only `issue` can make one, and nobody can change it.
+pub type Invoice {
+  pub readonly contract: Contract,
+  pub readonly barge: Name,
+  pub readonly lots: List<SettledLot>,
+  pub readonly blend: Blend,
+  pub readonly pricing: Pricing,
+}
+
+// Fails with a Mistake in the cargo's papers, with AwaitingUmpire, or with TooLarge.
+pub fn Invoice.issue(contract: Contract, cargo: Cargo) -> Invoice {
+  // An open dispute blocks the invoice, and an umpire is never asked for without one.
+  claim if any lot in cargo.lots { is_disputed(lot, contract) } { fails }
+  claim if fails AwaitingUmpire(_) {
+    any lot in cargo.lots { is_disputed(lot, contract) }
+  }
+
+  // Each lot is billed once, from its own certificates.
+  claim if succeeds {
+    result.lots.size == cargo.lots.size
+      and every i, lot in cargo.lots { is_settlement_of(result.lots[i], lot, contract) }
+  }
+
+  // Dry mass plus water is the weighed mass.
+  claim if succeeds {
+    every i, lot in cargo.lots {
+      result.lots[i].mass.dry_kg + result.lots[i].mass.water_kg == lot.wet_kg
+    }
+  }
+
+  claim if succeeds {
+    is_blend_of(result.blend, result.lots, contract.impurities.size)
+  }
+
+  claim if succeeds { is_pricing_of(result.pricing, result.blend, contract) }
+
+  // The buyer never pays for more metal than there is ore.
+  claim if succeeds { result.pricing.nickel_kg <= result.blend.mass.dry_kg }
+
+  lots = settle_cargo(contract, cargo)
+  blend = Blend.of(lots, contract.impurities.size)
+  pricing = Pricing.of(blend, contract)
+  Invoice { contract, barge: cargo.barge, lots, blend, pricing }
+}
