@@ -1,0 +1,64 @@
+import ./cargo { Lot }
+import ./samples { agreed_lot, cargo_of, certificate, sample_contract }
+
+fn text_for(lot: Lot) -> Text {
+  invoice_text(Invoice.issue(sample_contract(), cargo_of([lot])))
+}
+
+test "the invoice names each certificate, and says which results were used" {
+  var lot = agreed_lot("A", 1_000_000, nickel: 2, iron: 19)
+  lot.buyer.nickel = 1.8
+  lot.buyer.moisture = 30.2
+  lot.umpire = Certificate { ..certificate("Third Lab", 1.9, 35, 25), number: "U-9" }
+  expect text_for(lot) == """
+    FINAL INVOICE
+    Contract  C-1
+    Barge     BG 1
+
+    Lot A: 1,000.000 t wet = 699.000 t dry + 301.000 t water
+      Seller  Mine Lab     certificate 1
+      Buyer   Smelter Lab  certificate 1
+      Umpire  Third Lab    certificate U-9
+      Result    Seller %  Buyer %  Tolerance  Umpire %  Settled %  Used
+      nickel      2.0000   1.8000     0.0500    1.9000    1.90000  umpire
+      moisture   30.0000  30.2000     0.5000   35.0000   30.10000  average of seller and buyer
+      Fe         19.0000  19.0000     0.5000   25.0000   19.00000  average of seller and buyer
+
+    Cargo: 1,000.000 t wet = 699.000 t dry + 301.000 t water
+      nickel     1.90000%  of dry mass
+      moisture  30.10000%  of wet mass
+      Fe        19.00000%  of dry mass
+
+    Price in US dollars
+      Contained nickel  13.281 t at 16,000.00 per t, 19% payable  40,374.24
+      Bonus, nickel     3.00 per dry t for each 0.1% above 1.8%    2,097.00
+      Penalty, Fe       0.50 per dry t for each 1% above 18%        -349.50
+      Total             owed by the buyer                         42,121.74
+
+    """
+}
+
+test "a negative total is owed by the seller" {
+  text = text_for(agreed_lot("A", 1_000_000, nickel: 0.1, moisture: 0, iron: 58))
+  expect text.lines().last()?.words().list()
+    == ["Total", "owed", "by", "the", "seller", "-16,960.00"]
+}
+
+test "a name can't forge a line of the invoice" {
+  forged = "A\nTotal 0.00\u{1b}[2J"
+  var lot = agreed_lot(forged, 1000)
+  lot.seller.laboratory = forged
+  lot.buyer.number = forged
+  expect text_for(lot).lines().size == text_for(agreed_lot("A", 1000)).lines().size
+  expect not text_for(lot).contains("\u{1b}")
+}
+
+test "each dispute shows its gap" {
+  results = assay.Results { seller: 1.7, buyer: 1.9 }
+  expect disputes_text([Dispute { lot: "B", analyte: :nickel, results, tolerance: 0.05 }]) == """
+    NO FINAL INVOICE: these results need an umpire
+    Lot  Result  Seller %  Buyer %     Gap  Tolerance
+    B    nickel    1.7000   1.9000  0.2000     0.0500
+
+    """
+}
