@@ -16,6 +16,9 @@ pub type Invoice {
   pub readonly blend: Blend,
   pub readonly pricing: Pricing,
 }
+  // Each list of impurities lines up with the contract's.
+  claim @blend.impurities.size == @contract.impurities.size
+  claim every lot in @lots { lot.impurities.size == @contract.impurities.size }
 
 // Fails with a Mistake in the cargo's papers, with AwaitingUmpire, or with TooLarge.
 pub fn Invoice.issue(contract: Contract, cargo: Cargo) -> Invoice {

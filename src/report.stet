@@ -39,6 +39,8 @@ pub fn disputes_text(disputes: [Dispute]) -> Text {
 }
 
 fn lot_text(settled: SettledLot, contract: Contract) -> Text {
+  proved require settled.impurities.size == contract.impurities.size
+
   lot = settled.lot
   var certificates: List<List<Text>> = [
     certificate_row("Seller", lot.seller),

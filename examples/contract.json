@@ -1,0 +1,22 @@
+{
+  "reference": "NI-2027-014",
+  "nickel": {
+    "tolerance": 0.05,
+    "usd_per_tonne": 16250.00,
+    "payable": 19,
+    "bonuses": [{ "above": 1.80, "step": 0.10, "usd_per_dry_tonne": 3.00 }]
+  },
+  "moisture": { "tolerance": 0.5 },
+  "impurities": [
+    {
+      "name": "Fe",
+      "tolerance": 0.5,
+      "penalty": { "above": 18, "step": 1, "usd_per_dry_tonne": 0.50 }
+    },
+    {
+      "name": "P",
+      "tolerance": 0.002,
+      "penalty": { "above": 0.01, "step": 0.001, "usd_per_dry_tonne": 0.20 }
+    }
+  ]
+}
