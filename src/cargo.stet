@@ -51,6 +51,11 @@ pub Mistake is Shown {
 }
 
 pub fn Certificate.reported(self, analyte: Analyte) -> Percent? {
+  // The settlement claims read certificates through this function, so a slip here would fool them.
+  claim if analyte == :nickel { result == @nickel }
+  claim if analyte == :moisture { result == @moisture }
+  claim if analyte is :impurity(name) { result == @impurities.get(name) }
+
   match analyte {
     :nickel => @nickel
     :moisture => @moisture
