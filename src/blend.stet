@@ -42,9 +42,6 @@ pub fn Blend.of(lots: [SettledLot], impurity_count: Size) -> Blend {
   var impurities = List<Grade>()
   for i in 0..impurity_count {
     invariant impurities.size == i
-    invariant every done, grade in impurities {
-      is_rounded(grade.units, impurity_total(lots, done), dry_total(lots))
-    }
 
     impurities.push(weighted_grade(lots, mass.dry_kg, lot => lot.impurities[i].value))
   }

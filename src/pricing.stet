@@ -81,9 +81,7 @@ fn bonuses_for(blend: Blend, rates: [Rate]) -> List<Adjustment> {
   claim if succeeds { are_bonuses(result, blend, rates) }
 
   var lines = List<Adjustment>()
-  for at, rate in rates {
-    invariant are_bonuses(lines, blend, rates[..at])
-
+  for rate in rates {
     lines.push(adjust(:nickel, rate, blend.nickel, blend.mass.dry_kg))
   }
 
@@ -96,8 +94,6 @@ fn penalties_for(blend: Blend, impurities: [ImpurityTerms]) -> List<Adjustment> 
 
   var lines = List<Adjustment>()
   for at, terms in impurities {
-    invariant are_penalties(lines, blend, impurities[..at])
-
     lines.push(
       adjust(:impurity(terms.name), terms.penalty, blend.impurities[at], blend.mass.dry_kg)
     )

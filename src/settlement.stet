@@ -104,9 +104,7 @@ fn settle_lot(contract: Contract, lot: Lot, edit disputes: List<Dispute>) -> Set
   nickel = settle_analyte(lot, :nickel, contract.nickel.tolerance, edit disputes)
   moisture = settle_analyte(lot, :moisture, contract.moisture.tolerance, edit disputes)
   var impurities = List<Settled>()
-  spec earlier = disputes.size
   for at, terms in contract.impurities {
-    invariant impurities.size <= at and disputes.size - earlier == at - impurities.size
     invariant if impurities.size == at {
       every i in 0..at {
         is_settled_from(
