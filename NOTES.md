@@ -22,3 +22,24 @@
 4. Cargo grades are weighted by dry mass.
 5. Every lot is billed exactly once, and the invoice identifies each result that it used.
 6. The total is the metal's value plus the bonuses less the penalties, to the cent.
+
+## Other rules
+
+- Dry mass and contained nickel are rounded to the kilogram, cargo grades to five places, and each
+  amount to the cent. A half is rounded up. Averages aren't rounded.
+- Each figure is worked out from the rounded figures that the invoice shows, so it can be checked by
+  hand.
+- The cargo's moisture is its water over its wet mass. It's shown, but doesn't enter the price.
+- An umpire's result for something that the parties agree on is shown, but isn't used.
+- A lot has at most one umpire's certificate, which only has to report what's in dispute.
+- A lot's umpire can't be the laboratory that its seller or its buyer used.
+- Both parties have to report nickel, moisture and every impurity in the contract. Other impurities
+  on a certificate are ignored.
+- Lot and laboratory names are compared without regard to case or surrounding spaces. Impurity names
+  have to match exactly, since Co isn't CO.
+- A mistake in a lot's papers is reported before any dispute. There's no provisional invoice.
+- A cargo with no lots, or no dry ore, is refused. So is one whose total weight in kilograms, or any
+  amount in cents, doesn't fit in a signed 64-bit number.
+- An unknown field in a JSON file is refused, so that a misspelling can't change the price.
+- Ore below a bonus's threshold is paid for its metal with no deduction, and ore below a penalty's
+  threshold earns no credit.
