@@ -49,13 +49,14 @@ pub fn Blend.of(lots: [SettledLot], impurity_count: Size) -> Blend {
   Blend { mass, moisture: FivePlaces.units(moisture), nickel, impurities }
 }
 
+// `Blend.of` claims what this returns. A claim here would have to assume that `grade_of` returns,
+// since only the caller knows that an impurity's index is in range.
 fn weighted_grade(
   lots: [SettledLot],
   dry_kg: Int,
   grade_of: pure fn(SettledLot) -> Grade,
 ) -> Grade {
   proved require dry_kg == dry_total(lots) and dry_kg > 0
-  claim is_rounded(result.units, lots.sum(lot => lot.mass.dry_kg * grade_of(lot).units), dry_kg)
 
   var total: i128 = 0
   for at, lot in lots {
