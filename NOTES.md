@@ -35,8 +35,9 @@
 - A lot's umpire can't be the laboratory that its seller or its buyer used.
 - Both parties have to report nickel, moisture and every impurity in the contract. Other impurities
   on a certificate are ignored.
-- Lot and laboratory names are compared without regard to case or surrounding spaces. Impurity names
-  have to match exactly, since Co isn't CO.
+- Lot and laboratory names are compared without regard to case, surrounding spaces, the kind or
+  number of spaces between words, or invisible characters. Impurity names have to match exactly,
+  since Co isn't CO.
 - A mistake in a lot's papers is reported before any dispute. There's no provisional invoice.
 - A cargo with no lots, or no dry ore, is refused. So is one whose total weight in kilograms, or any
   amount in cents, doesn't fit in a signed 64-bit number.

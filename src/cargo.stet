@@ -76,7 +76,7 @@ pub fn Cargo.check(self) {
 
   var seen = Set<Text>()
   for lot in @lots {
-    if not seen.add(unicode.name_key(lot.name)) { fail Mistake.repeated_lot(lot.name) }
+    if not seen.add(name_key(lot.name)) { fail Mistake.repeated_lot(lot.name) }
     lot.check_umpire()
   }
 }
@@ -88,5 +88,16 @@ fn Lot.check_umpire(self) {
 }
 
 fn is_same_laboratory(one: Certificate, other: Certificate) -> Bool {
-  unicode.name_key(one.laboratory) == unicode.name_key(other.laboratory)
+  name_key(one.laboratory) == name_key(other.laboratory)
+}
+
+// Two names have the same key if they differ only in case, spacing or invisible characters, which
+// text that's pasted from a PDF or a spreadsheet often brings along.
+fn name_key(name: Str) -> Text {
+  var visible = ""
+  for c in name.chars {
+    if not unicode.is_default_ignorable(c) { visible.push_char(c) }
+  }
+
+  unicode.name_key(unicode.words(visible).join(" "))
 }

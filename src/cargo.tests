@@ -39,3 +39,26 @@ test "the umpire is a third laboratory" {
   lot.umpire = certificate("Smelter Lab ", 1.8, 30, 18)
   expect cargo_of([lot]).check() fails Mistake.umpire_not_independent("A", :buyer)
 }
+
+test "spacing and invisible characters don't make a new lot or a third laboratory" {
+  disguised: Name = each(
+    "Mine Lab\u{200e}",
+    "Mine Lab \u{200b}",
+    "\u{feff}Mine Lab",
+    "Mi\u{ad}ne Lab",
+    "Mine\u{a0}Lab",
+    "Mine  Lab",
+  )
+
+  expect cargo_of([agreed_lot("Mine Lab", 1000), agreed_lot(disguised, 1000)])
+    .check() fails Mistake.repeated_lot(disguised)
+
+  var lot = agreed_lot("A", 1000)
+  lot.umpire = certificate(disguised, 1.8, 30, 18)
+  expect cargo_of([lot]).check() fails Mistake.umpire_not_independent("A", :seller)
+}
+
+test "names that read differently are different lots" {
+  names: List<Name> = ["1 11", "11 1", "111", "1-11", "A", "\u{c4}", "\u{7532}", "\u{4e59}"]
+  expect cargo_of(names.map(name => agreed_lot(name, 1000))).check() succeeds
+}
