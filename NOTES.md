@@ -38,6 +38,8 @@
 - Lot and laboratory names are compared without regard to case, surrounding spaces, the kind or
   number of spaces between words, or invisible characters. Impurity names have to match exactly,
   since Co isn't CO.
+- A contract can't list an impurity called "nickel" or "moisture", since two results on the invoice
+  would then have the same label.
 - A mistake in a lot's papers is reported before any dispute. There's no provisional invoice.
 - A cargo with no lots, or no dry ore, is refused. So is one whose total weight in kilograms, or any
   amount in cents, doesn't fit in a signed 64-bit number.

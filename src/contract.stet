@@ -32,7 +32,10 @@ pub data NickelTerms {
 }
 
 pub data MoistureTerms { tolerance: Percent }
-pub data ImpurityTerms { name: Name, tolerance: Percent, penalty: Rate }
+pub data ImpurityTerms { name: ImpurityName, tolerance: Percent, penalty: Rate }
+
+// The invoice labels each result by its name alone, so an impurity can't take the other two labels.
+pub type ImpurityName = Name where it != "nickel" and it != "moisture", "isn't an impurity"
 
 // So many dollars on each dry tonne, for each step by which the cargo's grade is above a threshold.
 // A part of a step counts pro rata.

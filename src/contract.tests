@@ -12,6 +12,13 @@ test "an impurity can't be listed twice" {
   expect read_changed(start, start + `{"name":"Fe",` + terms) fails json.Error { .. }
 }
 
+test "an impurity can't pass for nickel or moisture" {
+  expect read_changed(`"Fe"`, each(`"nickel"`, `"moisture"`)) fails json.Error {
+    path: "impurities[0].name",
+    ..,
+  }
+}
+
 test "terms that make no sense are refused as they're read" {
   expect read_changed(`"step":0.1000`, `"step":0`) fails json.Error {
     path: "nickel.bonuses[0].step",
