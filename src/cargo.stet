@@ -70,12 +70,42 @@ pub fn Lot.results(self, analyte: Analyte) -> Results {
   Results { seller, buyer, umpire: @umpire?.reported(analyte) }
 }
 
-// Fails unless there are lots, each is listed once, and each umpire is a third laboratory.
+pub spec fn Lot.certificate_of(self, party: Party) -> Certificate {
+  match party {
+    :seller => @seller
+    :buyer => @buyer
+  }
+}
+
+pub spec fn Lot.is_umpired_by(self, party: Party) -> Bool {
+  @umpire is some(umpire)
+    and name_key(umpire.laboratory) == name_key(@certificate_of(party).laboratory)
+}
+
+// There are lots, each is listed once, and each umpire is a third laboratory.
+pub spec fn Cargo.is_in_order(self) -> Bool {
+  not @lots.is_empty() and @lots.all_distinct(lot => name_key(lot.name)) and every lot in @lots {
+    not lot.is_umpired_by(:seller) and not lot.is_umpired_by(:buyer)
+  }
+}
+
+// Fails with the first Mistake that puts the papers out of order.
 pub fn Cargo.check(self) {
+  claim succeeds == @is_in_order()
+
   if @lots.is_empty() { fail Mistake.no_lots }
 
   var seen = Set<Text>()
-  for lot in @lots {
+  for at, lot in @lots {
+    invariant every key: Text {
+      seen.has(key) == any i in 0..at { name_key(@lots[i].name) == key }
+    }
+
+    invariant @lots[..at].all_distinct(done => name_key(done.name))
+    invariant every done in @lots[..at] {
+      not done.is_umpired_by(:seller) and not done.is_umpired_by(:buyer)
+    }
+
     if not seen.add(name_key(lot.name)) { fail Mistake.repeated_lot(lot.name) }
     lot.check_umpire()
   }

@@ -34,6 +34,16 @@ pub fn Invoice.issue(contract: Contract, cargo: Cargo) -> Invoice {
       and every i, lot in cargo.lots { is_settlement_of(result.lots[i], lot, contract) }
   }
 
+  // No lot is on the invoice twice, and neither party is its own umpire.
+  claim if succeeds { cargo.is_in_order() }
+  claim if succeeds { result.lots.all_distinct(settled => settled.lot.name) }
+  claim if succeeds {
+    every settled in result.lots {
+      settled.lot.umpire?.laboratory != settled.lot.seller.laboratory
+        and settled.lot.umpire?.laboratory != settled.lot.buyer.laboratory
+    }
+  }
+
   // Dry mass plus water is the weighed mass.
   claim if succeeds {
     every i, lot in cargo.lots {

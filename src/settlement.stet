@@ -66,6 +66,7 @@ pub spec fn is_disputed(lot: Lot, contract: Contract) -> Bool {
 // Fails with a Mistake in the papers, or else with every dispute, so that all the samples can go to
 // the umpire together.
 pub fn settle_cargo(contract: Contract, cargo: Cargo) -> List<SettledLot> {
+  claim if succeeds { cargo.is_in_order() }
   claim if succeeds {
     result.size == cargo.lots.size
       and every i, lot in cargo.lots { is_settlement_of(result[i], lot, contract) }
