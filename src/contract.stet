@@ -45,6 +45,17 @@ pub type Step = Percent where it > 0
 
 pub Contract is Json
 
+// Whether the contract calls for this result, and gives it this tolerance.
+pub spec fn Contract.allows_gap(self, analyte: Analyte, tolerance: Percent) -> Bool {
+  match analyte {
+    :nickel => tolerance == @nickel.tolerance
+    :moisture => tolerance == @moisture.tolerance
+    :impurity(name) => any terms in @impurities {
+      terms.name == name and terms.tolerance == tolerance
+    }
+  }
+}
+
 fn are_distinct(impurities: [ImpurityTerms]) -> Bool {
   impurities.all(one => impurities.count(other => other.name == one.name) == 1)
 }

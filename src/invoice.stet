@@ -3,7 +3,10 @@ import ./blend { Blend, is_blend_of }
 import ./cargo { Cargo }
 import ./contract { Contract }
 import ./pricing { Pricing, is_pricing_of }
-import ./settlement { AwaitingUmpire, SettledLot, is_disputed, is_settlement_of, settle_cargo }
+import ./settlement {
+  AwaitingUmpire, SettledLot, are_all_open, leaves_none_out, has_no_repeats, is_disputed,
+  is_settlement_of, settle_cargo,
+}
 import ./units { Name }
 
 must not panic
@@ -26,6 +29,13 @@ pub fn Invoice.issue(contract: Contract, cargo: Cargo) -> Invoice {
   claim if any lot in cargo.lots { is_disputed(lot, contract) } { fails }
   claim if fails AwaitingUmpire(_) {
     any lot in cargo.lots { is_disputed(lot, contract) }
+  }
+
+  // The list has every open dispute, once, with its own lot and figures, and nothing else.
+  claim if fails AwaitingUmpire(waiting) {
+    are_all_open(waiting.disputes, cargo.lots, contract)
+      and leaves_none_out(waiting.disputes, cargo.lots, contract)
+      and has_no_repeats(waiting.disputes)
   }
 
   // Each lot is billed once, from its own certificates.

@@ -1,7 +1,9 @@
 // Settles every result of every lot, or says which ones are waiting for an umpire.
+part disputes
+
 import ./assay { Results, Settled, follows_rule }
 import ./cargo { Cargo, Lot }
-import ./contract { Analyte, Contract }
+import ./contract { Analyte, Contract, ImpurityTerms }
 import ./mass { Mass }
 import ./units { Percent, is_rounded }
 
@@ -72,13 +74,17 @@ pub fn settle_cargo(contract: Contract, cargo: Cargo) -> List<SettledLot> {
       and every i, lot in cargo.lots { is_settlement_of(result[i], lot, contract) }
   }
 
-  claim if fails AwaitingUmpire(_) {
-    any lot in cargo.lots { is_disputed(lot, contract) }
+  claim if fails AwaitingUmpire(waiting) {
+    are_all_open(waiting.disputes, cargo.lots, contract)
+      and leaves_none_out(waiting.disputes, cargo.lots, contract)
+      and has_no_repeats(waiting.disputes)
+      and any lot in cargo.lots { is_disputed(lot, contract) }
   }
 
   cargo.check()
   var lots = List<SettledLot>(), disputes = List<Dispute>()
   for at, lot in cargo.lots {
+    invariant disputes == open_disputes(cargo.lots[..at], contract)
     invariant if disputes.is_empty() {
       lots.size == at and every i in 0..at { is_settlement_of(lots[i], cargo.lots[i], contract) }
     } else {
@@ -88,12 +94,14 @@ pub fn settle_cargo(contract: Contract, cargo: Cargo) -> List<SettledLot> {
     if settle_lot(contract, lot, edit disputes) is some(settled) { lots.push(settled) }
   }
 
+  proof each_dispute_is_listed_once(cargo.lots, contract)
   if not disputes.is_empty() { fail AwaitingUmpire { disputes } }
   lots
 }
 
 // Returns none if it added any disputes.
 fn settle_lot(contract: Contract, lot: Lot, edit disputes: List<Dispute>) -> SettledLot? {
+  claim if succeeds { disputes == old disputes + lot_disputes(lot, contract) }
   claim if succeeds {
     match result {
       some(settled) =>
@@ -104,8 +112,10 @@ fn settle_lot(contract: Contract, lot: Lot, edit disputes: List<Dispute>) -> Set
 
   nickel = settle_analyte(lot, :nickel, contract.nickel.tolerance, edit disputes)
   moisture = settle_analyte(lot, :moisture, contract.moisture.tolerance, edit disputes)
+  spec earlier = disputes
   var impurities = List<Settled>()
   for at, terms in contract.impurities {
+    invariant disputes == earlier + impurity_disputes(lot, contract.impurities[..at])
     invariant if impurities.size == at {
       every i in 0..at {
         is_settled_from(
@@ -135,6 +145,10 @@ fn settle_analyte(
   tolerance: Percent,
   edit disputes: List<Dispute>,
 ) -> Settled? {
+  claim if succeeds {
+    disputes == old disputes + disputes_over(lot, analyte, tolerance)
+  }
+
   claim if succeeds {
     match result {
       some(settled) =>
