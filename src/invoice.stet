@@ -38,6 +38,9 @@ pub fn Invoice.issue(contract: Contract, cargo: Cargo) -> Invoice {
       and has_no_repeats(waiting.disputes)
   }
 
+  // The text takes its heading, prices and tolerances from these.
+  claim if succeeds { result.contract == contract and result.barge == cargo.barge }
+
   // Each lot is billed once, from its own certificates.
   claim if succeeds {
     result.lots.size == cargo.lots.size

@@ -32,13 +32,14 @@ pub spec fn is_charged_at(line: Adjustment, rate: Rate, grade: Grade, dry_kg: In
 
 pub spec fn are_bonuses(lines: [Adjustment], blend: Blend, rates: [Rate]) -> Bool {
   lines.size == rates.size and every i, line in lines {
-    is_charged_at(line, rates[i], blend.nickel, blend.mass.dry_kg)
+    line.analyte == :nickel and is_charged_at(line, rates[i], blend.nickel, blend.mass.dry_kg)
   }
 }
 
 pub spec fn are_penalties(lines: [Adjustment], blend: Blend, impurities: [ImpurityTerms]) -> Bool {
   lines.size == impurities.size and lines.size <= blend.impurities.size and every i, line in lines {
-    is_charged_at(line, impurities[i].penalty, blend.impurities[i], blend.mass.dry_kg)
+    line.analyte == :impurity(impurities[i].name)
+      and is_charged_at(line, impurities[i].penalty, blend.impurities[i], blend.mass.dry_kg)
   }
 }
 
@@ -103,7 +104,9 @@ fn penalties_for(blend: Blend, impurities: [ImpurityTerms]) -> List<Adjustment> 
 }
 
 fn adjust(analyte: Analyte, rate: Rate, grade: Grade, dry_kg: Kilograms) -> Adjustment {
-  claim if succeeds { is_charged_at(result, rate, grade, dry_kg) }
+  claim if succeeds {
+    result.analyte == analyte and is_charged_at(result, rate, grade, dry_kg)
+  }
 
   // Ore that's within the threshold is never penalized, and earns no bonus.
   claim if grade.units <= 10 * rate.above.units { succeeds and result.amount == 0 }
