@@ -31,6 +31,9 @@ pub spec fn is_blend_of(blend: Blend, lots: [SettledLot], impurity_count: Int) -
 pub fn Blend.of(lots: [SettledLot], impurity_count: Size) -> Blend {
   proved require every lot in lots { lot.impurities.size == impurity_count }
   claim if succeeds { is_blend_of(result, lots, impurity_count) }
+  claim if fails Mistake(mistake) {
+    mistake == :no_dry_ore and every lot in lots { lot.mass.dry_kg == 0 }
+  }
 
   var mass = Mass.zero()
   for lot in lots { mass = mass.plus(lot.mass) }

@@ -2,7 +2,7 @@
 import json { Json }
 import unicode
 import ./assay { Results }
-import ./contract { Analyte }
+import ./contract { Analyte, Contract }
 import ./units { Kilograms, Name, Percent }
 
 pub data Cargo { barge: Name, lots: List<Lot> }
@@ -63,6 +63,25 @@ pub fn Certificate.reported(self, analyte: Analyte) -> Percent? {
   }
 }
 
+pub spec fn Lot.has_both_results(self, analyte: Analyte) -> Bool {
+  @seller.reported(analyte) is not none and @buyer.reported(analyte) is not none
+}
+
+// Both parties report everything that the contract calls for.
+pub spec fn Lot.is_complete(self, contract: Contract) -> Bool {
+  @has_both_results(:nickel)
+    and @has_both_results(:moisture)
+    and every terms in contract.impurities { @has_both_results(:impurity(terms.name)) }
+}
+
+// Whether this mistake names a result that the contract calls for and this lot lacks.
+pub spec fn Lot.is_incomplete_by(self, mistake: Mistake, contract: Contract) -> Bool {
+  mistake is :missing_result(name, party, analyte)
+    and name == @name
+    and contract.calls_for(analyte)
+    and @certificate_of(party).reported(analyte) is none
+}
+
 // Collects one analyte's results from the lot's certificates.
 pub fn Lot.results(self, analyte: Analyte) -> Results {
   seller = @seller.reported(analyte) else fail Mistake.missing_result(@name, :seller, analyte)
@@ -89,9 +108,23 @@ pub spec fn Cargo.is_in_order(self) -> Bool {
   }
 }
 
-// Fails with the first Mistake that puts the papers out of order.
+// Whether this mistake is there, and is one of those that `check` looks for.
+pub spec fn Cargo.is_out_of_order_by(self, mistake: Mistake) -> Bool {
+  match mistake {
+    :no_lots => @lots.is_empty()
+    :repeated_lot(name) => any at, lot in @lots {
+      lot.name == name and any i in 0..at { name_key(@lots[i].name) == name_key(lot.name) }
+    }
+    :umpire_not_independent(name, party) => any lot in @lots {
+      lot.name == name and lot.is_umpired_by(party)
+    }
+    :no_dry_ore | :missing_result(_, _, _) => false
+  }
+}
+
 pub fn Cargo.check(self) {
   claim succeeds == @is_in_order()
+  claim if fails Mistake(mistake) { @is_out_of_order_by(mistake) }
 
   if @lots.is_empty() { fail Mistake.no_lots }
 

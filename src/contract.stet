@@ -45,6 +45,13 @@ pub type Step = Percent where it > 0
 
 pub Contract is Json
 
+pub spec fn Contract.calls_for(self, analyte: Analyte) -> Bool {
+  match analyte {
+    :nickel | :moisture => true
+    :impurity(name) => any terms in @impurities { terms.name == name }
+  }
+}
+
 // Whether the contract calls for this result, and gives it this tolerance.
 pub spec fn Contract.allows_gap(self, analyte: Analyte, tolerance: Percent) -> Bool {
   match analyte {

@@ -1,11 +1,11 @@
 // The library's entry point: `Invoice.issue(contract, cargo)`.
 import ./blend { Blend, is_blend_of }
-import ./cargo { Cargo }
+import ./cargo { Cargo, Mistake }
 import ./contract { Contract }
 import ./pricing { Pricing, is_pricing_of }
 import ./settlement {
-  AwaitingUmpire, SettledLot, are_all_open, leaves_none_out, has_no_repeats, is_disputed,
-  is_settlement_of, settle_cargo,
+  AwaitingUmpire, SettledLot, are_all_open, are_sound, has_dry_ore, is_mistake_in, leaves_none_out,
+  has_no_repeats, is_disputed, is_settlement_of, settle_cargo,
 }
 import ./units { Name }
 
@@ -25,6 +25,23 @@ pub type Invoice {
 
 // Fails with a Mistake in the cargo's papers, with AwaitingUmpire, or with TooLarge.
 pub fn Invoice.issue(contract: Contract, cargo: Cargo) -> Invoice {
+  // Unsound papers are refused, before any dispute, and a refusal names a mistake that's there.
+  claim if not are_sound(contract, cargo) { fails Mistake(_) }
+  claim if fails Mistake(mistake) {
+    if mistake == :no_dry_ore {
+      every lot in cargo.lots {
+        not is_disputed(lot, contract) and not has_dry_ore(lot, contract)
+      }
+    } else {
+      not are_sound(contract, cargo) and is_mistake_in(mistake, contract, cargo)
+    }
+  }
+
+  // Sound papers with an open dispute are sent to the umpire, and not refused.
+  claim if are_sound(contract, cargo) and any lot in cargo.lots { is_disputed(lot, contract) } {
+    fails AwaitingUmpire(_)
+  }
+
   // An open dispute blocks the invoice, and an umpire is never asked for without one.
   claim if any lot in cargo.lots { is_disputed(lot, contract) } { fails }
   claim if fails AwaitingUmpire(_) {

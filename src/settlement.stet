@@ -1,8 +1,8 @@
 // Settles every result of every lot, or says which ones are waiting for an umpire.
 part disputes
 
-import ./assay { Results, Settled, follows_rule }
-import ./cargo { Cargo, Lot }
+import ./assay { Results, Settled, follows_rule, parties_agree }
+import ./cargo { Cargo, Lot, Mistake }
 import ./contract { Analyte, Contract, ImpurityTerms }
 import ./mass { Mass }
 import ./units { Percent, is_rounded }
@@ -65,10 +65,37 @@ pub spec fn is_disputed(lot: Lot, contract: Contract) -> Bool {
     }
 }
 
+// The lot's settled moisture in a Grade's units, or none if the papers don't settle it.
+spec fn settled_moisture(lot: Lot, tolerance: Percent) -> Int? {
+  seller = lot.seller.moisture else return none
+  buyer = lot.buyer.moisture else return none
+  if parties_agree(Results { seller, buyer }, tolerance) { return 5 * (seller.units + buyer.units) }
+  umpire = lot.umpire?.moisture else return none
+  10 * umpire.units
+}
+
+// Half a kilogram is enough, since it's rounded up.
+pub spec fn has_dry_ore(lot: Lot, contract: Contract) -> Bool {
+  settled_moisture(lot, contract.moisture.tolerance) is some(moisture)
+    and 2 * lot.wet_kg * (10_000_000 - moisture) >= 10_000_000
+}
+
+// Nothing is wrong with the papers, though some results may be waiting for an umpire.
+pub spec fn are_sound(contract: Contract, cargo: Cargo) -> Bool {
+  cargo.is_in_order() and every lot in cargo.lots { lot.is_complete(contract) }
+}
+
+// Whether the papers really have this mistake, in the lot and the certificate that it names.
+pub spec fn is_mistake_in(mistake: Mistake, contract: Contract, cargo: Cargo) -> Bool {
+  cargo.is_out_of_order_by(mistake)
+    or any lot in cargo.lots { lot.is_incomplete_by(mistake, contract) }
+}
+
 // Fails with a Mistake in the papers, or else with every dispute, so that all the samples can go to
 // the umpire together.
 pub fn settle_cargo(contract: Contract, cargo: Cargo) -> List<SettledLot> {
-  claim if succeeds { cargo.is_in_order() }
+  claim (fails Mistake(_)) == not are_sound(contract, cargo)
+  claim if fails Mistake(mistake) { is_mistake_in(mistake, contract, cargo) }
   claim if succeeds {
     result.size == cargo.lots.size
       and every i, lot in cargo.lots { is_settlement_of(result[i], lot, contract) }
@@ -84,6 +111,7 @@ pub fn settle_cargo(contract: Contract, cargo: Cargo) -> List<SettledLot> {
   cargo.check()
   var lots = List<SettledLot>(), disputes = List<Dispute>()
   for at, lot in cargo.lots {
+    invariant every i in 0..at { cargo.lots[i].is_complete(contract) }
     invariant disputes == open_disputes(cargo.lots[..at], contract)
     invariant if disputes.is_empty() {
       lots.size == at and every i in 0..at { is_settlement_of(lots[i], cargo.lots[i], contract) }
@@ -101,6 +129,8 @@ pub fn settle_cargo(contract: Contract, cargo: Cargo) -> List<SettledLot> {
 
 // Returns none if it added any disputes.
 fn settle_lot(contract: Contract, lot: Lot, edit disputes: List<Dispute>) -> SettledLot? {
+  claim succeeds == lot.is_complete(contract)
+  claim if fails Mistake(mistake) { lot.is_incomplete_by(mistake, contract) }
   claim if succeeds { disputes == old disputes + lot_disputes(lot, contract) }
   claim if succeeds {
     match result {
@@ -115,6 +145,7 @@ fn settle_lot(contract: Contract, lot: Lot, edit disputes: List<Dispute>) -> Set
   spec earlier = disputes
   var impurities = List<Settled>()
   for at, terms in contract.impurities {
+    invariant every i in 0..at { lot.has_both_results(:impurity(contract.impurities[i].name)) }
     invariant disputes == earlier + impurity_disputes(lot, contract.impurities[..at])
     invariant if impurities.size == at {
       every i in 0..at {
