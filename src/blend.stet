@@ -2,7 +2,7 @@
 import ./cargo { Mistake }
 import ./mass { Mass }
 import ./settlement { SettledLot }
-import ./units { FivePlaces, Grade, is_rounded, whole_grade }
+import ./units { FivePlaces, Grade, TooLarge, fits, is_rounded, whole_grade }
 
 // The impurities are in the contract's order.
 pub data Blend { mass: Mass, moisture: Grade, nickel: Grade, impurities: List<Grade> }
@@ -31,6 +31,7 @@ pub spec fn is_blend_of(blend: Blend, lots: [SettledLot], impurity_count: Int) -
 pub fn Blend.of(lots: [SettledLot], impurity_count: Size) -> Blend {
   proved require every lot in lots { lot.impurities.size == impurity_count }
   claim if succeeds { is_blend_of(result, lots, impurity_count) }
+  claim (fails TooLarge(_)) == not fits(lots.sum(lot => lot.mass.wet_kg))
   claim if fails Mistake(mistake) {
     mistake == :no_dry_ore and every lot in lots { lot.mass.dry_kg == 0 }
   }

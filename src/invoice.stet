@@ -2,12 +2,12 @@
 import ./blend { Blend, is_blend_of }
 import ./cargo { Cargo, Mistake }
 import ./contract { Contract }
-import ./pricing { Pricing, is_pricing_of }
+import ./pricing { Pricing, amounts_fit, is_pricing_of }
 import ./settlement {
   AwaitingUmpire, SettledLot, are_all_open, are_sound, has_dry_ore, is_mistake_in, leaves_none_out,
   has_no_repeats, is_disputed, is_settlement_of, settle_cargo,
 }
-import ./units { Name }
+import ./units { Name, TooLarge, fits }
 
 must not panic
 
@@ -23,8 +23,20 @@ pub type Invoice {
   claim @blend.impurities.size == @contract.impurities.size
   claim every lot in @lots { lot.impurities.size == @contract.impurities.size }
 
+// Whether the cargo's weight, or an amount on its invoice, wouldn't fit in 64 bits.
+spec fn is_too_large(contract: Contract, cargo: Cargo) -> Bool {
+  not fits(cargo.lots.sum(lot => lot.wet_kg)) or any lots: List<SettledLot>, blend: Blend {
+    lots.size == cargo.lots.size
+      and (every i, lot in cargo.lots { is_settlement_of(lots[i], lot, contract) })
+      and is_blend_of(blend, lots, contract.impurities.size)
+      and not amounts_fit(blend, contract)
+  }
+}
+
 // Fails with a Mistake in the cargo's papers, with AwaitingUmpire, or with TooLarge.
 pub fn Invoice.issue(contract: Contract, cargo: Cargo) -> Invoice {
+  claim if fails TooLarge(_) { is_too_large(contract, cargo) }
+
   // Unsound papers are refused, before any dispute, and a refusal names a mistake that's there.
   claim if not are_sound(contract, cargo) { fails Mistake(_) }
   claim if fails Mistake(mistake) {

@@ -2,7 +2,10 @@
 // the invoice shows, so that either party can check it by hand.
 import ./blend { Blend }
 import ./contract { Analyte, Contract, ImpurityTerms, NickelTerms, Rate }
-import ./units { Amount, Grade, Kilograms, TooLarge, Usd, is_rounded, to_grade, whole_grade }
+import ./units {
+  Amount, Grade, Kilograms, TooLarge, Usd, fits, is_nearest, is_rounded, nearest, to_grade,
+  whole_grade,
+}
 
 const kg_per_tonne = 1000
 
@@ -59,8 +62,38 @@ pub spec fn is_pricing_of(pricing: Pricing, blend: Blend, contract: Contract) ->
         - pricing.penalties.sum(line => line.amount.units)
 }
 
+spec fn metal_cents(nickel_kg: Int, terms: NickelTerms) -> Int {
+  nearest(nickel_kg * terms.payable.units * terms.usd_per_tonne.units, 1000 * 1_000_000)
+}
+
+spec fn cents_at(rate: Rate, grade: Grade, dry_kg: Int) -> Int {
+  excess = max(grade.units - 10 * rate.above.units, 0)
+  nearest(dry_kg * excess * rate.usd_per_dry_tonne.units, 1000 * 10 * rate.step.units)
+}
+
+spec fn bonus_cents(blend: Blend, rates: [Rate]) -> [Int] {
+  rates.map(rate => cents_at(rate, blend.nickel, blend.mass.dry_kg))
+}
+
+spec fn penalty_cents(blend: Blend, impurities: [ImpurityTerms]) -> [Int] {
+  range_list(0, impurities.size)
+    .map(i => cents_at(impurities[i].penalty, blend.impurities.get(i) else 0, blend.mass.dry_kg))
+}
+
+// Whether every amount that the invoice would show fits in 64 bits, counted in cents.
+pub spec fn amounts_fit(blend: Blend, contract: Contract) -> Bool {
+  metal = metal_cents(nearest(blend.mass.dry_kg * blend.nickel.units, 10_000_000), contract.nickel)
+  bonuses = bonus_cents(blend, contract.nickel.bonuses)
+  penalties = penalty_cents(blend, contract.impurities)
+  fits(metal)
+    and bonuses.all(fits)
+    and penalties.all(fits)
+    and fits(metal + bonuses.sum() - penalties.sum())
+}
+
 pub fn Pricing.of(blend: Blend, contract: Contract) -> Pricing {
   require blend.impurities.size == contract.impurities.size
+  claim succeeds == amounts_fit(blend, contract)
   claim if succeeds { is_pricing_of(result, blend, contract) }
 
   nickel_kg = blend.mass.dry_kg.mul_div(blend.nickel.units, whole_grade, :half_up) else never
@@ -73,13 +106,20 @@ pub fn Pricing.of(blend: Blend, contract: Contract) -> Pricing {
 }
 
 fn value_of_metal(nickel_kg: Kilograms, terms: NickelTerms) -> Amount {
+  claim succeeds == fits(metal_cents(nickel_kg, terms))
+  claim if succeeds { result.units == metal_cents(nickel_kg, terms) }
+
   payable = i128(nickel_kg) * to_grade(terms.payable).units
   cents = payable.mul_div(terms.usd_per_tonne.units, kg_per_tonne * whole_grade, :half_up)
   to_usd(cents else fail TooLarge {})
 }
 
 fn bonuses_for(blend: Blend, rates: [Rate]) -> List<Adjustment> {
+  claim succeeds == bonus_cents(blend, rates).all(fits)
   claim if succeeds { are_bonuses(result, blend, rates) }
+  claim if succeeds {
+    result.map(line => line.amount.units) == bonus_cents(blend, rates)
+  }
 
   var lines = List<Adjustment>()
   for rate in rates {
@@ -91,10 +131,16 @@ fn bonuses_for(blend: Blend, rates: [Rate]) -> List<Adjustment> {
 
 fn penalties_for(blend: Blend, impurities: [ImpurityTerms]) -> List<Adjustment> {
   proved require blend.impurities.size == impurities.size
+  claim succeeds == penalty_cents(blend, impurities).all(fits)
   claim if succeeds { are_penalties(result, blend, impurities) }
+  claim if succeeds {
+    result.map(line => line.amount.units) == penalty_cents(blend, impurities)
+  }
 
   var lines = List<Adjustment>()
   for at, terms in impurities {
+    prove penalty_cents(blend, impurities)[at]
+      == cents_at(terms.penalty, blend.impurities[at], blend.mass.dry_kg)
     lines.push(
       adjust(:impurity(terms.name), terms.penalty, blend.impurities[at], blend.mass.dry_kg)
     )
@@ -104,6 +150,8 @@ fn penalties_for(blend: Blend, impurities: [ImpurityTerms]) -> List<Adjustment> 
 }
 
 fn adjust(analyte: Analyte, rate: Rate, grade: Grade, dry_kg: Kilograms) -> Adjustment {
+  claim succeeds == fits(cents_at(rate, grade, dry_kg))
+  claim if succeeds { result.amount.units == cents_at(rate, grade, dry_kg) }
   claim if succeeds {
     result.analyte == analyte and is_charged_at(result, rate, grade, dry_kg)
   }
@@ -117,6 +165,8 @@ fn adjust(analyte: Analyte, rate: Rate, grade: Grade, dry_kg: Kilograms) -> Adju
   excess = i128(dry_kg) * (grade - threshold).units
   divisor = kg_per_tonne * to_grade(rate.step).units
   cents = excess.mul_div(rate.usd_per_dry_tonne.units, divisor, :half_up) else fail TooLarge {}
+  proof is_nearest(cents, excess * rate.usd_per_dry_tonne.units, divisor)
+  prove cents == cents_at(rate, grade, dry_kg)
   Adjustment { analyte, grade, rate, amount: to_usd(cents) }
 }
 

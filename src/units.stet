@@ -34,3 +34,17 @@ pub TooLarge is Shown {
 pub spec fn is_rounded(rounded: Int, numerator: Int, denominator: Int) -> Bool {
   -denominator < 2 * (rounded * denominator - numerator) <= denominator
 }
+
+// The one number for which `is_rounded` holds.
+pub spec fn nearest(numerator: Int, denominator: Int) -> Int {
+  claim if denominator > 0 { is_rounded(result, numerator, denominator) }
+
+  if denominator > 0 { (2 * numerator + denominator).floor_div(2 * denominator) } else { 0 }
+}
+
+pub proof fn is_nearest(rounded: Int, numerator: Int, denominator: Int) {
+  require denominator > 0
+  claim is_rounded(rounded, numerator, denominator) == (rounded == nearest(numerator, denominator))
+}
+
+pub spec fn fits(number: Int) -> Bool { Int.min_value() <= number <= Int.max_value() }
