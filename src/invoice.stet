@@ -2,7 +2,9 @@
 import ./blend { Blend, is_blend_of }
 import ./cargo { Cargo, Mistake }
 import ./contract { Contract }
-import ./pricing { Pricing, amounts_fit, is_pricing_of }
+import ./pricing {
+  Pricing, a_shipload_fits, amounts_fit, has_plausible_terms, is_pricing_of, shipload_kg,
+}
 import ./settlement {
   AwaitingUmpire, SettledLot, are_all_open, are_sound, has_dry_ore, is_mistake_in, leaves_none_out,
   has_no_repeats, is_disputed, is_settlement_of, settle_cargo,
@@ -23,9 +25,18 @@ pub type Invoice {
   claim @blend.impurities.size == @contract.impurities.size
   claim every lot in @lots { lot.impurities.size == @contract.impurities.size }
 
+// The papers are sound, no result is waiting for an umpire, and there's some dry ore.
+spec fn is_ready(contract: Contract, cargo: Cargo) -> Bool {
+  are_sound(contract, cargo)
+    and (every lot in cargo.lots { not is_disputed(lot, contract) })
+    and any lot in cargo.lots { has_dry_ore(lot, contract) }
+}
+
+spec fn weighed_kg(cargo: Cargo) -> Int { cargo.lots.sum(lot => lot.wet_kg) }
+
 // Whether the cargo's weight, or an amount on its invoice, wouldn't fit in 64 bits.
 spec fn is_too_large(contract: Contract, cargo: Cargo) -> Bool {
-  not fits(cargo.lots.sum(lot => lot.wet_kg)) or any lots: List<SettledLot>, blend: Blend {
+  not fits(weighed_kg(cargo)) or any lots: List<SettledLot>, blend: Blend {
     lots.size == cargo.lots.size
       and (every i, lot in cargo.lots { is_settlement_of(lots[i], lot, contract) })
       and is_blend_of(blend, lots, contract.impurities.size)
@@ -35,6 +46,15 @@ spec fn is_too_large(contract: Contract, cargo: Cargo) -> Bool {
 
 // Fails with a Mistake in the cargo's papers, with AwaitingUmpire, or with TooLarge.
 pub fn Invoice.issue(contract: Contract, cargo: Cargo) -> Invoice {
+  // A cargo that's ready gets an invoice unless it's too large, which no real one is.
+  claim if is_ready(contract, cargo) { succeeds or fails TooLarge(_) }
+  claim if succeeds { is_ready(contract, cargo) }
+  claim if is_ready(contract, cargo)
+      and weighed_kg(cargo) <= shipload_kg
+      and has_plausible_terms(contract) {
+    succeeds
+  }
+
   claim if fails TooLarge(_) { is_too_large(contract, cargo) }
 
   // Unsound papers are refused, before any dispute, and a refusal names a mistake that's there.
@@ -104,6 +124,7 @@ pub fn Invoice.issue(contract: Contract, cargo: Cargo) -> Invoice {
 
   lots = settle_cargo(contract, cargo)
   blend = Blend.of(lots, contract.impurities.size)
+  proof a_shipload_fits(blend, contract)
   pricing = Pricing.of(blend, contract)
   Invoice { contract, barge: cargo.barge, lots, blend, pricing }
 }

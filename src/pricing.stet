@@ -1,5 +1,7 @@
 // Prices a cargo from its dry mass and its grades. Each figure is rounded once, from figures that
 // the invoice shows, so that either party can check it by hand.
+part shipload
+
 import ./blend { Blend }
 import ./contract { Analyte, Contract, ImpurityTerms, NickelTerms, Rate }
 import ./units {
@@ -62,6 +64,7 @@ pub spec fn is_pricing_of(pricing: Pricing, blend: Blend, contract: Contract) ->
         - pricing.penalties.sum(line => line.amount.units)
 }
 
+// The same amounts as exact numbers, which can say when one is too large for a Pricing to hold.
 spec fn metal_cents(nickel_kg: Int, terms: NickelTerms) -> Int {
   nearest(nickel_kg * terms.payable.units * terms.usd_per_tonne.units, 1000 * 1_000_000)
 }
