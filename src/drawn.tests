@@ -1,0 +1,114 @@
+// Generated contracts and cargoes, held as plain numbers so that a model can work on them.
+import ./cargo { Cargo, Certificate, Lot }
+import ./contract { Contract, ImpurityTerms, MoistureTerms, NickelTerms, Rate }
+import ./units { FourPlaces, Usd }
+
+// Parts per million, which is a percentage with four places.
+pub type Ppm = Int where 0 <= it <= 1_000_000
+pub type StepPpm = Ppm where it > 0
+
+// Every certificate reports all of these. A contract calls for the first two, and then for as many
+// of the impurities as it has penalties.
+pub const analytes: List<Text> = ["nickel", "moisture", "Fe", "Co", "CO"]
+
+pub data DrawnRate { above: Ppm, step: StepPpm, cents: u16 }
+pub type DrawnRates = List<DrawnRate> where it.size <= 3
+
+pub data DrawnContract {
+  number: u8,
+  tolerances: [Ppm; 5],
+  cents_per_tonne: u32,
+  payable: Ppm,
+  bonuses: DrawnRates,
+  penalties: DrawnRates,
+}
+
+// The buyer's figure is often drawn from the seller's, so that ties and near misses are common.
+pub type BuyerFigure = at_tolerance(is_higher: Bool) | just_beyond(is_higher: Bool) | exactly(Ppm)
+
+// The umpire's figure is on its certificate only if it has reported.
+pub data DrawnResults { seller: Ppm, buyer: BuyerFigure, umpire: Ppm, has_reported: Bool }
+
+pub data DrawnLot { wet_kg: u32, results: [DrawnResults; 5] }
+pub type DrawnLots = List<DrawnLot> where 1 <= it.size <= 4
+
+pub fn DrawnContract.analyte_count(self) -> Int { 2 + @penalties.size }
+
+pub fn DrawnResults.buyer_ppm(self, tolerance: Ppm) -> Int {
+  figure = match @buyer {
+    :at_tolerance(is_higher) => @seller + if is_higher { tolerance } else { -tolerance }
+    :just_beyond(is_higher) => @seller + if is_higher { tolerance + 1 } else { -tolerance - 1 }
+    :exactly(ppm) => ppm
+  }
+
+  figure.clamp(0, 1_000_000)
+}
+
+pub fn DrawnLot.has_umpire(self) -> Bool { @results.any(results => results.has_reported) }
+
+pub fn DrawnContract.papers(self) -> Contract {
+  Contract {
+    reference: "C-{@number}",
+    nickel: NickelTerms {
+      tolerance: FourPlaces.units(@tolerances[0]),
+      usd_per_tonne: Usd.units(@cents_per_tonne),
+      payable: FourPlaces.units(@payable),
+      bonuses: @bonuses.map(rate => rate.papers()),
+    },
+    moisture: MoistureTerms { tolerance: FourPlaces.units(@tolerances[1]) },
+    impurities: List.filled_by(@penalties.size, i => ImpurityTerms {
+      name: analytes[2 + i],
+      tolerance: FourPlaces.units(@tolerances[2 + i]),
+      penalty: @penalties[i].papers(),
+    }),
+  }
+}
+
+fn DrawnRate.papers(self) -> Rate {
+  Rate {
+    above: FourPlaces.units(@above),
+    step: FourPlaces.units(@step),
+    usd_per_dry_tonne: Usd.units(@cents),
+  }
+}
+
+// Every lot, laboratory and certificate gets its own name, so that a mix-up shows. The lots' names
+// aren't in alphabetical order.
+pub fn lot_name(index: Int) -> Text { "L{9 - index}" }
+
+pub fn drawn_cargo(terms: DrawnContract, lots: [DrawnLot]) -> Cargo {
+  Cargo {
+    barge: "BG {lots.size}",
+    lots: List.filled_by(lots.size, i => lots[i].papers(terms, lot_name(i))),
+  }
+}
+
+fn DrawnLot.papers(self, terms: DrawnContract, name: Str) -> Lot {
+  umpire = certificate("Referee {name}", "U-{name}", i => {
+    if @results[i].has_reported { @results[i].umpire } else { none }
+  })
+
+  Lot {
+    name,
+    wet_kg: @wet_kg,
+    seller: certificate("Mine {name}", "S-{name}", i => @results[i].seller),
+    buyer: certificate(
+      "Smelter {name}",
+      "B-{name}",
+      i => @results[i].buyer_ppm(terms.tolerances[i]),
+    ),
+    umpire: if @has_umpire() { umpire } else { none },
+  }
+}
+
+// The impurities are in the opposite order to the contract's.
+fn certificate(laboratory: Str, number: Str, ppm_of: fn(Int) -> Int?) -> Certificate {
+  var made = Certificate { laboratory, number }
+  made.nickel = ppm_of(0).map(ppm => FourPlaces.units(ppm))
+  made.moisture = ppm_of(1).map(ppm => FourPlaces.units(ppm))
+  for i in reverse 2..analytes.size {
+    if ppm_of(i) is some(ppm) { made.impurities[analytes[i]] = FourPlaces.units(ppm) }
+  }
+
+  made
+}
