@@ -68,6 +68,21 @@ test "a mistake in the papers is refused" with scenarios {
   })
 }
 
+test "a cargo with no lots is refused" with scenarios {
+  with_tool(() => {
+    write_file("cargo", `{"barge": "BG 1", "lots": []}`)
+    expect run_command("contract cargo") == refusal("the cargo has no lots")
+  })
+}
+
+test "a lot's name can't add a line to a refusal" with scenarios {
+  with_tool(() => {
+    forged = `"A\nFINAL INVOICE"`
+    write_file("cargo", example_settled.replace(`"A"`, forged).replace(`"B"`, forged))
+    expect run_command("contract cargo") == refusal(`lot A\x0aFINAL INVOICE is listed twice`)
+  })
+}
+
 test "output that's lost exits with 3" with scenarios {
   with_tool(() => {
     process = start_command("contract settled")

@@ -1,5 +1,6 @@
-import ./cargo { Lot }
+import ./cargo { Cargo, Lot }
 import ./samples { agreed_lot, cargo_of, certificate, sample_contract }
+import ./units { Name }
 
 fn text_for(lot: Lot) -> Text {
   invoice_text(Invoice.issue(sample_contract(), cargo_of([lot])))
@@ -51,6 +52,31 @@ test "a name can't forge a line of the invoice" {
   lot.buyer.number = forged
   expect text_for(lot).lines().size == text_for(agreed_lot("A", 1000)).lines().size
   expect not text_for(lot).contains("\u{1b}")
+}
+
+// An invoice and a list of disputes, in which every name begins with this one.
+fn texts_naming(name: Name) -> Text {
+  var terms = sample_contract()
+  terms.reference = name
+  terms.impurities[0].name = "{name} impurity"
+
+  var lot = agreed_lot(name, 1000)
+  var impurities = Map<Text, Percent>()
+  impurities[terms.impurities[0].name] = 18
+  lot.seller = Certificate { ..lot.seller, laboratory: "{name} 1", number: name, impurities }
+  lot.buyer = Certificate { ..lot.seller, laboratory: "{name} 2" }
+  lot.umpire = Certificate { ..lot.seller, laboratory: "{name} 3" }
+
+  results = assay.Results { seller: 1.7, buyer: 1.9 }
+  invoice_text(Invoice.issue(terms, Cargo { barge: name, lots: [lot] }))
+    + disputes_text([Dispute { lot: name, analyte: :impurity(name), results, tolerance: 0 }])
+}
+
+test "no name, wherever it's printed, can break a line or turn its figures around" {
+  unsafe = each("\n", "\r", "\u{1b}", "\u{85}", "\u{2028}", "\u{202e}")
+  text = texts_naming("A{unsafe}B")
+  expect text.lines().size == texts_naming("A").lines().size
+  expect not text.replace("\n", "").contains(unsafe)
 }
 
 test "each dispute shows its gap" {
