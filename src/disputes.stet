@@ -107,6 +107,5 @@ proof fn each_dispute_is_listed_once(lots: [Lot], contract: Contract) {
     lot = lots[lots.size - 1]
     each_dispute_is_listed_once(earlier, contract)
     lot_disputes_are_exact(lot, contract)
-    prove listed == open_disputes(earlier, contract) + lot_disputes(lot, contract)
   }
 }

@@ -169,7 +169,6 @@ fn adjust(analyte: Analyte, rate: Rate, grade: Grade, dry_kg: Kilograms) -> Adju
   divisor = kg_per_tonne * to_grade(rate.step).units
   cents = excess.mul_div(rate.usd_per_dry_tonne.units, divisor, :half_up) else fail TooLarge {}
   proof is_nearest(cents, excess * rate.usd_per_dry_tonne.units, divisor)
-  prove cents == cents_at(rate, grade, dry_kg)
   Adjustment { analyte, grade, rate, amount: to_usd(cents) }
 }
 

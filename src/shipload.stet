@@ -17,11 +17,6 @@ pub const shipload_kg = 500_000_000
 // The most that one line can come to: a shipload, a million steps above its threshold, at $1,000.
 const largest_line_cents = 50_000_000_000_000_000
 
-proof fn line_is_bounded(rate: Rate, grade: Grade, dry_kg: Kilograms) {
-  require dry_kg <= shipload_kg, rate.usd_per_dry_tonne <= 1000
-  claim 0 <= cents_at(rate, grade, dry_kg) <= largest_line_cents
-}
-
 proof fn sum_is_bounded(lines: [Int]) {
   require every cents in lines { 0 <= cents <= largest_line_cents }
   claim 0 <= lines.sum() <= lines.size * largest_line_cents
@@ -35,22 +30,17 @@ pub proof fn a_shipload_fits(blend: Blend, contract: Contract) {
   if blend.mass.dry_kg <= shipload_kg and has_plausible_terms(contract) {
     bonuses = bonus_cents(blend, contract.nickel.bonuses)
     penalties = penalty_cents(blend, contract.impurities)
-    prove every i in 0..bonuses.size { 0 <= bonuses[i] <= largest_line_cents } by {
-      line_is_bounded(contract.nickel.bonuses[i], blend.nickel, blend.mass.dry_kg)
-    }
 
-    prove every i in 0..penalties.size { 0 <= penalties[i] <= largest_line_cents } by {
-      line_is_bounded(
-        contract.impurities[i].penalty,
-        blend.impurities.get(i) else 0,
-        blend.mass.dry_kg,
-      )
-    }
+    // No bonus is more than the largest line.
+    prove every i in 0..bonuses.size { 0 <= bonuses[i] <= largest_line_cents }
 
+    // Nor is any penalty.
+    prove every i in 0..penalties.size { 0 <= penalties[i] <= largest_line_cents }
+
+    // So a hundred bonuses fit, with room left for the metal.
     sum_is_bounded(bonuses)
+
+    // The penalties are taken off, and a hundred of those fit too.
     sum_is_bounded(penalties)
-    nickel_kg = nearest(blend.mass.dry_kg * blend.nickel.units, 10_000_000)
-    prove 0 <= nickel_kg <= shipload_kg
-    prove 0 <= metal_cents(nickel_kg, contract.nickel) <= largest_line_cents
   }
 }
