@@ -22,6 +22,9 @@
 4. Cargo grades are weighted by dry mass.
 5. Every lot is billed exactly once, and the invoice identifies each result that it used.
 6. The total is the metal's value plus the bonuses less the penalties, to the cent.
+7. A lot's umpire is never the laboratory that its seller or its buyer used.
+8. A blocked invoice lists every open dispute, once, with its own lot and figures, and nothing else.
+9. Sound papers with no open dispute get an invoice, unless they have no dry ore or are too large.
 
 ## Other rules
 
@@ -32,7 +35,6 @@
 - The cargo's moisture is its water over its wet mass. It's shown, but doesn't enter the price.
 - An umpire's result for something that the parties agree on is shown, but isn't used.
 - A lot has at most one umpire's certificate, which only has to report what's in dispute.
-- A lot's umpire can't be the laboratory that its seller or its buyer used.
 - Both parties have to report nickel, moisture and every impurity in the contract. Other impurities
   on a certificate are ignored.
 - Lot and laboratory names are compared without regard to case, surrounding spaces, the kind or

@@ -53,23 +53,53 @@ writes it out.
 
 For every contract and cargo given to `Invoice.issue`:
 
-- There's no invoice while a gap beyond the tolerance lacks an umpire's result, and it never waits
-  for an umpire unless there's such a gap.
+**When there's an invoice**
+
+- Papers are *sound* if there are lots, none is listed twice, each umpire is a third laboratory, and
+  both parties report all that the contract calls for. Unsound papers always fail with a `Mistake`,
+  and the mistake that's named is really there.
+- Sound papers fail with `AwaitingUmpire` just when a gap beyond the tolerance lacks an umpire's
+  result. It lists every such gap once, with its own lot, figures and tolerance, and nothing else.
+- Sound papers with no such gap get an invoice, unless they have no dry ore, or their weight or one
+  of the invoice's amounts doesn't fit in 64 bits. Everything fits for a cargo of up to 500,000 t,
+  with metal at up to $1,000,000 a tonne, and up to 100 bonuses and 100 penalties of up to $1,000 a
+  step.
+- It doesn't panic.
+
+**What the invoice holds**
+
+- It has the given contract and barge, and one entry for each lot given, in which dry mass plus
+  water is the weighed mass.
 - Each settled figure is the exact average or the umpire's figure, as the tolerance decides, from
   that lot's own certificates. It would be the same if the parties' results were swapped.
-- The invoice has one entry for each lot given, in which dry mass plus water is the weighed mass.
 - The cargo's nickel and impurity grades are weighted by dry mass.
+- Each bonus and each penalty in the contract has one line, with its own analyte, rate and grade.
 - The contained nickel, its value, each bonus and each penalty follow the steps above, correctly
   rounded, and the total is their exact balance. A grade that isn't above a threshold is charged
   nothing for it.
-- It doesn't panic.
+
+**Where the proofs stop**
+
+- They start from a `Contract` and a `Cargo`, and end at the `Invoice` or the failure. They say
+  nothing about what's read from JSON or what's printed.
+- "Listed twice" and "a third laboratory" go by name. That two identical names are the same is
+  proved. Which other spellings count as the same, and which don't, is up to `name_key` in
+  src/cargo.stet, which is only tested. A laboratory that goes by two names isn't caught.
+- They rely on the claims of Stet's own libraries.
+
+## What's checked as the program runs
+
+A contract or a cargo is refused as it's read if it has a figure that's out of range, a blank name,
+or an impurity that's listed twice or called "nickel" or "moisture". The proofs rely on these
+checks. Code that builds such a value itself panics there, before it reaches `Invoice.issue`.
 
 ## What's only tested
 
-- That sound papers get an invoice, and that *every* dispute is listed.
-- Refusing a lot or an impurity that's listed twice, an umpire who isn't a third laboratory, and
-  figures that are out of range. These are checked as the program runs.
-- Reading the JSON, the exit codes, and the invoice's text and labels.
+- The text. Every line of the invoice and of the list of disputes is compared with a plain model, on
+  generated cargoes of up to four lots, under generated contracts with up to three bonuses and three
+  impurities. The columns' layout, and that a name can't forge a line, are checked by examples.
+- The order of the disputes, which is lot by lot.
+- Reading the JSON, the wording of refusals, and the exit codes.
 
-Totals are also compared with two plain models: one on generated cargoes, and one in exact fractions
+Totals are also compared with a model on longer generated cargoes, and with one in exact fractions
 on a cargo of 20,000 lots.
