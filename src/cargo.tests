@@ -58,6 +58,19 @@ test "spacing and invisible characters don't make a new lot or a third laborator
   expect cargo_of([lot]).check() fails Mistake.umpire_not_independent("A", :seller)
 }
 
+test "a typeset hyphen or full-width letters don't make a new lot" {
+  again: Name = each("A\u{2011}1", "\u{ff21}-\u{ff11}", "A-1\u{2800}")
+  expect cargo_of([agreed_lot("A-1", 1000), agreed_lot(again, 1000)])
+    .check() fails Mistake.repeated_lot(again)
+}
+
+test "punctuation or full-width letters don't make a third laboratory" {
+  var lot = agreed_lot("A", 1000)
+  lot.seller.laboratory = "PT Mine Lab"
+  lot.umpire = certificate(each("PT. Mine Lab", "PT MineLab", "\u{ff30}T Mine Lab"), 1.8, 30, 18)
+  expect cargo_of([lot]).check() fails Mistake.umpire_not_independent("A", :seller)
+}
+
 test "names that read differently are different lots" {
   names: List<Name> = ["1 11", "11 1", "111", "1-11", "A", "\u{c4}", "\u{7532}", "\u{4e59}"]
   expect cargo_of(names.map(name => agreed_lot(name, 1000))).check() succeeds
