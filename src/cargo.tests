@@ -1,3 +1,4 @@
+import ./retyped { Strokes, letters_and_digits, plain_name, read_the_same, retyped_name }
 import ./samples { agreed_lot, cargo_of, certificate }
 
 test "each result comes from its own certificate" {
@@ -74,4 +75,37 @@ test "punctuation or full-width letters don't make a third laboratory" {
 test "names that read differently are different lots" {
   names: List<Name> = ["1 11", "11 1", "111", "1-11", "A", "\u{c4}", "\u{7532}", "\u{4e59}"]
   expect cargo_of(names.map(name => agreed_lot(name, 1000))).check() succeeds
+}
+
+fn is_refused(lots: List<Lot>) -> Bool {
+  cargo_of(lots).check() catch _ { return true }
+  false
+}
+
+fn are_one_lot(one: Name, other: Name) -> Bool {
+  is_refused([agreed_lot(one, 1000), agreed_lot(other, 1000)])
+}
+
+test "two lots are one just when their names read the same" (one: Strokes, other: Strokes) {
+  expect are_one_lot(plain_name(one), retyped_name(one))
+  expect are_one_lot(unicode.lower(retyped_name(one)), retyped_name(one))
+  expect are_one_lot(retyped_name(one), retyped_name(other)) == read_the_same(one, other)
+}
+
+fn is_own_umpire(party: Party, own: Name, umpire: Name) -> Bool {
+  var lot = agreed_lot("A", 1000)
+  if party == :seller { lot.seller.laboratory = own } else { lot.buyer.laboratory = own }
+  lot.umpire = certificate(umpire, 1.8, 30, 18)
+  is_refused([lot])
+}
+
+test "an umpire is a party's own laboratory just when their letters and digits match" (
+  party: Party,
+  one: Strokes,
+  other: Strokes,
+) {
+  bare = "X" + letters_and_digits(one).map(sign => sign.plain).join("")
+  expect is_own_umpire(party, unicode.lower(bare), retyped_name(one))
+  expect is_own_umpire(party, retyped_name(one), retyped_name(other))
+    == (letters_and_digits(one) == letters_and_digits(other))
 }
