@@ -38,8 +38,10 @@
 - Both parties have to report nickel, moisture and every impurity in the contract. Other impurities
   on a certificate are ignored.
 - Lot and laboratory names are compared without regard to case, surrounding spaces, the kind or
-  number of spaces between words, or invisible characters. Impurity names have to match exactly,
-  since Co isn't CO.
+  number of spaces between words, invisible characters, the kind of dash or quote, or forms such as
+  full-width letters and subscripts. Laboratories' names are also compared without any spaces,
+  punctuation or symbols, so "PT. Mine Lab" is "PT MineLab".
+- Impurity names have to match exactly, since Co isn't CO.
 - A contract can't list an impurity called "nickel" or "moisture", since two results on the invoice
   would then have the same label.
 - A mistake in a lot's papers is reported before any dispute. There's no provisional invoice.

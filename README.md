@@ -83,8 +83,8 @@ For every contract and cargo given to `Invoice.issue`:
 - They start from a `Contract` and a `Cargo`, and end at the `Invoice` or the failure. They say
   nothing about what's read from JSON or what's printed.
 - "Listed twice" and "a third laboratory" go by name. That two identical names are the same is
-  proved. Which other spellings count as the same, and which don't, is up to `name_key` in
-  src/cargo.stet, which is only tested. A laboratory that goes by two names isn't caught.
+  proved. Which other spellings count as the same, and which don't, is up to src/names.stet,
+  which is only tested. A laboratory that goes by two names isn't caught.
 - They rely on the claims of Stet's own libraries.
 
 ## What's checked as the program runs

@@ -1,8 +1,8 @@
 // A barge's lots, with their weights and the laboratories' certificates.
 import json { Json }
-import unicode
 import ./assay { Results }
 import ./contract { Analyte, Contract }
+import ./names { laboratory_key, name_key }
 import ./units { Kilograms, Name, Percent }
 
 pub data Cargo { barge: Name, lots: List<Lot> }
@@ -98,7 +98,7 @@ pub spec fn Lot.certificate_of(self, party: Party) -> Certificate {
 
 pub spec fn Lot.is_umpired_by(self, party: Party) -> Bool {
   @umpire is some(umpire)
-    and name_key(umpire.laboratory) == name_key(@certificate_of(party).laboratory)
+    and laboratory_key(umpire.laboratory) == laboratory_key(@certificate_of(party).laboratory)
 }
 
 // There are lots, each is listed once, and each umpire is a third laboratory.
@@ -151,16 +151,5 @@ fn Lot.check_umpire(self) {
 }
 
 fn is_same_laboratory(one: Certificate, other: Certificate) -> Bool {
-  name_key(one.laboratory) == name_key(other.laboratory)
-}
-
-// Two names have the same key if they differ only in case, spacing or invisible characters, which
-// text that's pasted from a PDF or a spreadsheet often brings along.
-fn name_key(name: Str) -> Text {
-  var visible = ""
-  for c in name.chars {
-    if not unicode.is_default_ignorable(c) { visible.push_char(c) }
-  }
-
-  unicode.name_key(unicode.words(visible).join(" "))
+  laboratory_key(one.laboratory) == laboratory_key(other.laboratory)
 }

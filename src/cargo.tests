@@ -1,3 +1,4 @@
+import unicode
 import ./retyped { Strokes, letters_and_digits, plain_name, read_the_same, retyped_name }
 import ./samples { agreed_lot, cargo_of, certificate }
 

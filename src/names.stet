@@ -1,0 +1,45 @@
+// Says which names read the same. Text that's pasted from a PDF or a spreadsheet, or typed on a
+// Chinese keyboard, often differs from its plain spelling in ways that a reader doesn't notice.
+import unicode
+
+// The name without its invisible characters, with one space between words, and with the ordinary
+// forms of its letters, digits, dashes and quotes.
+pub fn plain_spelling(name: Str) -> Text {
+  var shown = ""
+  for c in name.chars {
+    if is_gap(c) { shown.push(' ') } else if is_visible(c) { shown.push_char(c) }
+  }
+
+  var plain = ""
+  for c in unicode.nfkc(shown).chars { plain.push_char(plain_punctuation(c)) }
+  unicode.words(plain).join(" ")
+}
+
+// Two names have the same key if their plain spellings differ only in case.
+pub fn name_key(name: Str) -> Text { unicode.name_key(plain_spelling(name)) }
+
+// "PT. Mine Lab" and "PT MineLab" are one firm, though lots "1-11" and "11-1" aren't one lot.
+pub fn laboratory_key(name: Str) -> Text {
+  var key = ""
+  for c in name_key(name).chars {
+    if c != ' ' and not unicode.is_punctuation_or_symbol(c) { key.push_char(c) }
+  }
+
+  key
+}
+
+// The blank braille cell and the Hangul fillers aren't spaces to Unicode, but they print as spaces.
+fn is_gap(c: Char) -> Bool { c.is_space() or c is '\u{2800}' | '\u{3164}' | '\u{ffa0}' }
+
+fn is_visible(c: Char) -> Bool {
+  not is_gap(c) and not unicode.is_default_ignorable(c) and not c.is_unsafe_to_print()
+}
+
+fn plain_punctuation(c: Char) -> Char {
+  match c {
+    '\u{2010}'..='\u{2015}' | '\u{2212}' => '-'
+    '\u{2018}' | '\u{2019}' => '\''
+    '\u{201c}' | '\u{201d}' => '"'
+    else => c
+  }
+}
