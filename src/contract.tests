@@ -19,6 +19,13 @@ test "an impurity can't pass for nickel or moisture" {
   }
 }
 
+test "a stray space or mark doesn't make a new impurity" {
+  start = `"impurities":[`
+  terms = `"tolerance":1,"penalty":{"above":1,"step":1,"usd_per_dry_tonne":1}},`
+  name = each("Fe ", "Fe\u{200e}", "nickel ", "Moisture")
+  expect read_changed(start, start + `{"name":"` + name + `",` + terms) fails json.Error { .. }
+}
+
 test "terms that make no sense are refused as they're read" {
   expect read_changed(`"step":0.1000`, `"step":0`) fails json.Error {
     path: "nickel.bonuses[0].step",

@@ -68,6 +68,13 @@ test "a mistake in the papers is refused" with scenarios {
   })
 }
 
+test "a certificate with two figures for one impurity is refused" with scenarios {
+  with_tool(() => {
+    expect run_changed(`"Fe": 18.90`, `"Fe": 18.90, "Fe ": 40`)
+      == refusal(`cargo: "lots[0].buyer.impurities": an impurity is listed twice`)
+  })
+}
+
 test "a cargo with no lots is refused" with scenarios {
   with_tool(() => {
     write_file("cargo", `{"barge": "BG 1", "lots": []}`)
