@@ -110,3 +110,20 @@ test "an umpire is a party's own laboratory just when their letters and digits m
   expect is_own_umpire(party, retyped_name(one), retyped_name(other))
     == (letters_and_digits(one) == letters_and_digits(other))
 }
+
+// Whether a cargo can be read, if its certificates have a figure under each of these names.
+fn can_report(names: [Text]) -> Bool {
+  figures = names.map(name => "{json.encode(name)}: 1").join(",")
+  source = json.encode(cargo_of([agreed_lot("A", 1000)])).replace(`"Fe":18.0000`, figures)
+  _ = json.decode_strict<Cargo>(source) catch _ { return false }
+  true
+}
+
+test "a certificate can report two impurities just when their names read differently" (
+  one: Strokes,
+  other: Strokes,
+) {
+  expect not can_report([plain_name(one), "P", retyped_name(one)])
+  expect can_report([retyped_name(one), retyped_name(other)]) != read_the_same(one, other)
+  expect can_report([retyped_name(one), unicode.lower(retyped_name(one))])
+}
