@@ -41,9 +41,11 @@
   number of spaces between words, invisible characters, the kind of dash or quote, or forms such as
   full-width letters and subscripts. Laboratories' names are also compared without any spaces,
   punctuation or symbols, so "PT. Mine Lab" is "PT MineLab".
-- Impurity names have to match exactly, since Co isn't CO.
-- A contract can't list an impurity called "nickel" or "moisture", since two results on the invoice
-  would then have the same label.
+- A certificate has to spell an impurity exactly as the contract does. Neither may have two
+  impurities whose names read the same. Those are compared as lots' names are, except that case
+  counts, since Co isn't CO.
+- A contract can't list an impurity whose name reads as "nickel" or "moisture", in any case, since
+  two results on the invoice would then have the same label.
 - A mistake in a lot's papers is reported before any dispute. There's no provisional invoice.
 - A cargo with no lots, or no dry ore, is refused. So is one whose total weight in kilograms, or any
   amount in cents, doesn't fit in a signed 64-bit number.

@@ -2,7 +2,7 @@
 import json { Json }
 import ./assay { Results }
 import ./contract { Analyte, Contract }
-import ./names { laboratory_key, name_key }
+import ./names { are_distinct_impurities, laboratory_key, name_key }
 import ./units { Kilograms, Name, Percent }
 
 pub data Cargo { barge: Name, lots: List<Lot> }
@@ -22,8 +22,12 @@ pub data Certificate {
   number: Name,
   nickel: Percent? = none,
   moisture: Percent? = none,
-  impurities: Map<Text, Percent> = Map(),
+  impurities: ImpurityResults = Map(),
 }
+
+// With two figures for one impurity, there's no telling which the laboratory meant.
+pub type ImpurityResults = Map<Text, Percent>
+  where it.is_empty() or are_distinct_impurities(it.keys()), "an impurity is listed twice"
 
 pub Cargo is Json
 

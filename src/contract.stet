@@ -1,5 +1,6 @@
 // The terms that the buyer and the seller have agreed.
 import json { Json }
+import ./names { are_distinct_impurities, name_key }
 import ./units { Amount, Name, Percent }
 
 // Something that the laboratories test for.
@@ -22,7 +23,7 @@ pub data Contract {
   nickel: NickelTerms,
   moisture: MoistureTerms,
   impurities: List<ImpurityTerms> = [],
-} where are_distinct(impurities), "an impurity is listed twice"
+} where are_distinct_impurities(impurities.map(terms => terms.name)), "an impurity is listed twice"
 
 pub data NickelTerms {
   tolerance: Percent,
@@ -35,7 +36,7 @@ pub data MoistureTerms { tolerance: Percent }
 pub data ImpurityTerms { name: ImpurityName, tolerance: Percent, penalty: Rate }
 
 // The invoice labels each result by its name alone, so an impurity can't take the other two labels.
-pub type ImpurityName = Name where it != "nickel" and it != "moisture", "isn't an impurity"
+pub type ImpurityName = Name where name_key(it) is not "nickel" | "moisture", "isn't an impurity"
 
 // So many dollars on each dry tonne, for each step by which the cargo's grade is above a threshold.
 // A part of a step counts pro rata.
@@ -61,8 +62,4 @@ pub spec fn Contract.allows_gap(self, analyte: Analyte, tolerance: Percent) -> B
       terms.name == name and terms.tolerance == tolerance
     }
   }
-}
-
-fn are_distinct(impurities: [ImpurityTerms]) -> Bool {
-  impurities.all(one => impurities.count(other => other.name == one.name) == 1)
 }

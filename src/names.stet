@@ -4,7 +4,7 @@ import unicode
 
 // The name without its invisible characters, with one space between words, and with the ordinary
 // forms of its letters, digits, dashes and quotes.
-pub fn plain_spelling(name: Str) -> Text {
+fn plain_spelling(name: Str) -> Text {
   var shown = ""
   for c in name.chars {
     if is_gap(c) { shown.push(' ') } else if is_visible(c) { shown.push_char(c) }
@@ -26,6 +26,24 @@ pub fn laboratory_key(name: Str) -> Text {
   }
 
   key
+}
+
+// Case counts here, since Co isn't CO.
+pub fn are_distinct_impurities(names: [Text]) -> Bool {
+  claim result == names.all_distinct(name => plain_spelling(name))
+
+  var seen = Set<Text>()
+  for at, name in names {
+    invariant every key: Text {
+      seen.has(key) == any i in 0..at { plain_spelling(names[i]) == key }
+    }
+
+    invariant names[..at].all_distinct(done => plain_spelling(done))
+
+    if not seen.add(plain_spelling(name)) { return false }
+  }
+
+  true
 }
 
 // The blank braille cell and the Hangul fillers aren't spaces to Unicode, but they print as spaces.
