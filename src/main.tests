@@ -75,6 +75,13 @@ test "a certificate with two figures for one impurity is refused" with scenarios
   })
 }
 
+test "an umpire whose name shows nothing is refused" with scenarios {
+  with_tool(() => {
+    expect run_changed("Jakarta Referee Lab", "\u{200e}")
+      == refusal(`cargo: "lots[1].umpire.laboratory": can't be blank`)
+  })
+}
+
 test "a cargo with no lots is refused" with scenarios {
   with_tool(() => {
     write_file("cargo", `{"barge": "BG 1", "lots": []}`)
