@@ -41,6 +41,8 @@
   number of spaces between words, invisible characters, the kind of dash or quote, or forms such as
   full-width letters and subscripts. Laboratories' names are also compared without any spaces,
   punctuation or symbols, so "PT. Mine Lab" is "PT MineLab".
+- A name or a certificate's number is blank, and is refused, if it has only spaces and invisible
+  characters.
 - A certificate has to spell an impurity exactly as the contract does. Neither may have two
   impurities whose names read the same. Those are compared as lots' names are, except that case
   counts, since Co isn't CO.

@@ -46,6 +46,8 @@ pub fn are_distinct_impurities(names: [Text]) -> Bool {
   true
 }
 
+pub fn shows_something(name: Str) -> Bool { name.chars.any(is_visible) }
+
 // The blank braille cell and the Hangul fillers aren't spaces to Unicode, but they print as spaces.
 fn is_gap(c: Char) -> Bool { c.is_space() or c is '\u{2800}' | '\u{3164}' | '\u{ffa0}' }
 
