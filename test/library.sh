@@ -9,3 +9,47 @@ cd "$work"
 stet new caller tool empty > /dev/null
 cd caller
 stet add "$library" mine/nickel_invoice
+
+cat > src/main.stet <<'STET'
+import json
+import mine/nickel_invoice {
+  AwaitingUmpire, Cargo, Certificate, Contract, Invoice, Lot, Mistake, TooLarge, disputes_text,
+  invoice_text,
+}
+
+const terms: Str = embed "contract.json"
+
+fn outcome(lots: List<Lot>) -> Text {
+  contract = Contract { ..json.decode_strict<Contract>(terms), impurities: [] }
+  invoice = Invoice.issue(contract, Cargo { barge: "B", lots }) catch e {
+    return match e {
+      AwaitingUmpire { disputes } => disputes_text(disputes).lines()[0]
+      Mistake(mistake) => mistake.text()
+      TooLarge(problem) => problem.text()
+    }
+  }
+
+  "{invoice_text(invoice).lines()[0]} {invoice.lots[0].mass.dry_kg} {invoice.pricing.total}"
+}
+
+fn main() {
+  seller = Certificate { laboratory: "Mine Lab", number: "1", nickel: 1.8, moisture: 30 }
+  buyer = Certificate { ..seller, laboratory: "Smelter Lab" }
+  lot = Lot { name: "A", wet_kg: 1_000_000, seller, buyer }
+  Console.print(outcome([lot]))
+  Console.print(outcome([Lot { ..lot, buyer: Certificate { ..buyer, nickel: 1.7 } }]))
+  Console.print(outcome([lot, lot]))
+  Console.print(outcome([lot, Lot { ..lot, name: "B", wet_kg: Int.max_value() }]))
+}
+STET
+cp "$library/examples/contract.json" src/
+stet build --dev src/main.stet -o caller
+
+# 700 dry t at 1.8% hold 12.6 t of nickel, and the buyer pays 19% of $16,250 for each.
+./caller > out
+diff - out <<'TEXT'
+FINAL INVOICE 700000 38902.50
+NO FINAL INVOICE: these results need an umpire
+lot A is listed twice
+a weight or an amount is too large to work out
+TEXT
