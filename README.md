@@ -3,9 +3,9 @@
 A library that settles the seller's and the buyer's laboratory results for a barge of nickel ore,
 and prices its dry weight. It comes with a small command.
 
-    stet build
-    tmp/main examples/contract.json examples/disputed.json   # lists what needs an umpire
-    tmp/main examples/contract.json examples/settled.json    # prints the final invoice
+    stet build src/nickel-invoice/main.stet -o tmp/nickel-invoice
+    tmp/nickel-invoice examples/contract.json examples/disputed.json   # lists what needs an umpire
+    tmp/nickel-invoice examples/contract.json examples/settled.json    # prints the final invoice
 
 The second run prints [examples/invoice.txt](examples/invoice.txt). The command exits with 0 for an
 invoice, 1 if an umpire is needed, 2 for bad input and 3 if its output was lost.
@@ -28,14 +28,11 @@ The files in examples/ show every field. [NOTES.md](NOTES.md) has the finer rule
 ## Using the library
 
 `Invoice.issue` takes a `Contract` and a `Cargo`, which you can build in code or read from JSON. It
-returns an `Invoice`, or fails with `AwaitingUmpire`, a `Mistake` in the papers, or `TooLarge`. From
-a module in src/:
+returns an `Invoice`, or fails with `AwaitingUmpire`, a `Mistake` in the papers, or `TooLarge`. Add
+it to your project with `stet add DIR mine/nickel_invoice`, where DIR is this folder, and then:
 
 ```stet
-import ./cargo { Cargo }
-import ./contract { Contract }
-import ./invoice { Invoice }
-import ./settlement { AwaitingUmpire }
+import mine/nickel_invoice { AwaitingUmpire, Cargo, Contract, Invoice }
 
 pub fn summary(contract: Contract, cargo: Cargo) -> Text {
   invoice = Invoice.issue(contract, cargo) catch AwaitingUmpire { disputes } {
@@ -46,8 +43,8 @@ pub fn summary(contract: Contract, cargo: Cargo) -> Text {
 }
 ```
 
-An `Invoice` holds each lot's certificates, results and settled figures. `report.invoice_text`
-writes it out.
+An `Invoice` holds each lot's certificates, results and settled figures. `invoice_text` writes it
+out, and `disputes_text` writes the disputes. nickel_invoice.stet lists all that you can use.
 
 ## What's proved
 

@@ -28,7 +28,7 @@ pub spec fn is_blend_of(blend: Blend, lots: [SettledLot], impurity_count: Int) -
     }
 }
 
-pub fn Blend.of(lots: [SettledLot], impurity_count: Size) -> Blend {
+internal fn Blend.of(lots: [SettledLot], impurity_count: Size) -> Blend {
   proved require every lot in lots { lot.impurities.size == impurity_count }
   claim if succeeds { is_blend_of(result, lots, impurity_count) }
   claim (fails TooLarge(_)) == not fits(lots.sum(lot => lot.mass.wet_kg))

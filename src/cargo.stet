@@ -54,7 +54,7 @@ pub Mistake is Shown {
   }
 }
 
-pub fn Certificate.reported(self, analyte: Analyte) -> Percent? {
+internal fn Certificate.reported(self, analyte: Analyte) -> Percent? {
   // The settlement claims read certificates through this function, so a slip here would fool them.
   claim if analyte == :nickel { result == @nickel }
   claim if analyte == :moisture { result == @moisture }
@@ -67,19 +67,19 @@ pub fn Certificate.reported(self, analyte: Analyte) -> Percent? {
   }
 }
 
-pub spec fn Lot.has_both_results(self, analyte: Analyte) -> Bool {
+internal spec fn Lot.has_both_results(self, analyte: Analyte) -> Bool {
   @seller.reported(analyte) is not none and @buyer.reported(analyte) is not none
 }
 
 // Both parties report everything that the contract calls for.
-pub spec fn Lot.is_complete(self, contract: Contract) -> Bool {
+internal spec fn Lot.is_complete(self, contract: Contract) -> Bool {
   @has_both_results(:nickel)
     and @has_both_results(:moisture)
     and every terms in contract.impurities { @has_both_results(:impurity(terms.name)) }
 }
 
 // Whether this mistake names a result that the contract calls for and this lot lacks.
-pub spec fn Lot.is_incomplete_by(self, mistake: Mistake, contract: Contract) -> Bool {
+internal spec fn Lot.is_incomplete_by(self, mistake: Mistake, contract: Contract) -> Bool {
   mistake is :missing_result(name, party, analyte)
     and name == @name
     and contract.calls_for(analyte)
@@ -87,33 +87,33 @@ pub spec fn Lot.is_incomplete_by(self, mistake: Mistake, contract: Contract) -> 
 }
 
 // Collects one analyte's results from the lot's certificates.
-pub fn Lot.results(self, analyte: Analyte) -> Results {
+internal fn Lot.results(self, analyte: Analyte) -> Results {
   seller = @seller.reported(analyte) else fail Mistake.missing_result(@name, :seller, analyte)
   buyer = @buyer.reported(analyte) else fail Mistake.missing_result(@name, :buyer, analyte)
   Results { seller, buyer, umpire: @umpire?.reported(analyte) }
 }
 
-pub spec fn Lot.certificate_of(self, party: Party) -> Certificate {
+internal spec fn Lot.certificate_of(self, party: Party) -> Certificate {
   match party {
     :seller => @seller
     :buyer => @buyer
   }
 }
 
-pub spec fn Lot.is_umpired_by(self, party: Party) -> Bool {
+internal spec fn Lot.is_umpired_by(self, party: Party) -> Bool {
   @umpire is some(umpire)
     and laboratory_key(umpire.laboratory) == laboratory_key(@certificate_of(party).laboratory)
 }
 
 // There are lots, each is listed once, and each umpire is a third laboratory.
-pub spec fn Cargo.is_in_order(self) -> Bool {
+internal spec fn Cargo.is_in_order(self) -> Bool {
   not @lots.is_empty() and @lots.all_distinct(lot => name_key(lot.name)) and every lot in @lots {
     not lot.is_umpired_by(:seller) and not lot.is_umpired_by(:buyer)
   }
 }
 
 // Whether this mistake is there, and is one of those that `check` looks for.
-pub spec fn Cargo.is_out_of_order_by(self, mistake: Mistake) -> Bool {
+internal spec fn Cargo.is_out_of_order_by(self, mistake: Mistake) -> Bool {
   match mistake {
     :no_lots => @lots.is_empty()
     :repeated_lot(name) => any at, lot in @lots {
@@ -126,7 +126,7 @@ pub spec fn Cargo.is_out_of_order_by(self, mistake: Mistake) -> Bool {
   }
 }
 
-pub fn Cargo.check(self) {
+internal fn Cargo.check(self) {
   claim succeeds == @is_in_order()
   claim if fails Mistake(mistake) { @is_out_of_order_by(mistake) }
 

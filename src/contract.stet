@@ -46,7 +46,7 @@ pub type Step = Percent where it > 0
 
 pub Contract is Json
 
-pub spec fn Contract.calls_for(self, analyte: Analyte) -> Bool {
+internal spec fn Contract.calls_for(self, analyte: Analyte) -> Bool {
   match analyte {
     :nickel | :moisture => true
     :impurity(name) => any terms in @impurities { terms.name == name }
@@ -54,7 +54,7 @@ pub spec fn Contract.calls_for(self, analyte: Analyte) -> Bool {
 }
 
 // Whether the contract calls for this result, and gives it this tolerance.
-pub spec fn Contract.allows_gap(self, analyte: Analyte, tolerance: Percent) -> Bool {
+internal spec fn Contract.allows_gap(self, analyte: Analyte, tolerance: Percent) -> Bool {
   match analyte {
     :nickel => tolerance == @nickel.tolerance
     :moisture => tolerance == @moisture.tolerance

@@ -44,8 +44,8 @@ spec fn is_too_large(contract: Contract, cargo: Cargo) -> Bool {
   }
 }
 
-// Fails with a Mistake in the cargo's papers, with AwaitingUmpire, or with TooLarge.
-pub fn Invoice.issue(contract: Contract, cargo: Cargo) -> Invoice {
+pub fn Invoice.issue(contract: Contract, cargo: Cargo) -> Invoice
+    fails Mistake | AwaitingUmpire | TooLarge {
   // A cargo that's ready gets an invoice unless it's too large, which no real one is.
   claim if is_ready(contract, cargo) { succeeds or fails TooLarge(_) }
   claim if succeeds { is_ready(contract, cargo) }

@@ -10,7 +10,7 @@ pub type Mass {
   claim @dry_kg + @water_kg == @wet_kg
 
 // Moisture is a percentage of the wet mass.
-pub fn Mass.split(wet_kg: Kilograms, moisture: Grade) -> Mass {
+internal fn Mass.split(wet_kg: Kilograms, moisture: Grade) -> Mass {
   claim result.wet_kg == wet_kg
   claim is_rounded(result.dry_kg, wet_kg * (10_000_000 - moisture.units), 10_000_000)
 
@@ -19,9 +19,9 @@ pub fn Mass.split(wet_kg: Kilograms, moisture: Grade) -> Mass {
   Mass { wet_kg, dry_kg, water_kg: wet_kg - dry_kg }
 }
 
-pub fn Mass.zero() -> Mass { Mass { wet_kg: 0, dry_kg: 0, water_kg: 0 } }
+internal fn Mass.zero() -> Mass { Mass { wet_kg: 0, dry_kg: 0, water_kg: 0 } }
 
-pub fn Mass.plus(self, other: Mass) -> Mass {
+internal fn Mass.plus(self, other: Mass) -> Mass {
   wet_kg = @wet_kg.checked_add(other.wet_kg) else fail TooLarge {}
   Mass { wet_kg, dry_kg: @dry_kg + other.dry_kg, water_kg: @water_kg + other.water_kg }
 }

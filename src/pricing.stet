@@ -94,7 +94,7 @@ pub spec fn amounts_fit(blend: Blend, contract: Contract) -> Bool {
     and fits(metal + bonuses.sum() - penalties.sum())
 }
 
-pub fn Pricing.of(blend: Blend, contract: Contract) -> Pricing {
+internal fn Pricing.of(blend: Blend, contract: Contract) -> Pricing {
   require blend.impurities.size == contract.impurities.size
   claim succeeds == amounts_fit(blend, contract)
   claim if succeeds { is_pricing_of(result, blend, contract) }

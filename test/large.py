@@ -4,6 +4,7 @@ import json
 import os
 import random
 import subprocess
+import tempfile
 from decimal import Decimal
 from fractions import Fraction
 from math import floor
@@ -85,9 +86,11 @@ amounts = [rounded(metal * nickel["usd_per_tonne"] * nickel["payable"] / 100, 2)
 amounts += [adjustment(rate, grades["nickel"], total_dry) for rate in nickel["bonuses"]]
 amounts += [-adjustment(i["penalty"], grades[i["name"]], total_dry) for i in contract["impurities"]]
 
-Path("cargo.json").write_text(json.dumps({"barge": "Large", "lots": lots}))
-command = [os.environ["PROGRAM"], CONTRACT, "cargo.json"]
-lines = subprocess.run(command, check=True, capture_output=True, text=True).stdout.splitlines()
+with tempfile.TemporaryDirectory() as work:
+    cargo = Path(work) / "cargo.json"
+    cargo.write_text(json.dumps({"barge": "Large", "lots": lots}))
+    command = [os.environ["PROGRAM"], CONTRACT, cargo]
+    lines = subprocess.run(command, check=True, capture_output=True, text=True).stdout.splitlines()
 
 assert [line for line in lines if line.startswith("Lot ")] == expected_masses
 assert f"Cargo: {masses(total_wet, total_dry)}" in lines

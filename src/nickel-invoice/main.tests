@@ -1,9 +1,9 @@
 // These tests run the real main on a simulated machine.
 import server/scenarios { CommandResult, run_command, start_command, write_file }
 
-const example_contract: Str = embed "../examples/contract.json"
-const example_disputed: Str = embed "../examples/disputed.json"
-const example_settled: Str = embed "../examples/settled.json"
+const example_contract: Str = embed "../../examples/contract.json"
+const example_disputed: Str = embed "../../examples/disputed.json"
+const example_settled: Str = embed "../../examples/settled.json"
 
 fn with_tool(scene: fn()) {
   scenarios.run(
@@ -112,5 +112,5 @@ test "a damaged cargo is invoiced or refused, and never panics" (position: u16, 
   if new_byte is some(byte) { damaged[index] = byte } else { damaged.truncate(index) }
   terms = json.decode_strict<Contract>(example_contract)
   issued = Invoice.issue(terms, json.decode_strict<Cargo>(damaged)) catch _ { return }
-  expect report.invoice_text(issued).starts_with("FINAL INVOICE\n")
+  expect invoice_text(issued).starts_with("FINAL INVOICE\n")
 }

@@ -5,12 +5,9 @@ import cli
 import io
 import json { Json }
 import system
-import ./cargo { Cargo }
-import ./contract { Contract }
-import ./invoice { Invoice }
-import ./report
-import ./settlement { AwaitingUmpire }
-import ./units
+import nickel_invoice {
+  AwaitingUmpire, Cargo, Contract, Invoice, Mistake, TooLarge, disputes_text, invoice_text,
+}
 
 must only panic explicitly
 
@@ -55,12 +52,12 @@ fn main() -> u8 {
   options = cli.read<Options>("nickel-invoice") catch e { return cli.report(e) }
   issued = issue_from_files(options) catch e {
     return match e {
-      AwaitingUmpire { disputes } => print(exit_awaiting_umpire, report.disputes_text(disputes))
+      AwaitingUmpire { disputes } => print(exit_awaiting_umpire, disputes_text(disputes))
       BadFile { message } => complain(exit_bad_input, message)
-      cargo.Mistake(mistake) => complain(exit_bad_input, mistake.text())
-      units.TooLarge(problem) => complain(exit_bad_input, problem.text())
+      Mistake(mistake) => complain(exit_bad_input, mistake.text())
+      TooLarge(problem) => complain(exit_bad_input, problem.text())
     }
   }
 
-  print(exit_invoiced, report.invoice_text(issued))
+  print(exit_invoiced, invoice_text(issued))
 }

@@ -1,0 +1,61 @@
+// Settles a barge of nickel ore's laboratory results, and prices it. Start at `Invoice.issue`.
+pub module
+
+import ./src/assay
+import ./src/blend
+import ./src/cargo
+import ./src/contract
+import ./src/invoice
+import ./src/mass
+import ./src/pricing
+import ./src/report
+import ./src/settlement
+import ./src/units
+
+pub type FivePlaces = units.FivePlaces
+
+pub type FourPlaces = units.FourPlaces
+
+// What goes in.
+pub type Contract = contract.Contract
+pub type NickelTerms = contract.NickelTerms
+pub type MoistureTerms = contract.MoistureTerms
+pub type ImpurityTerms = contract.ImpurityTerms
+pub type Rate = contract.Rate
+pub type Cargo = cargo.Cargo
+pub type Lot = cargo.Lot
+pub type Certificate = cargo.Certificate
+
+// What comes out.
+pub type Invoice = invoice.Invoice
+pub type SettledLot = settlement.SettledLot
+pub type Settled = assay.Settled
+pub type Results = assay.Results
+pub type Basis = assay.Basis
+pub type Mass = mass.Mass
+pub type Blend = blend.Blend
+pub type Pricing = pricing.Pricing
+pub type Adjustment = pricing.Adjustment
+pub type Analyte = contract.Analyte
+
+// Why there may be no invoice.
+pub type AwaitingUmpire = settlement.AwaitingUmpire
+pub type Dispute = settlement.Dispute
+pub type Mistake = cargo.Mistake
+pub type Party = cargo.Party
+pub type TooLarge = units.TooLarge
+
+// What names and figures are written in.
+pub type Name = units.Name
+pub type ImpurityResults = cargo.ImpurityResults
+pub type ImpurityName = contract.ImpurityName
+pub type Percent = units.Percent
+pub type Step = contract.Step
+pub type Grade = units.Grade
+pub type Kilograms = units.Kilograms
+pub type Usd = units.Usd
+pub type Amount = units.Amount
+
+pub fn invoice_text(issued: Invoice) -> Text { report.invoice_text(issued) }
+
+pub fn disputes_text(disputes: [Dispute]) -> Text { report.disputes_text(disputes) }
