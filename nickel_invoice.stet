@@ -12,10 +12,6 @@ import ./src/report
 import ./src/settlement
 import ./src/units
 
-pub type FivePlaces = units.FivePlaces
-
-pub type FourPlaces = units.FourPlaces
-
 // What goes in.
 pub type Contract = contract.Contract
 pub type NickelTerms = contract.NickelTerms
@@ -49,6 +45,8 @@ pub type TooLarge = units.TooLarge
 pub type Name = units.Name
 pub type ImpurityResults = cargo.ImpurityResults
 pub type ImpurityName = contract.ImpurityName
+pub type FourPlaces = units.FourPlaces
+pub type FivePlaces = units.FivePlaces
 pub type Percent = units.Percent
 pub type Step = contract.Step
 pub type Grade = units.Grade

@@ -25,7 +25,8 @@ pub data Certificate {
   impurities: ImpurityResults = Map(),
 }
 
-// With two figures for one impurity, there's no telling which the laboratory meant.
+// With two figures for one impurity, there's no telling which the laboratory meant. The empty
+// case is spelled out so that a certificate's default can be proved to pass.
 pub type ImpurityResults = Map<Text, Percent>
   where it.is_empty() or are_distinct_impurities(it.keys()), "an impurity is listed twice"
 
