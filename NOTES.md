@@ -11,6 +11,17 @@
    cargo's grade and not by each lot's, so a clean lot can make up for a dirty one.
 3. **What if the penalties exceed the cargo's value?** The total is then negative, and the invoice
    says that the seller owes it. A real contract would probably let the buyer reject the cargo.
+4. **Should the contract name the laboratories that may umpire?** Here any name will do that isn't
+   that lot's seller's or buyer's. So "PT Kendari Assay" can umpire for "Kendari Assay", and so can
+   that name with a Cyrillic "а", or a laboratory that the seller used for another lot. Comparing
+   names can't stop a deliberate disguise. An agreed list would.
+5. **May one certificate be used twice?** Here it may. If the seller's is also entered as the
+   buyer's, the two agree, and a real dispute is never seen. A lot that's copied under a new name,
+   even "01" for "1" or a Cyrillic "А" for "A", is billed again. Refusing a repeated laboratory and
+   number would catch both, but would also refuse a joint surveyor, or one certificate for several
+   lots.
+6. **Should impossible results be refused?** Each is only held to 0 to 100%. If both parties report
+   99% nickel and 18% iron, that's priced. The contract could give a range for each result.
 
 ## Rules that must always hold
 

@@ -8,7 +8,8 @@ and prices its dry weight. It comes with a small command.
     tmp/nickel-invoice examples/contract.json examples/settled.json    # prints the final invoice
 
 The second run prints [examples/invoice.txt](examples/invoice.txt). The command exits with 0 for an
-invoice, 1 if an umpire is needed, 2 for bad input and 3 if its output was lost.
+invoice, 1 if an umpire is needed, 2 for bad input and 3 if the invoice or the list of disputes
+couldn't be written.
 
 ## How a cargo is priced
 
@@ -81,20 +82,25 @@ For every contract and cargo given to `Invoice.issue`:
   nothing about what's read from JSON or what's printed.
 - "Listed twice" and "a third laboratory" go by name. That two identical names are the same is
   proved. Which other spellings count as the same, and which don't, is up to src/names.stet,
-  which is only tested. A laboratory that goes by two names isn't caught.
+  which is only tested. A laboratory that goes by two names isn't caught, nor is a look-alike
+  letter from another alphabet, or a lot that's copied under a new name.
 - They rely on the claims of Stet's own libraries.
 
 ## What's checked as the program runs
 
 A contract or a cargo is refused as it's read if it has a figure that's out of range, a blank name,
-or an impurity that's listed twice or called "nickel" or "moisture". The proofs rely on these
-checks. Code that builds such a value itself panics there, before it reaches `Invoice.issue`.
+an impurity that's listed twice in the contract or on a certificate, or a penalty for one that's
+called "nickel" or "moisture". The proofs rely on these checks. Code that builds such a value itself
+panics there, before it reaches `Invoice.issue`.
 
 ## What's only tested
 
 - The text. Every line of the invoice and of the list of disputes is compared with a plain model, on
   generated cargoes of up to four lots, under generated contracts with up to three bonuses and three
   impurities. The columns' layout, and that a name can't forge a line, are checked by examples.
+- Which names read the same, and which are blank. Generated names are typed again with other spaces,
+  dashes, quotes, letter forms and invisible characters.
+- That another project can add the library, and handle each of its results.
 - The order of the disputes, which is lot by lot.
 - Reading the JSON, the wording of refusals, and the exit codes.
 
