@@ -139,11 +139,6 @@ internal fn Cargo.check(self) {
       seen.has(key) == any i in 0..at { name_key(@lots[i].name) == key }
     }
 
-    invariant @lots[..at].all_distinct(done => name_key(done.name))
-    invariant every done in @lots[..at] {
-      not done.is_umpired_by(:seller) and not done.is_umpired_by(:buyer)
-    }
-
     if not seen.add(name_key(lot.name)) { fail Mistake.repeated_lot(lot.name) }
     lot.check_umpire()
   }

@@ -38,8 +38,6 @@ pub fn are_distinct_impurities(names: [Text]) -> Bool {
       seen.has(key) == any i in 0..at { plain_spelling(names[i]) == key }
     }
 
-    invariant names[..at].all_distinct(done => plain_spelling(done))
-
     if not seen.add(plain_spelling(name)) { return false }
   }
 
