@@ -2,26 +2,15 @@
 
 ## Open questions about the spec
 
-1. **Is the umpire's figure final?** The spec says that a wider gap calls for "a third laboratory's
-   figure", so that figure is used as it stands, even if it's outside both parties' results. Some
-   contracts use the middle result of the three, or average the umpire's with the closer party's.
-2. **How are the price, the bonuses and the penalties shaped?** The spec gives no formula. Here the
-   buyer pays a share of the metal price for the contained nickel. A bonus or a penalty is so many
-   dollars per dry tonne for each step above a threshold, with fractions pro rata. It goes by the
-   cargo's grade and not by each lot's, so a clean lot can make up for a dirty one.
-3. **What if the penalties exceed the cargo's value?** The total is then negative, and the invoice
-   says that the seller owes it. A real contract would probably let the buyer reject the cargo.
-4. **Should the contract name the laboratories that may umpire?** Here any name will do that isn't
+1. **Should the contract name the laboratories that may umpire?** Here any name will do that isn't
    that lot's seller's or buyer's. So "PT Kendari Assay" can umpire for "Kendari Assay", and so can
    that name with a Cyrillic "а", or a laboratory that the seller used for another lot. Comparing
    names can't stop a deliberate disguise. An agreed list would.
-5. **May one certificate be used twice?** Here it may. If the seller's is also entered as the
+2. **May one certificate be used twice?** Here it may. If the seller's is also entered as the
    buyer's, the two agree, and a real dispute is never seen. A lot that's copied under a new name,
    even "01" for "1" or a Cyrillic "А" for "A", is billed again. Refusing a repeated laboratory and
    number would catch both, but would also refuse a joint surveyor, or one certificate for several
    lots.
-6. **Should impossible results be refused?** Each is only held to 0 to 100%. If both parties report
-   99% nickel and 18% iron, that's priced. The contract could give a range for each result.
 
 ## Rules that must always hold
 
@@ -36,9 +25,17 @@
 7. A lot's umpire is never the laboratory that its seller or its buyer used.
 8. A blocked invoice lists every open dispute, once, with its own lot and figures, and nothing else.
 9. Sound papers with no open dispute get an invoice, unless they have no dry ore or are too large.
+10. No invoice is issued from papers with a figure outside the contract's range for it, whoever
+    reported it and whether or not it would be used. A range never changes a figure.
 
 ## Other rules
 
+- The umpire's figure is final, even if it's outside both parties' results.
+- A bonus or a penalty goes by the cargo's grade and not by each lot's, so a clean lot can make up
+  for a dirty one.
+- If the penalties exceed the cargo's value, the total is negative, and is owed by the seller.
+- A range needs both ends, and `from` can't be above `to`. The refusal of a figure names the lot,
+  whose result it is, what was measured, the figure and the range.
 - Dry mass and contained nickel are rounded to the kilogram, cargo grades to five places, and each
   amount to the cent. A half is rounded up. Averages aren't rounded.
 - Each figure is worked out from the rounded figures that the invoice shows, so it can be checked by
