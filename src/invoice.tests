@@ -35,21 +35,23 @@ fn Scale.ppm(self, offset: Offset) -> Int { @start + @step * offset }
 fn Scale.percent(self, offset: Offset) -> Percent { units.FourPlaces.units(@ppm(offset)) }
 
 fn DrawnLot.papers(self, index: Int) -> Lot {
-  var umpire = Certificate { laboratory: "Third Lab", number: "9" }
+  number: Name = "{index}"
+  var umpire = Certificate { laboratory: "Third Lab", number }
   umpire.nickel = @nickel.umpire.map(offset => Scale.nickel.percent(offset))
   umpire.moisture = @moisture.umpire.map(offset => Scale.moisture.percent(offset))
   if @iron.umpire is some(offset) { umpire.impurities["Fe"] = Scale.iron.percent(offset) }
   Lot {
     name: "L{index}",
     wet_kg: Int(@wet_kg) + 1,
-    seller: drawn_certificate("Mine Lab", @nickel.seller, @moisture.seller, @iron.seller),
-    buyer: drawn_certificate("Smelter Lab", @nickel.buyer, @moisture.buyer, @iron.buyer),
+    seller: drawn_certificate("Mine Lab", number, @nickel.seller, @moisture.seller, @iron.seller),
+    buyer: drawn_certificate("Smelter Lab", number, @nickel.buyer, @moisture.buyer, @iron.buyer),
     umpire,
   }
 }
 
 fn drawn_certificate(
   laboratory: Name,
+  number: Name,
   nickel: Offset,
   moisture: Offset,
   iron: Offset,
@@ -59,6 +61,7 @@ fn drawn_certificate(
     Scale.nickel.percent(nickel),
     Scale.moisture.percent(moisture),
     Scale.iron.percent(iron),
+    number,
   )
 }
 

@@ -17,8 +17,8 @@ test "the invoice names each certificate, and says which results were used" {
     Barge     BG 1
 
     Lot A: 1,000.000 t wet = 699.000 t dry + 301.000 t water
-      Seller  Mine Lab     certificate 1
-      Buyer   Smelter Lab  certificate 1
+      Seller  Mine Lab     certificate S-A
+      Buyer   Smelter Lab  certificate B-A
       Umpire  Third Lab    certificate U-9
       Result    Seller %  Buyer %  Tolerance  Umpire %  Settled %  Used
       nickel      2.0000   1.8000     0.0500    1.9000    1.90000  umpire

@@ -28,14 +28,9 @@ pub fn certificate(
   nickel: Percent,
   moisture: Percent,
   iron: Percent,
+  number: Name = "1",
 ) -> Certificate {
-  Certificate {
-    laboratory,
-    number: "1",
-    nickel,
-    moisture,
-    impurities: Map.of_pairs([("Fe", iron)]),
-  }
+  Certificate { laboratory, number, nickel, moisture, impurities: Map.of_pairs([("Fe", iron)]) }
 }
 
 // A lot for which both parties report the same figures.
@@ -49,8 +44,8 @@ pub fn agreed_lot(
   Lot {
     name,
     wet_kg,
-    seller: certificate("Mine Lab", nickel, moisture, iron),
-    buyer: certificate("Smelter Lab", nickel, moisture, iron),
+    seller: certificate("Mine Lab", nickel, moisture, iron, number: "S-{name}"),
+    buyer: certificate("Smelter Lab", nickel, moisture, iron, number: "B-{name}"),
   }
 }
 

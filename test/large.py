@@ -33,11 +33,11 @@ def draw(name):
     return Fraction(typical_ppm[name] + rng.randint(-spread, spread), 10_000)
 
 
-def certificate(laboratory, figures):
+def certificate(laboratory, number, figures):
     rest = {name: float(figure) for name, figure in figures.items()}
     return {
         "laboratory": laboratory,
-        "number": "1",
+        "number": str(number),
         "nickel": rest.pop("nickel"),
         "moisture": rest.pop("moisture"),
         "impurities": rest,
@@ -74,9 +74,9 @@ for number in range(LOTS):
     lots.append({
         "name": str(number),
         "wet_kg": wet_kg,
-        "seller": certificate("Mine", seller),
-        "buyer": certificate("Smelter", buyer),
-        "umpire": certificate("Referee", umpire),
+        "seller": certificate("Mine", number, seller),
+        "buyer": certificate("Smelter", number, buyer),
+        "umpire": certificate("Referee", number, umpire),
     })
 
 nickel = contract["nickel"]
