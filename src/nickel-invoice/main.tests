@@ -1,4 +1,5 @@
 // These tests run the real main on a simulated machine.
+import nickel_invoice { Certificate, Lot }
 import server/scenarios { CommandResult, run_command, start_command, write_file }
 
 const example_contract: Str = embed "../../examples/contract.json"
@@ -22,6 +23,19 @@ fn with_tool(scene: fn()) {
 fn run_changed(from: Str, to: Str) -> CommandResult {
   write_file("cargo", example_settled.replace(from, to))
   run_command("contract cargo")
+}
+
+fn settled_cargo() -> Cargo { json.decode_strict<Cargo>(example_settled) }
+
+// Runs the command on this cargo, under the example's contract.
+fn run_on(cargo: Cargo) -> CommandResult {
+  write_file("cargo", json.encode(cargo))
+  run_command("contract cargo")
+}
+
+// The last figure on the invoice, or none if there's no invoice.
+fn total_of(ran: CommandResult) -> Text? {
+  if ran.exit_code == 0 { ran.stdout.words().last() } else { none }
 }
 
 fn refusal(message: Str) -> CommandResult {
@@ -66,6 +80,39 @@ test "a mistake in the papers is refused" with scenarios {
     expect run_changed("4120350", "{Int.max_value()}")
       == refusal("a weight or an amount is too large to work out")
   })
+}
+
+test "the seller's certificate can't stand in for the buyer's" with scenarios {
+  (laboratory, number) = each(("Kendari Assay", "KA-1102"), ("KENDARI ASSAY.", "ka-1102"))
+  var cargo = settled_cargo()
+  cargo.lots[1].umpire = none
+  cargo.lots[1].buyer = Certificate { ..cargo.lots[1].seller, laboratory, number }
+  with_tool(() => {
+    expect run_on(cargo) == refusal(
+      "certificate {number} from {laboratory} is used twice: "
+        + "as the seller's for lot B, and as the buyer's for lot B"
+    )
+  })
+}
+
+test "a lot that's pasted in under a new name is refused" with scenarios {
+  var cargo = settled_cargo()
+  cargo.lots.push(Lot { ..cargo.lots[0], name: "C" })
+  with_tool(() => {
+    expect run_on(cargo) == refusal(
+      "certificate KA-1101 from Kendari Assay is used twice: "
+        + "as the seller's for lot A, and as the seller's for lot C"
+    )
+  })
+}
+
+test "two certificates may share a number, or a laboratory" with scenarios {
+  var cargo = settled_cargo()
+  cargo.lots[0].seller.number = "KA-1101/1"
+  cargo.lots[1].seller.number = "KA-1101/2"
+  cargo.lots[0].buyer.number = "KA-1101/1"
+  cargo.lots[1].buyer.laboratory = "Kendari Assay"
+  with_tool(() => { expect total_of(run_on(cargo)) == "289,859.07" })
 }
 
 test "a certificate with two figures for one impurity is refused" with scenarios {
