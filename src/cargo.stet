@@ -1,4 +1,6 @@
 // A barge's lots, with their weights and the laboratories' certificates.
+part certificates
+
 import json { Json }
 import ./assay { Results }
 import ./contract { Analyte, Contract }
@@ -33,6 +35,9 @@ pub type ImpurityResults = Map<Text, Percent>
 pub Cargo is Json
 
 pub type Party = seller | buyer
+
+// Whose certificate it is.
+pub type Role = seller | buyer | umpire
 
 // A mistake in a cargo's papers, which no umpire's result would mend.
 pub type Mistake =
@@ -98,6 +103,14 @@ internal spec fn Lot.certificate_of(self, party: Party) -> Certificate {
   match party {
     :seller => @seller
     :buyer => @buyer
+  }
+}
+
+internal fn Lot.certificate_in(self, role: Role) -> read Certificate? {
+  match role {
+    :seller => @seller
+    :buyer => @buyer
+    :umpire => @umpire
   }
 }
 

@@ -106,6 +106,9 @@ pub fn Invoice.issue(contract: Contract, cargo: Cargo) -> Invoice
     }
   }
 
+  // No certificate stands twice, in one lot or in two.
+  claim if succeeds { cargo.uses_each_certificate_once() }
+
   // Dry mass plus water is the weighed mass.
   claim if succeeds {
     every i, lot in cargo.lots {

@@ -1,0 +1,111 @@
+// Draws papers whose laboratories and numbers often clash. A plain model lists all their mistakes:
+// there has to be an invoice if there are none, and otherwise a refusal that names one of them.
+import ./cargo { Certificate, Lot, Mistake }
+import ./invoice { Invoice }
+import ./samples { cargo_of, certificate, sample_contract }
+
+// Each row is one laboratory or one number, in two spellings.
+table Laboratory | plain: Str         | retyped: Str {
+  kendari        | "Kendari Assay"    | "KENDARI-ASSAY."
+  smelter        | "Smelter Lab"      | "smelterlab"
+  pomalaa        | "Pomalaa Lab"      | "\u{ff30}omalaa  Lab"
+  pt_kendari     | "PT Kendari Assay" | "PT. Kendari Assay"
+  makassar       | "Makassar Lab"     | "Makassar Lab "
+  jakarta        | "Jakarta Lab"      | "jakarta lab."
+}
+
+table Number  | plain: Str | retyped: Str {
+  hyphenated  | "K-12"     | "k\u{2011}12"
+  joined      | "K12"      | "\u{ff2b}12"
+  spaced      | "K 12"     | " K  12"
+  first_line  | "K-1/1"    | "k-1/1"
+  second_line | "K-1/2"    | "K-1/\u{ff12}"
+}
+
+data DrawnCertificate { laboratory: Laboratory, number: Number, is_retyped: Bool }
+data DrawnLot { seller: DrawnCertificate, buyer: DrawnCertificate, umpire: DrawnCertificate? }
+type DrawnLots = List<DrawnLot> where 1 <= it.size <= 3
+
+fn DrawnCertificate.typed_laboratory(self) -> Text {
+  if @is_retyped { @laboratory.retyped } else { @laboratory.plain }
+}
+
+fn DrawnCertificate.typed_number(self) -> Text {
+  if @is_retyped { @number.retyped } else { @number.plain }
+}
+
+fn DrawnCertificate.papers(self) -> Certificate {
+  certificate(@typed_laboratory(), 1.8, 30, 18, number: @typed_number())
+}
+
+// Why the library refuses these papers, or none if it issues an invoice.
+fn refusal(lots: [DrawnLot]) -> Text? {
+  papers = List.filled_by(lots.size, i => Lot {
+    name: "L{i}",
+    wet_kg: 1000,
+    seller: lots[i].seller.papers(),
+    buyer: lots[i].buyer.papers(),
+    umpire: lots[i].umpire?.papers(),
+  })
+
+  _ = Invoice.issue(sample_contract(), cargo_of(papers)) catch Mistake(mistake) {
+    return mistake.text()
+  }
+
+  none
+}
+
+// The model sees a cargo as one list of certificates.
+data Entry { lot: Text, role: Text, drawn: DrawnCertificate }
+
+fn entries_of(lots: [DrawnLot]) -> List<Entry> {
+  var entries = List<Entry>()
+  for i, lot in lots {
+    entries.push(Entry { lot: "L{i}", role: "seller", drawn: lot.seller })
+    entries.push(Entry { lot: "L{i}", role: "buyer", drawn: lot.buyer })
+    if lot.umpire is some(drawn) { entries.push(Entry { lot: "L{i}", role: "umpire", drawn }) }
+  }
+
+  entries
+}
+
+fn repeated_certificates(entries: [Entry]) -> List<Text> {
+  var found = List<Text>()
+  for at, again in entries {
+    drawn = again.drawn
+    for first in entries[..at] {
+      if first.drawn.laboratory != drawn.laboratory or first.drawn.number != drawn.number {
+        continue
+      }
+
+      found.push(
+        "certificate {drawn.typed_number()} from {drawn.typed_laboratory()} is used twice: "
+          + "as the {first.role}'s for lot {first.lot}, "
+          + "and as the {again.role}'s for lot {again.lot}"
+      )
+    }
+  }
+
+  found
+}
+
+fn own_umpires(entries: [Entry]) -> List<Text> {
+  var found = List<Text>()
+  for umpire in entries.filter(entry => entry.role == "umpire") {
+    for party in entries.filter(entry => entry.role != "umpire") {
+      if party.lot != umpire.lot or party.drawn.laboratory != umpire.drawn.laboratory { continue }
+      found.push("lot {umpire.lot}: the umpire is the {party.role}'s own laboratory")
+    }
+  }
+
+  found
+}
+
+test "papers are refused just when they have a mistake, and one is named" (lots: DrawnLots) {
+  entries = entries_of(lots)
+  mistakes = repeated_certificates(entries) + own_umpires(entries)
+  match refusal(lots) {
+    some(reason) => expect mistakes.has(reason)
+    none => expect mistakes == []
+  }
+}
