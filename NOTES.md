@@ -6,11 +6,6 @@
    that lot's seller's or buyer's. So "PT Kendari Assay" can umpire for "Kendari Assay", and so can
    that name with a Cyrillic "а", or a laboratory that the seller used for another lot. Comparing
    names can't stop a deliberate disguise. An agreed list would.
-2. **May one certificate be used twice?** Here it may. If the seller's is also entered as the
-   buyer's, the two agree, and a real dispute is never seen. A lot that's copied under a new name,
-   even "01" for "1" or a Cyrillic "А" for "A", is billed again. Refusing a repeated laboratory and
-   number would catch both, but would also refuse a joint surveyor, or one certificate for several
-   lots.
 
 ## Rules that must always hold
 
@@ -27,6 +22,7 @@
 9. Sound papers with no open dispute get an invoice, unless they have no dry ore or are too large.
 10. No invoice is issued from papers with a figure outside the contract's range for it, whoever
     reported it and whether or not it would be used. A range never changes a figure.
+11. No invoice rests on a certificate that's used twice, in any lot or role.
 
 ## Other rules
 
@@ -49,6 +45,8 @@
   number of spaces between words, invisible characters, the kind of dash or quote, or forms such as
   full-width letters and subscripts. Laboratories' names are also compared without any spaces,
   punctuation or symbols, so "PT. Mine Lab" is "PT MineLab".
+- Certificates' numbers are compared as lots' names are. The refusal of a repeated certificate names
+  it and both places.
 - A name or a certificate's number is blank, and is refused, if it has only spaces and invisible
   characters.
 - A certificate has to spell an impurity exactly as the contract does. Neither may have two

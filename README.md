@@ -26,6 +26,15 @@ Results and `payable` are percentages, and tolerances and steps are percentage p
 to four places. Moisture is a share of the wet mass, and other results are shares of the dry mass.
 The files in examples/ show every field. [NOTES.md](NOTES.md) has the finer rules.
 
+## Mistakes in the papers
+
+A mistake is reported before any dispute, and the command exits with 2. Of several, one is named.
+
+**A certificate may stand only once in a cargo,** in any role. It's known by its laboratory and its
+number, so two laboratories may use one number, and both parties may use one laboratory. Enter a
+report on several lots with each line's number, as "KA-1101/2". A joint certificate, which would
+stand for both the seller and the buyer, isn't accepted.
+
 ## Using the library
 
 `Invoice.issue` takes a `Contract` and a `Cargo`, which you can build in code or read from JSON. It
@@ -53,9 +62,9 @@ For every contract and cargo given to `Invoice.issue`:
 
 **When there's an invoice**
 
-- Papers are *sound* if there are lots, none is listed twice, each umpire is a third laboratory, and
-  both parties report all that the contract calls for. Unsound papers always fail with a `Mistake`,
-  and the mistake that's named is really there.
+- Papers are *sound* if there are lots, no lot or certificate is listed twice, each umpire is a third
+  laboratory, and both parties report all that the contract calls for. Unsound papers always fail
+  with a `Mistake`, and the mistake that's named is really there.
 - Sound papers fail with `AwaitingUmpire` just when a gap beyond the tolerance lacks an umpire's
   result. It lists every such gap once, with its own lot, figures and tolerance, and nothing else.
 - Sound papers with no such gap get an invoice, unless they have no dry ore, or their weight or one
@@ -83,7 +92,7 @@ For every contract and cargo given to `Invoice.issue`:
 - "Listed twice" and "a third laboratory" go by name. That two identical names are the same is
   proved. Which other spellings count as the same, and which don't, is up to src/names.stet,
   which is only tested. A laboratory that goes by two names isn't caught, nor is a look-alike
-  letter from another alphabet, or a lot that's copied under a new name.
+  letter from another alphabet, or a copied lot whose name and certificates are all changed.
 - They rely on the claims of Stet's own libraries.
 
 ## What's checked as the program runs

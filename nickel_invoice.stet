@@ -39,6 +39,8 @@ pub type AwaitingUmpire = settlement.AwaitingUmpire
 pub type Dispute = settlement.Dispute
 pub type Mistake = cargo.Mistake
 pub type Party = cargo.Party
+pub type Role = cargo.Role
+pub type Place = cargo.Place
 pub type TooLarge = units.TooLarge
 
 // What names and figures are written in.

@@ -39,11 +39,15 @@ pub type Party = seller | buyer
 // Whose certificate it is.
 pub type Role = seller | buyer | umpire
 
+// Where a certificate stands in a cargo.
+pub data Place { lot: Text, role: Role }
+
 // A mistake in a cargo's papers, which no umpire's result would mend.
 pub type Mistake =
   | no_lots
   | no_dry_ore
   | repeated_lot(lot: Text)
+  | repeated_certificate(laboratory: Text, number: Text, first: Place, again: Place)
   | missing_result(lot: Text, party: Party, analyte: Analyte)
   | umpire_not_independent(lot: Text, party: Party)
 
@@ -53,6 +57,10 @@ pub Mistake is Shown {
       :no_lots => "the cargo has no lots"
       :no_dry_ore => "the cargo has no dry ore, so it has no grade"
       :repeated_lot(lot) => "lot {lot} is listed twice"
+      :repeated_certificate(laboratory, number, first, again) =>
+        "certificate {number} from {laboratory} is used twice: "
+          + "as the {first.role.name}'s for lot {first.lot}, "
+          + "and as the {again.role.name}'s for lot {again.lot}"
       :missing_result(lot, party, analyte) => "lot {lot}: the {party.name} has no {analyte} result"
       :umpire_not_independent(lot, party) =>
         "lot {lot}: the umpire is the {party.name}'s own laboratory"
@@ -136,7 +144,7 @@ internal spec fn Cargo.is_out_of_order_by(self, mistake: Mistake) -> Bool {
     :umpire_not_independent(name, party) => any lot in @lots {
       lot.name == name and lot.is_umpired_by(party)
     }
-    :no_dry_ore | :missing_result(_, _, _) => false
+    else => false
   }
 }
 

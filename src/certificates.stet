@@ -2,17 +2,66 @@
 part of cargo
 
 // A certificate is known by its laboratory and its number.
-spec fn are_one_certificate(one: Certificate, other: Certificate) -> Bool {
-  laboratory_key(one.laboratory) == laboratory_key(other.laboratory)
-    and name_key(one.number) == name_key(other.number)
+type CertificateKey = (Text, Text)
+
+spec fn Lot.key_in(self, role: Role) -> CertificateKey? {
+  opaque
+  certificate = @certificate_in(role) else return none
+  (laboratory_key(certificate.laboratory), name_key(certificate.number))
 }
 
 internal spec fn Cargo.uses_each_certificate_once(self) -> Bool {
   every i in 0..@lots.size, j in 0..@lots.size, role: Role, other_role: Role {
-    if @lots[i].certificate_in(role) is some(one)
-        and @lots[j].certificate_in(other_role) is some(other)
-        and are_one_certificate(one, other) {
+    if @lots[i].key_in(role) is some(key) and @lots[j].key_in(other_role) == key {
       i == j and role == other_role
     }
   }
+}
+
+// Whether this mistake names a certificate, and two different places where it stands.
+internal spec fn Cargo.repeats_certificate_by(self, mistake: Mistake) -> Bool {
+  :repeated_certificate(laboratory, number, first, again) = mistake else return false
+  key = (laboratory_key(laboratory), name_key(number))
+  first != again
+    and (any lot in @lots { lot.holds(key, first) })
+    and any lot in @lots { lot.holds(key, again) }
+}
+
+spec fn Lot.holds(self, key: CertificateKey, place: Place) -> Bool {
+  @name == place.lot and @key_in(place.role) == key
+}
+
+internal fn Cargo.check_certificates(self) {
+  proved require @lots.all_distinct(lot => lot.name)
+  claim succeeds == @uses_each_certificate_once()
+  claim if fails Mistake(mistake) { @repeats_certificate_by(mistake) }
+
+  var places = Map<CertificateKey, Place>()
+  for at, lot in @lots {
+    invariant every key, place in places {
+      any i in 0..at { @lots[i].holds(key, place) }
+    }
+
+    invariant every i in 0..at, role: Role {
+      if @lots[i].key_in(role) is some(key) {
+        places.get(key) == Place { lot: @lots[i].name, role }
+      }
+    }
+
+    lot.record_certificate(:seller, edit places)
+    lot.record_certificate(:buyer, edit places)
+    lot.record_certificate(:umpire, edit places)
+  }
+}
+
+fn Lot.record_certificate(self, role: Role, edit places: Map<CertificateKey, Place>) {
+  certificate = @certificate_in(role) else return
+  key = (laboratory_key(certificate.laboratory), name_key(certificate.number))
+  place = Place { lot: @name, role }
+  prove @holds(key, place)
+  if places.get(key) is some(first) {
+    fail Mistake.repeated_certificate(certificate.laboratory, certificate.number, first, place)
+  }
+
+  places[key] = place
 }
