@@ -115,6 +115,18 @@ test "two certificates may share a number, or a laboratory" with scenarios {
   with_tool(() => { expect total_of(run_on(cargo)) == "289,859.07" })
 }
 
+test "a laboratory that a party used on another lot can't umpire" with scenarios {
+  var cargo =
+    json.decode_strict<Cargo>(example_settled.replace("Jakarta Referee Lab", "Kendari Assay"))
+  cargo.lots[1].seller.laboratory = "Pomalaa Lab"
+  if each(false, true) { cargo.lots.reverse() }
+  with_tool(() => {
+    expect run_on(cargo) == refusal(
+      "lot B: the umpire is the seller's own laboratory, Kendari Assay, which tested lot A"
+    )
+  })
+}
+
 test "a certificate with two figures for one impurity is refused" with scenarios {
   with_tool(() => {
     expect run_changed(`"Fe": 18.90`, `"Fe": 18.90, "Fe ": 40`)
