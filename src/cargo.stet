@@ -1,5 +1,5 @@
 // A barge's lots, with their weights and the laboratories' certificates.
-part certificates
+part certificates, umpires
 
 import json { Json }
 import ./assay { Results }
@@ -122,15 +122,10 @@ internal fn Lot.certificate_in(self, role: Role) -> read Certificate? {
   }
 }
 
-internal spec fn Lot.is_umpired_by(self, party: Party) -> Bool {
-  @umpire is some(umpire)
-    and laboratory_key(umpire.laboratory) == laboratory_key(@certificate_of(party).laboratory)
-}
-
 // There are lots, each is listed once, and each umpire is a third laboratory.
 internal spec fn Cargo.is_in_order(self) -> Bool {
   not @lots.is_empty() and @lots.all_distinct(lot => name_key(lot.name)) and every lot in @lots {
-    not lot.is_umpired_by(:seller) and not lot.is_umpired_by(:buyer)
+    not lot.is_umpired_by(lot.seller.laboratory) and not lot.is_umpired_by(lot.buyer.laboratory)
   }
 }
 
@@ -142,7 +137,7 @@ internal spec fn Cargo.is_out_of_order_by(self, mistake: Mistake) -> Bool {
       lot.name == name and any i in 0..at { name_key(@lots[i].name) == name_key(lot.name) }
     }
     :umpire_not_independent(name, party) => any lot in @lots {
-      lot.name == name and lot.is_umpired_by(party)
+      lot.name == name and lot.is_umpired_by(lot.certificate_of(party).laboratory)
     }
     else => false
   }

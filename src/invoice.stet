@@ -96,13 +96,16 @@ pub fn Invoice.issue(contract: Contract, cargo: Cargo) -> Invoice
       and every i, lot in cargo.lots { is_settlement_of(result.lots[i], lot, contract) }
   }
 
-  // No lot is on the invoice twice, and neither party is its own umpire.
+  // No lot is on the invoice twice.
   claim if succeeds { cargo.is_in_order() }
   claim if succeeds { result.lots.all_distinct(settled => settled.lot.name) }
+
+  // Neither party's laboratory is an umpire, on the lot that it tested or on any other.
+  claim if succeeds { cargo.has_independent_umpires() }
   claim if succeeds {
-    every settled in result.lots {
-      settled.lot.umpire?.laboratory != settled.lot.seller.laboratory
-        and settled.lot.umpire?.laboratory != settled.lot.buyer.laboratory
+    every settled in result.lots, tested in result.lots {
+      settled.lot.umpire?.laboratory != tested.lot.seller.laboratory
+        and settled.lot.umpire?.laboratory != tested.lot.buyer.laboratory
     }
   }
 

@@ -93,7 +93,7 @@ fn own_umpires(entries: [Entry]) -> List<Text> {
   var found = List<Text>()
   for umpire in entries.filter(entry => entry.role == "umpire") {
     for party in entries.filter(entry => entry.role != "umpire") {
-      if party.lot != umpire.lot or party.drawn.laboratory != umpire.drawn.laboratory { continue }
+      if party.drawn.laboratory != umpire.drawn.laboratory { continue }
       found.push("lot {umpire.lot}: the umpire is the {party.role}'s own laboratory")
     }
   }
