@@ -3,9 +3,8 @@
 ## Open questions about the spec
 
 1. **Should the contract name the laboratories that may umpire?** Here any name will do that isn't
-   that lot's seller's or buyer's. So "PT Kendari Assay" can umpire for "Kendari Assay", and so can
-   that name with a Cyrillic "а", or a laboratory that the seller used for another lot. Comparing
-   names can't stop a deliberate disguise. An agreed list would.
+   a party's laboratory's. So "PT Kendari Assay" can umpire for "Kendari Assay". Comparing names
+   can't stop a deliberate disguise. An agreed list would.
 
 ## Rules that must always hold
 
@@ -17,7 +16,7 @@
 4. Cargo grades are weighted by dry mass.
 5. Every lot is billed exactly once, and the invoice identifies each result that it used.
 6. The total is the metal's value plus the bonuses less the penalties, to the cent.
-7. A lot's umpire is never the laboratory that its seller or its buyer used.
+7. No invoice rests on an umpire that either party used, on any lot of the cargo.
 8. A blocked invoice lists every open dispute, once, with its own lot and figures, and nothing else.
 9. Sound papers with no open dispute get an invoice, unless they have no dry ore or are too large.
 10. No invoice is issued from papers with a figure outside the contract's range for it, whoever

@@ -35,6 +35,8 @@ number, so two laboratories may use one number, and both parties may use one lab
 report on several lots with each line's number, as "KA-1101/2". A joint certificate, which would
 stand for both the seller and the buyer, isn't accepted.
 
+**An umpire may not be a laboratory that either party used** on any lot of the cargo.
+
 ## Using the library
 
 `Invoice.issue` takes a `Contract` and a `Cargo`, which you can build in code or read from JSON. It
@@ -62,9 +64,9 @@ For every contract and cargo given to `Invoice.issue`:
 
 **When there's an invoice**
 
-- Papers are *sound* if there are lots, no lot or certificate is listed twice, each umpire is a third
-  laboratory, and both parties report all that the contract calls for. Unsound papers always fail
-  with a `Mistake`, and the mistake that's named is really there.
+- Papers are *sound* if there are lots, no lot or certificate is listed twice, no umpire is a
+  laboratory that a party used on any lot, and both parties report all that the contract calls for.
+  Unsound papers always fail with a `Mistake`, and the mistake that's named is really there.
 - Sound papers fail with `AwaitingUmpire` just when a gap beyond the tolerance lacks an umpire's
   result. It lists every such gap once, with its own lot, figures and tolerance, and nothing else.
 - Sound papers with no such gap get an invoice, unless they have no dry ore, or their weight or one
@@ -89,7 +91,7 @@ For every contract and cargo given to `Invoice.issue`:
 
 - They start from a `Contract` and a `Cargo`, and end at the `Invoice` or the failure. They say
   nothing about what's read from JSON or what's printed.
-- "Listed twice" and "a third laboratory" go by name. That two identical names are the same is
+- Lots, laboratories and certificates go by name. That two identical names are the same is
   proved. Which other spellings count as the same, and which don't, is up to src/names.stet,
   which is only tested. A laboratory that goes by two names isn't caught, nor is a look-alike
   letter from another alphabet, or a copied lot whose name and certificates are all changed.

@@ -49,7 +49,7 @@ pub type Mistake =
   | repeated_lot(lot: Text)
   | repeated_certificate(laboratory: Text, number: Text, first: Place, again: Place)
   | missing_result(lot: Text, party: Party, analyte: Analyte)
-  | umpire_not_independent(lot: Text, party: Party)
+  | umpire_not_independent(lot: Text, laboratory: Text, party: Party, tested_lot: Text)
 
 pub Mistake is Shown {
   fn text(self) -> Text {
@@ -62,8 +62,9 @@ pub Mistake is Shown {
           + "as the {first.role.name}'s for lot {first.lot}, "
           + "and as the {again.role.name}'s for lot {again.lot}"
       :missing_result(lot, party, analyte) => "lot {lot}: the {party.name} has no {analyte} result"
-      :umpire_not_independent(lot, party) =>
-        "lot {lot}: the umpire is the {party.name}'s own laboratory"
+      :umpire_not_independent(lot, laboratory, party, tested_lot) =>
+        "lot {lot}: the umpire is the {party.name}'s own laboratory, {laboratory}, "
+          + "which tested lot {tested_lot}"
     }
   }
 }
@@ -122,11 +123,12 @@ internal fn Lot.certificate_in(self, role: Role) -> read Certificate? {
   }
 }
 
-// There are lots, each is listed once, and each umpire is a third laboratory.
+// There are lots, each lot and certificate is listed once, and each umpire is a third laboratory.
 internal spec fn Cargo.is_in_order(self) -> Bool {
-  not @lots.is_empty() and @lots.all_distinct(lot => name_key(lot.name)) and every lot in @lots {
-    not lot.is_umpired_by(lot.seller.laboratory) and not lot.is_umpired_by(lot.buyer.laboratory)
-  }
+  not @lots.is_empty()
+    and @lots.all_distinct(lot => name_key(lot.name))
+    and @uses_each_certificate_once()
+    and @has_independent_umpires()
 }
 
 // Whether this mistake is there, and is one of those that `check` looks for.
@@ -136,9 +138,8 @@ internal spec fn Cargo.is_out_of_order_by(self, mistake: Mistake) -> Bool {
     :repeated_lot(name) => any at, lot in @lots {
       lot.name == name and any i in 0..at { name_key(@lots[i].name) == name_key(lot.name) }
     }
-    :umpire_not_independent(name, party) => any lot in @lots {
-      lot.name == name and lot.is_umpired_by(lot.certificate_of(party).laboratory)
-    }
+    :repeated_certificate(_, _, _, _) => @repeats_certificate_by(mistake)
+    :umpire_not_independent(_, _, _, _) => @lacks_independence_by(mistake)
     else => false
   }
 }
@@ -148,6 +149,14 @@ internal fn Cargo.check(self) {
   claim if fails Mistake(mistake) { @is_out_of_order_by(mistake) }
 
   if @lots.is_empty() { fail Mistake.no_lots }
+  @check_lot_names()
+  @check_certificates()
+  @check_independence()
+}
+
+fn Cargo.check_lot_names(self) {
+  claim succeeds == @lots.all_distinct(lot => name_key(lot.name))
+  claim if fails Mistake(mistake) { @is_out_of_order_by(mistake) }
 
   var seen = Set<Text>()
   for at, lot in @lots {
@@ -156,16 +165,5 @@ internal fn Cargo.check(self) {
     }
 
     if not seen.add(name_key(lot.name)) { fail Mistake.repeated_lot(lot.name) }
-    lot.check_umpire()
   }
-}
-
-fn Lot.check_umpire(self) {
-  umpire = @umpire else return
-  if is_same_laboratory(umpire, @seller) { fail Mistake.umpire_not_independent(@name, :seller) }
-  if is_same_laboratory(umpire, @buyer) { fail Mistake.umpire_not_independent(@name, :buyer) }
-}
-
-fn is_same_laboratory(one: Certificate, other: Certificate) -> Bool {
-  laboratory_key(one.laboratory) == laboratory_key(other.laboratory)
 }

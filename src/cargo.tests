@@ -37,9 +37,14 @@ test "the umpire is a third laboratory" {
   lot.umpire = certificate("Third Lab", 1.8, 30, 18)
   cargo_of([lot]).check()
   lot.umpire = certificate("MINE LAB", 1.8, 30, 18)
-  expect cargo_of([lot]).check() fails Mistake.umpire_not_independent("A", :seller)
+  expect cargo_of([lot]).check() fails Mistake.umpire_not_independent("A", "MINE LAB", :seller, "A")
   lot.umpire = certificate("Smelter Lab ", 1.8, 30, 18)
-  expect cargo_of([lot]).check() fails Mistake.umpire_not_independent("A", :buyer)
+  expect cargo_of([lot]).check() fails Mistake.umpire_not_independent(
+    "A",
+    "Smelter Lab ",
+    :buyer,
+    "A",
+  )
 }
 
 test "spacing and invisible characters don't make a new lot or a third laboratory" {
@@ -57,7 +62,7 @@ test "spacing and invisible characters don't make a new lot or a third laborator
 
   var lot = agreed_lot("A", 1000)
   lot.umpire = certificate(disguised, 1.8, 30, 18)
-  expect cargo_of([lot]).check() fails Mistake.umpire_not_independent("A", :seller)
+  expect cargo_of([lot]).check() fails Mistake.umpire_not_independent("A", disguised, :seller, "A")
 }
 
 test "a typeset hyphen or full-width letters don't make a new lot" {
@@ -69,8 +74,9 @@ test "a typeset hyphen or full-width letters don't make a new lot" {
 test "punctuation or full-width letters don't make a third laboratory" {
   var lot = agreed_lot("A", 1000)
   lot.seller.laboratory = "PT Mine Lab"
-  lot.umpire = certificate(each("PT. Mine Lab", "PT MineLab", "\u{ff30}T Mine Lab"), 1.8, 30, 18)
-  expect cargo_of([lot]).check() fails Mistake.umpire_not_independent("A", :seller)
+  again: Name = each("PT. Mine Lab", "PT MineLab", "\u{ff30}T Mine Lab")
+  lot.umpire = certificate(again, 1.8, 30, 18)
+  expect cargo_of([lot]).check() fails Mistake.umpire_not_independent("A", again, :seller, "A")
 }
 
 test "names that read differently are different lots" {

@@ -19,7 +19,7 @@ internal spec fn Cargo.uses_each_certificate_once(self) -> Bool {
 }
 
 // Whether this mistake names a certificate, and two different places where it stands.
-internal spec fn Cargo.repeats_certificate_by(self, mistake: Mistake) -> Bool {
+spec fn Cargo.repeats_certificate_by(self, mistake: Mistake) -> Bool {
   :repeated_certificate(laboratory, number, first, again) = mistake else return false
   key = (laboratory_key(laboratory), name_key(number))
   first != again
@@ -31,7 +31,7 @@ spec fn Lot.holds(self, key: CertificateKey, place: Place) -> Bool {
   @name == place.lot and @key_in(place.role) == key
 }
 
-internal fn Cargo.check_certificates(self) {
+fn Cargo.check_certificates(self) {
   proved require @lots.all_distinct(lot => lot.name)
   claim succeeds == @uses_each_certificate_once()
   claim if fails Mistake(mistake) { @repeats_certificate_by(mistake) }

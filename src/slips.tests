@@ -94,7 +94,10 @@ fn own_umpires(entries: [Entry]) -> List<Text> {
   for umpire in entries.filter(entry => entry.role == "umpire") {
     for party in entries.filter(entry => entry.role != "umpire") {
       if party.drawn.laboratory != umpire.drawn.laboratory { continue }
-      found.push("lot {umpire.lot}: the umpire is the {party.role}'s own laboratory")
+      found.push(
+        "lot {umpire.lot}: the umpire is the {party.role}'s own laboratory, "
+          + "{umpire.drawn.typed_laboratory()}, which tested lot {party.lot}"
+      )
     }
   }
 

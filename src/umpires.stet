@@ -1,14 +1,52 @@
 // Says which laboratories may umpire.
 part of cargo
 
-internal spec fn Lot.is_umpired_by(self, laboratory: Str) -> Bool {
-  @umpire is some(umpire) and laboratory_key(umpire.laboratory) == laboratory_key(laboratory)
+spec fn Certificate.issuer(self) -> Text {
+  opaque
+  laboratory_key(@laboratory)
 }
 
 // No umpire is a laboratory that either party used, on any lot.
 internal spec fn Cargo.has_independent_umpires(self) -> Bool {
   every lot in @lots, tested in @lots {
-    not lot.is_umpired_by(tested.seller.laboratory)
-      and not lot.is_umpired_by(tested.buyer.laboratory)
+    lot.umpire?.issuer() != tested.seller.issuer() and lot.umpire?.issuer() != tested.buyer.issuer()
+  }
+}
+
+// Whether this mistake names a lot's umpire, and a lot that it tested for that party.
+spec fn Cargo.lacks_independence_by(self, mistake: Mistake) -> Bool {
+  :umpire_not_independent(name, laboratory, party, tested_name) = mistake else return false
+  (any lot in @lots { lot.name == name and lot.umpire?.laboratory == laboratory })
+    and any lot in @lots {
+      lot.name == tested_name and lot.certificate_of(party).issuer() == laboratory_key(laboratory)
+    }
+}
+
+fn Cargo.check_independence(self) {
+  claim succeeds == @has_independent_umpires()
+  claim if fails Mistake(mistake) { @lacks_independence_by(mistake) }
+
+  // For each of the parties' laboratories, a party that used it and a lot that it tested.
+  var used = Map<Text, (Party, Text)>()
+  for at, lot in @lots {
+    invariant every key, use in used {
+      any i in 0..at {
+        @lots[i].name == use.1 and @lots[i].certificate_of(use.0).issuer() == key
+      }
+    }
+
+    invariant every i in 0..at {
+      used.has(@lots[i].seller.issuer()) and used.has(@lots[i].buyer.issuer())
+    }
+
+    used[laboratory_key(lot.seller.laboratory)] = (:seller, lot.name)
+    used[laboratory_key(lot.buyer.laboratory)] = (:buyer, lot.name)
+  }
+
+  for lot in @lots {
+    umpire = lot.umpire else continue
+    if used.get(laboratory_key(umpire.laboratory)) is some((party, tested_lot)) {
+      fail Mistake.umpire_not_independent(lot.name, umpire.laboratory, party, tested_lot)
+    }
   }
 }

@@ -75,8 +75,9 @@ test "a mistake in the papers is refused" with scenarios {
   with_tool(() => {
     expect run_changed(`"B"`, `"A"`) == refusal("lot A is listed twice")
     expect run_changed(`"P": 0.007`, `"S": 0.007`) == refusal("lot A: the buyer has no P result")
-    expect run_changed("Jakarta Referee Lab", "Kendari Assay")
-      == refusal("lot B: the umpire is the seller's own laboratory")
+    expect run_changed("Jakarta Referee Lab", "Kendari Assay") == refusal(
+      "lot B: the umpire is the seller's own laboratory, Kendari Assay, which tested lot B"
+    )
     expect run_changed("4120350", "{Int.max_value()}")
       == refusal("a weight or an amount is too large to work out")
   })
