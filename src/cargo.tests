@@ -89,8 +89,12 @@ fn is_refused(lots: List<Lot>) -> Bool {
   false
 }
 
+// The lots have different certificates, so only their names can clash.
 fn are_one_lot(one: Name, other: Name) -> Bool {
-  is_refused([agreed_lot(one, 1000), agreed_lot(other, 1000)])
+  is_refused([
+    Lot { ..agreed_lot("A", 1000), name: one },
+    Lot { ..agreed_lot("B", 1000), name: other },
+  ])
 }
 
 test "two lots are one just when their names read the same" (one: Strokes, other: Strokes) {
