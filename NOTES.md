@@ -2,9 +2,7 @@
 
 ## Open questions about the spec
 
-1. **Should the contract name the laboratories that may umpire?** Here any name will do that isn't
-   a party's laboratory's. So "PT Kendari Assay" can umpire for "Kendari Assay". Comparing names
-   can't stop a deliberate disguise. An agreed list would.
+None.
 
 ## Rules that must always hold
 
@@ -16,7 +14,8 @@
 4. Cargo grades are weighted by dry mass.
 5. Every lot is billed exactly once, and the invoice identifies each result that it used.
 6. The total is the metal's value plus the bonuses less the penalties, to the cent.
-7. No invoice rests on an umpire that either party used, on any lot of the cargo.
+7. No invoice rests on an umpire that either party used, on any lot of the cargo, or that the
+   contract's list leaves out.
 8. A blocked invoice lists every open dispute, once, with its own lot and figures, and nothing else.
 9. Sound papers with no open dispute get an invoice, unless they have no dry ore or are too large.
 10. No invoice is issued from papers with a figure outside the contract's range for it, whoever
@@ -37,6 +36,7 @@
   hand.
 - The cargo's moisture is its water over its wet mass. It's shown, but doesn't enter the price.
 - An umpire's result for something that the parties agree on is shown, but isn't used.
+- The refusal of an umpire names the lot and the laboratory.
 - A lot has at most one umpire's certificate, which only has to report what's in dispute.
 - Both parties have to report nickel, moisture and every impurity in the contract. Other impurities
   on a certificate are ignored.

@@ -35,7 +35,11 @@ number, so two laboratories may use one number, and both parties may use one lab
 report on several lots with each line's number, as "KA-1101/2". A joint certificate, which would
 stand for both the seller and the buyer, isn't accepted.
 
-**An umpire may not be a laboratory that either party used** on any lot of the cargo.
+**An umpire may not be a laboratory that either party used** on any lot of the cargo. The contract
+may also list the agreed laboratories as `"umpires"`. Every umpire's certificate must then come from
+one of them, even if its figures aren't needed. Being listed never excuses a party's laboratory.
+Without a list, a party's laboratory isn't caught under a second name, such as "PT Kendari Assay"
+for "Kendari Assay".
 
 ## Using the library
 
@@ -65,8 +69,9 @@ For every contract and cargo given to `Invoice.issue`:
 **When there's an invoice**
 
 - Papers are *sound* if there are lots, no lot or certificate is listed twice, no umpire is a
-  laboratory that a party used on any lot, and both parties report all that the contract calls for.
-  Unsound papers always fail with a `Mistake`, and the mistake that's named is really there.
+  laboratory that a party used on any lot or that the contract's list leaves out, and both parties
+  report all that the contract calls for. Unsound papers always fail with a `Mistake`, and the
+  mistake that's named is really there.
 - Sound papers fail with `AwaitingUmpire` just when a gap beyond the tolerance lacks an umpire's
   result. It lists every such gap once, with its own lot, figures and tolerance, and nothing else.
 - Sound papers with no such gap get an invoice, unless they have no dry ore, or their weight or one

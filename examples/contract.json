@@ -18,5 +18,6 @@
       "tolerance": 0.002,
       "penalty": { "above": 0.01, "step": 0.001, "usd_per_dry_tonne": 0.20 }
     }
-  ]
+  ],
+  "umpires": ["Jakarta Referee Lab", "Makassar Lab"]
 }

@@ -50,6 +50,7 @@ pub type Mistake =
   | repeated_certificate(laboratory: Text, number: Text, first: Place, again: Place)
   | missing_result(lot: Text, party: Party, analyte: Analyte)
   | umpire_not_independent(lot: Text, laboratory: Text, party: Party, tested_lot: Text)
+  | umpire_not_agreed(lot: Text, laboratory: Text)
 
 pub Mistake is Shown {
   fn text(self) -> Text {
@@ -65,6 +66,8 @@ pub Mistake is Shown {
       :umpire_not_independent(lot, laboratory, party, tested_lot) =>
         "lot {lot}: the umpire is the {party.name}'s own laboratory, {laboratory}, "
           + "which tested lot {tested_lot}"
+      :umpire_not_agreed(lot, laboratory) =>
+        "lot {lot}: the umpire, {laboratory}, isn't one of the contract's umpires"
     }
   }
 }

@@ -23,7 +23,10 @@ pub data Contract {
   nickel: NickelTerms,
   moisture: MoistureTerms,
   impurities: List<ImpurityTerms> = [],
+  umpires: AgreedUmpires? = none,  // with none, any laboratory that neither party used will do
 } where are_distinct_impurities(impurities.map(terms => terms.name)), "an impurity is listed twice"
+
+pub type AgreedUmpires = List<Name> where not it.is_empty(), "can't be empty"
 
 pub data NickelTerms {
   tolerance: Percent,

@@ -109,6 +109,9 @@ pub fn Invoice.issue(contract: Contract, cargo: Cargo) -> Invoice
     }
   }
 
+  // Nor is a laboratory that the contract's list leaves out.
+  claim if succeeds { cargo.has_agreed_umpires(contract) }
+
   // No certificate stands twice, in one lot or in two.
   claim if succeeds { cargo.uses_each_certificate_once() }
 

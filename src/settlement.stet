@@ -82,12 +82,15 @@ pub spec fn has_dry_ore(lot: Lot, contract: Contract) -> Bool {
 
 // Nothing is wrong with the papers, though some results may be waiting for an umpire.
 pub spec fn are_sound(contract: Contract, cargo: Cargo) -> Bool {
-  cargo.is_in_order() and every lot in cargo.lots { lot.is_complete(contract) }
+  cargo.is_in_order()
+    and cargo.has_agreed_umpires(contract)
+    and every lot in cargo.lots { lot.is_complete(contract) }
 }
 
 // Whether the papers really have this mistake, in the lot and the certificate that it names.
 pub spec fn is_mistake_in(mistake: Mistake, contract: Contract, cargo: Cargo) -> Bool {
   cargo.is_out_of_order_by(mistake)
+    or cargo.lacks_agreement_by(mistake, contract)
     or any lot in cargo.lots { lot.is_incomplete_by(mistake, contract) }
 }
 
@@ -109,6 +112,7 @@ pub fn settle_cargo(contract: Contract, cargo: Cargo) -> List<SettledLot> {
   }
 
   cargo.check()
+  cargo.check_agreed_umpires(contract)
   var lots = List<SettledLot>(), disputes = List<Dispute>()
   for at, lot in cargo.lots {
     invariant every i in 0..at { cargo.lots[i].is_complete(contract) }

@@ -3,6 +3,7 @@
 import ./cargo { Certificate, Lot, Mistake }
 import ./invoice { Invoice }
 import ./samples { cargo_of, certificate, sample_contract }
+import ./units { Name }
 
 // Each row is one laboratory or one number, in two spellings.
 table Laboratory | plain: Str         | retyped: Str {
@@ -25,6 +26,7 @@ table Number  | plain: Str | retyped: Str {
 data DrawnCertificate { laboratory: Laboratory, number: Number, is_retyped: Bool }
 data DrawnLot { seller: DrawnCertificate, buyer: DrawnCertificate, umpire: DrawnCertificate? }
 type DrawnLots = List<DrawnLot> where 1 <= it.size <= 3
+type DrawnUmpires = List<Laboratory> where 1 <= it.size <= 4
 
 fn DrawnCertificate.typed_laboratory(self) -> Text {
   if @is_retyped { @laboratory.retyped } else { @laboratory.plain }
@@ -39,7 +41,7 @@ fn DrawnCertificate.papers(self) -> Certificate {
 }
 
 // Why the library refuses these papers, or none if it issues an invoice.
-fn refusal(lots: [DrawnLot]) -> Text? {
+fn refusal(lots: [DrawnLot], agreed: DrawnUmpires?) -> Text? {
   papers = List.filled_by(lots.size, i => Lot {
     name: "L{i}",
     wet_kg: 1000,
@@ -48,9 +50,12 @@ fn refusal(lots: [DrawnLot]) -> Text? {
     umpire: lots[i].umpire?.papers(),
   })
 
-  _ = Invoice.issue(sample_contract(), cargo_of(papers)) catch Mistake(mistake) {
-    return mistake.text()
+  var contract = sample_contract()
+  if agreed is some(listed) {
+    contract.umpires = listed.map(laboratory => Name(laboratory.retyped))
   }
+
+  _ = Invoice.issue(contract, cargo_of(papers)) catch Mistake(mistake) { return mistake.text() }
 
   none
 }
@@ -104,10 +109,25 @@ fn own_umpires(entries: [Entry]) -> List<Text> {
   found
 }
 
-test "papers are refused just when they have a mistake, and one is named" (lots: DrawnLots) {
+// The parties always agree here, so no umpire's figure is needed.
+fn unlisted_umpires(entries: [Entry], agreed: DrawnUmpires?) -> List<Text> {
+  listed = agreed else return []
+  entries
+    .filter(entry => entry.role == "umpire" and not listed.has(entry.drawn.laboratory))
+    .map(entry => {
+      laboratory = entry.drawn.typed_laboratory()
+      "lot {entry.lot}: the umpire, {laboratory}, isn't one of the contract's umpires"
+    })
+}
+
+test "papers are refused just when they have a mistake, and one is named" (
+  lots: DrawnLots,
+  agreed: DrawnUmpires?,
+) {
   entries = entries_of(lots)
-  mistakes = repeated_certificates(entries) + own_umpires(entries)
-  match refusal(lots) {
+  mistakes =
+    repeated_certificates(entries) + own_umpires(entries) + unlisted_umpires(entries, agreed)
+  match refusal(lots, agreed) {
     some(reason) => expect mistakes.has(reason)
     none => expect mistakes == []
   }

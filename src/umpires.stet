@@ -50,3 +50,37 @@ fn Cargo.check_independence(self) {
     }
   }
 }
+
+spec fn Lot.has_agreed_umpire(self, contract: Contract) -> Bool {
+  agreed = contract.umpires else return true
+  umpire = @umpire else return true
+  any name in agreed { laboratory_key(name) == laboratory_key(umpire.laboratory) }
+}
+
+// If the contract lists its umpires, every umpire's certificate comes from one of them.
+internal spec fn Cargo.has_agreed_umpires(self, contract: Contract) -> Bool {
+  every lot in @lots { lot.has_agreed_umpire(contract) }
+}
+
+// Whether this mistake names a lot's umpire, which the contract's list leaves out.
+internal spec fn Cargo.lacks_agreement_by(self, mistake: Mistake, contract: Contract) -> Bool {
+  mistake is :umpire_not_agreed(name, laboratory) and any lot in @lots {
+    lot.name == name
+      and lot.umpire?.laboratory == laboratory
+      and not lot.has_agreed_umpire(contract)
+  }
+}
+
+internal fn Cargo.check_agreed_umpires(self, contract: Contract) {
+  claim succeeds == @has_agreed_umpires(contract)
+  claim if fails Mistake(mistake) { @lacks_agreement_by(mistake, contract) }
+
+  names = contract.umpires else return
+  agreed = Set.of(names.map(name => laboratory_key(name)))
+  for lot in @lots {
+    umpire = lot.umpire else continue
+    if not agreed.has(laboratory_key(umpire.laboratory)) {
+      fail Mistake.umpire_not_agreed(lot.name, umpire.laboratory)
+    }
+  }
+}

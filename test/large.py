@@ -76,7 +76,7 @@ for number in range(LOTS):
         "wet_kg": wet_kg,
         "seller": certificate("Mine", number, seller),
         "buyer": certificate("Smelter", number, buyer),
-        "umpire": certificate("Referee", number, umpire),
+        "umpire": certificate(contract["umpires"][number % 2], number, umpire),
     })
 
 nickel = contract["nickel"]

@@ -27,10 +27,25 @@ fn run_changed(from: Str, to: Str) -> CommandResult {
 
 fn settled_cargo() -> Cargo { json.decode_strict<Cargo>(example_settled) }
 
-// Runs the command on this cargo, under the example's contract.
-fn run_on(cargo: Cargo) -> CommandResult {
+fn umpired_by(laboratory: Str) -> Cargo {
+  json.decode_strict<Cargo>(example_settled.replace("Jakarta Referee Lab", laboratory))
+}
+
+// The example's contract without its list of umpires.
+fn open_contract() -> Contract {
+  Contract { ..json.decode_strict<Contract>(example_contract), umpires: none }
+}
+
+fn run_on(cargo: Cargo, contract: Contract = open_contract()) -> CommandResult {
+  write_file("terms", json.encode(contract))
   write_file("cargo", json.encode(cargo))
-  run_command("contract cargo")
+  run_command("terms cargo")
+}
+
+// Runs the command on the settled example, with one piece of the contract's text replaced.
+fn run_with_terms(from: Str, to: Str) -> CommandResult {
+  write_file("terms", example_contract.replace(from, to))
+  run_command("terms settled")
 }
 
 // The last figure on the invoice, or none if there's no invoice.
@@ -117,14 +132,33 @@ test "two certificates may share a number, or a laboratory" with scenarios {
 }
 
 test "a laboratory that a party used on another lot can't umpire" with scenarios {
-  var cargo =
-    json.decode_strict<Cargo>(example_settled.replace("Jakarta Referee Lab", "Kendari Assay"))
+  var cargo = umpired_by("Kendari Assay"), contract = open_contract()
   cargo.lots[1].seller.laboratory = "Pomalaa Lab"
   if each(false, true) { cargo.lots.reverse() }
+  if each(false, true) { contract.umpires = ["Kendari Assay"] }
   with_tool(() => {
-    expect run_on(cargo) == refusal(
+    expect run_on(cargo, contract) == refusal(
       "lot B: the umpire is the seller's own laboratory, Kendari Assay, which tested lot A"
     )
+  })
+}
+
+test "an umpire has to be on the contract's list, if there is one" with scenarios {
+  contract = Contract { ..open_contract(), umpires: ["Makassar Lab", "jakarta referee lab."] }
+  with_tool(() => {
+    expect total_of(run_on(settled_cargo(), contract)) == "289,859.07"
+    expect run_on(umpired_by("PT Kendari Assay"), contract)
+      == refusal("lot B: the umpire, PT Kendari Assay, isn't one of the contract's umpires")
+    expect total_of(run_on(umpired_by("PT Kendari Assay"))) == "289,859.07"
+  })
+}
+
+test "a list of umpires can't be empty, or have a blank name" with scenarios {
+  with_tool(() => {
+    expect run_with_terms(`"Jakarta Referee Lab", "Makassar Lab"`, "")
+      == refusal(`terms: "umpires": can't be empty`)
+    expect run_with_terms("Makassar Lab", each("", " ", "\u{200e}"))
+      == refusal(`terms: "umpires[1]": can't be blank`)
   })
 }
 
