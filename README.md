@@ -41,6 +41,11 @@ one of them, even if its figures aren't needed. Being listed never excuses a par
 Without a list, a party's laboratory isn't caught under a second name, such as "PT Kendari Assay"
 for "Kendari Assay".
 
+**A figure has to be inside the contract's range for it.** Beside each tolerance, the contract may
+have a range, such as `"range": {"from": 0.5, "to": 3}`, which includes both ends. A seller's,
+buyer's or umpire's figure outside it is refused, whether or not it would be used. A range never
+changes a figure. With no range, 0 to 100 is allowed, so a slipped decimal point can be priced.
+
 ## Using the library
 
 `Invoice.issue` takes a `Contract` and a `Cargo`, which you can build in code or read from JSON. It
@@ -69,9 +74,9 @@ For every contract and cargo given to `Invoice.issue`:
 **When there's an invoice**
 
 - Papers are *sound* if there are lots, no lot or certificate is listed twice, no umpire is a
-  laboratory that a party used on any lot or that the contract's list leaves out, and both parties
-  report all that the contract calls for. Unsound papers always fail with a `Mistake`, and the
-  mistake that's named is really there.
+  laboratory that a party used on any lot or that the contract's list leaves out, both parties
+  report all that the contract calls for, and no figure is outside its range. Unsound papers always
+  fail with a `Mistake`, and the mistake that's named is really there.
 - Sound papers fail with `AwaitingUmpire` just when a gap beyond the tolerance lacks an umpire's
   result. It lists every such gap once, with its own lot, figures and tolerance, and nothing else.
 - Sound papers with no such gap get an invoice, unless they have no dry ore, or their weight or one
@@ -85,7 +90,8 @@ For every contract and cargo given to `Invoice.issue`:
 - It has the given contract and barge, and one entry for each lot given, in which dry mass plus
   water is the weighed mass.
 - Each settled figure is the exact average or the umpire's figure, as the tolerance decides, from
-  that lot's own certificates. It would be the same if the parties' results were swapped.
+  that lot's own certificates. It would be the same if the parties' results were swapped. It's
+  inside the contract's range.
 - The cargo's nickel and impurity grades are weighted by dry mass.
 - Each bonus and each penalty in the contract has one line, with its own analyte, rate and grade.
 - The contained nickel, its value, each bonus and each penalty follow the steps above, correctly

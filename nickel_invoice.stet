@@ -18,6 +18,7 @@ pub type NickelTerms = contract.NickelTerms
 pub type MoistureTerms = contract.MoistureTerms
 pub type ImpurityTerms = contract.ImpurityTerms
 pub type Rate = contract.Rate
+pub type Range = contract.Range
 pub type AgreedUmpires = contract.AgreedUmpires
 pub type Cargo = cargo.Cargo
 pub type Lot = cargo.Lot

@@ -2,15 +2,17 @@
   "reference": "NI-2027-014",
   "nickel": {
     "tolerance": 0.05,
+    "range": { "from": 0.5, "to": 3 },
     "usd_per_tonne": 16250.00,
     "payable": 19,
     "bonuses": [{ "above": 1.80, "step": 0.10, "usd_per_dry_tonne": 3.00 }]
   },
-  "moisture": { "tolerance": 0.5 },
+  "moisture": { "tolerance": 0.5, "range": { "from": 15, "to": 55 } },
   "impurities": [
     {
       "name": "Fe",
       "tolerance": 0.5,
+      "range": { "from": 5, "to": 50 },
       "penalty": { "above": 18, "step": 1, "usd_per_dry_tonne": 0.50 }
     },
     {

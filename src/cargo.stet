@@ -1,11 +1,11 @@
 // A barge's lots, with their weights and the laboratories' certificates.
-part certificates, umpires
+part certificates, ranges, umpires
 
 import json { Json }
 import ./assay { Results }
-import ./contract { Analyte, Contract }
+import ./contract { Analyte, Contract, Range }
 import ./names { are_distinct_impurities, laboratory_key, name_key }
-import ./units { Kilograms, Name, Percent }
+import ./units { Kilograms, Name, Percent, short }
 
 pub data Cargo { barge: Name, lots: List<Lot> }
 
@@ -49,6 +49,7 @@ pub type Mistake =
   | repeated_lot(lot: Text)
   | repeated_certificate(laboratory: Text, number: Text, first: Place, again: Place)
   | missing_result(lot: Text, party: Party, analyte: Analyte)
+  | out_of_range(place: Place, analyte: Analyte, figure: Percent, range: Range)
   | umpire_not_independent(lot: Text, laboratory: Text, party: Party, tested_lot: Text)
   | umpire_not_agreed(lot: Text, laboratory: Text)
 
@@ -63,6 +64,9 @@ pub Mistake is Shown {
           + "as the {first.role.name}'s for lot {first.lot}, "
           + "and as the {again.role.name}'s for lot {again.lot}"
       :missing_result(lot, party, analyte) => "lot {lot}: the {party.name} has no {analyte} result"
+      :out_of_range(place, analyte, figure, range) =>
+        "lot {place.lot}: the {place.role.name}'s {analyte} result, {short(figure)}, "
+          + "is outside the contract's range of {short(range.from)} to {short(range.to)}"
       :umpire_not_independent(lot, laboratory, party, tested_lot) =>
         "lot {lot}: the umpire is the {party.name}'s own laboratory, {laboratory}, "
           + "which tested lot {tested_lot}"
@@ -119,6 +123,11 @@ internal spec fn Lot.certificate_of(self, party: Party) -> Certificate {
 }
 
 internal fn Lot.certificate_in(self, role: Role) -> read Certificate? {
+  // Both the checks and their claims find certificates through this function.
+  claim if role == :seller { result == @seller }
+  claim if role == :buyer { result == @buyer }
+  claim if role == :umpire { result == @umpire }
+
   match role {
     :seller => @seller
     :buyer => @buyer

@@ -33,10 +33,20 @@ pub data NickelTerms {
   usd_per_tonne: Amount,     // of nickel metal
   payable: Percent,          // the share of that price that the buyer pays
   bonuses: List<Rate> = [],  // each applies on top of the others
+  range: Range? = none,
 }
 
-pub data MoistureTerms { tolerance: Percent }
-pub data ImpurityTerms { name: ImpurityName, tolerance: Percent, penalty: Rate }
+pub data MoistureTerms { tolerance: Percent, range: Range? = none }
+
+pub data ImpurityTerms {
+  name: ImpurityName,
+  tolerance: Percent,
+  penalty: Rate,
+  range: Range? = none,
+}
+
+// The figures that a laboratory may report. Both ends are inside it.
+pub data Range { from: Percent, to: Percent } where from <= to, "from can't be above to"
 
 // The invoice labels each result by its name alone, so an impurity can't take the other two labels.
 pub type ImpurityName = Name where name_key(it) is not "nickel" | "moisture", "isn't an impurity"
@@ -64,5 +74,13 @@ internal spec fn Contract.allows_gap(self, analyte: Analyte, tolerance: Percent)
     :impurity(name) => any terms in @impurities {
       terms.name == name and terms.tolerance == tolerance
     }
+  }
+}
+
+internal spec fn Contract.gives_range(self, analyte: Analyte, range: Range) -> Bool {
+  match analyte {
+    :nickel => @nickel.range == range
+    :moisture => @moisture.range == range
+    :impurity(name) => any terms in @impurities { terms.name == name and terms.range == range }
   }
 }

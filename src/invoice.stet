@@ -1,7 +1,7 @@
 // The library's entry point: `Invoice.issue(contract, cargo)`.
 import ./blend { Blend, is_blend_of }
 import ./cargo { Cargo, Mistake }
-import ./contract { Contract }
+import ./contract { Contract, Range }
 import ./pricing {
   Pricing, a_shipload_fits, amounts_fit, has_plausible_terms, is_pricing_of, shipload_kg,
 }
@@ -9,7 +9,7 @@ import ./settlement {
   AwaitingUmpire, SettledLot, are_all_open, are_sound, has_dry_ore, is_mistake_in, leaves_none_out,
   has_no_repeats, is_disputed, is_settlement_of, settle_cargo,
 }
-import ./units { Name, TooLarge, fits }
+import ./units { Grade, Name, TooLarge, fits }
 
 must not panic
 
@@ -42,6 +42,12 @@ spec fn is_too_large(contract: Contract, cargo: Cargo) -> Bool {
       and is_blend_of(blend, lots, contract.impurities.size)
       and not amounts_fit(blend, contract)
   }
+}
+
+// A Grade's unit is a tenth of a Percent's.
+spec fn is_within(grade: Grade, range: Range?) -> Bool {
+  allowed = range else return true
+  10 * allowed.from.units <= grade.units <= 10 * allowed.to.units
 }
 
 pub fn Invoice.issue(contract: Contract, cargo: Cargo) -> Invoice
@@ -114,6 +120,21 @@ pub fn Invoice.issue(contract: Contract, cargo: Cargo) -> Invoice
 
   // No certificate stands twice, in one lot or in two.
   claim if succeeds { cargo.uses_each_certificate_once() }
+
+  // No figure in the papers is outside its range, so no lot is ever settled outside one.
+  claim if succeeds {
+    every lot in cargo.lots { lot.is_in_ranges(contract) }
+  }
+
+  claim if succeeds {
+    every settled in result.lots {
+      is_within(settled.nickel.value, contract.nickel.range)
+        and is_within(settled.moisture.value, contract.moisture.range)
+        and every i, terms in contract.impurities {
+          is_within(settled.impurities[i].value, terms.range)
+        }
+    }
+  }
 
   // Dry mass plus water is the weighed mass.
   claim if succeeds {

@@ -9,7 +9,7 @@ import ./invoice { Invoice }
 import ./mass { Mass }
 import ./pricing { Adjustment }
 import ./settlement { Dispute, SettledLot }
-import ./units { Kilograms, Percent, Usd }
+import ./units { Kilograms, Percent, Usd, short }
 
 // Names come from the other party's papers, so none may add a line or a terminal escape.
 // `format_table` sees to that for its cells.
@@ -129,8 +129,6 @@ fn mass_text(mass: Mass) -> Text {
 fn tonnes(kg: Kilograms) -> Text { "{decimal.text(kg, 3).with_commas()} t" }
 
 fn money(amount: Usd) -> Text { amount.text().with_commas() }
-
-fn short(percent: Percent) -> Text { "{percent.text().without_trailing_zeros()}%" }
 
 fn indented(rows: [List<Text>], alignments: [unicode.Align]) -> Text {
   format_table(rows, alignments).lines().map(line => "  {line}\n").join("")

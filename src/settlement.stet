@@ -84,13 +84,14 @@ pub spec fn has_dry_ore(lot: Lot, contract: Contract) -> Bool {
 pub spec fn are_sound(contract: Contract, cargo: Cargo) -> Bool {
   cargo.is_in_order()
     and cargo.has_agreed_umpires(contract)
-    and every lot in cargo.lots { lot.is_complete(contract) }
+    and every lot in cargo.lots { lot.is_complete(contract) and lot.is_in_ranges(contract) }
 }
 
 // Whether the papers really have this mistake, in the lot and the certificate that it names.
 pub spec fn is_mistake_in(mistake: Mistake, contract: Contract, cargo: Cargo) -> Bool {
   cargo.is_out_of_order_by(mistake)
     or cargo.lacks_agreement_by(mistake, contract)
+    or (any lot in cargo.lots { lot.is_out_of_range_by(mistake, contract) })
     or any lot in cargo.lots { lot.is_incomplete_by(mistake, contract) }
 }
 
@@ -113,6 +114,7 @@ pub fn settle_cargo(contract: Contract, cargo: Cargo) -> List<SettledLot> {
 
   cargo.check()
   cargo.check_agreed_umpires(contract)
+  cargo.check_ranges(contract)
   var lots = List<SettledLot>(), disputes = List<Dispute>()
   for at, lot in cargo.lots {
     invariant every i in 0..at { cargo.lots[i].is_complete(contract) }

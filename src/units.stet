@@ -9,6 +9,9 @@ pub type FivePlaces = Decimal(5)
 // A percentage as a laboratory or a contract gives it, down to one part per million.
 pub type Percent = FourPlaces where 0 <= it <= 100
 
+// As in "1.8%".
+pub fn short(percent: Percent) -> Text { "{percent.text().without_trailing_zeros()}%" }
+
 // A percentage that the library works out. Its extra place holds the average of two Percents
 // without rounding.
 pub type Grade = FivePlaces where 0 <= it <= 100

@@ -1,5 +1,5 @@
 // These tests run the real main on a simulated machine.
-import nickel_invoice { Certificate, Lot }
+import nickel_invoice { Certificate, Lot, Percent, Range }
 import server/scenarios { CommandResult, run_command, start_command, write_file }
 
 const example_contract: Str = embed "../../examples/contract.json"
@@ -31,9 +31,20 @@ fn umpired_by(laboratory: Str) -> Cargo {
   json.decode_strict<Cargo>(example_settled.replace("Jakarta Referee Lab", laboratory))
 }
 
-// The example's contract without its list of umpires.
+// The example's contract without its list of umpires or its ranges.
 fn open_contract() -> Contract {
-  Contract { ..json.decode_strict<Contract>(example_contract), umpires: none }
+  var contract = json.decode_strict<Contract>(example_contract)
+  contract.umpires = none
+  contract.nickel.range = none
+  contract.moisture.range = none
+  for edit terms in contract.impurities { terms.range = none }
+  contract
+}
+
+fn with_nickel_range(from: Percent, to: Percent) -> Contract {
+  var contract = open_contract()
+  contract.nickel.range = Range { from, to }
+  contract
 }
 
 fn run_on(cargo: Cargo, contract: Contract = open_contract()) -> CommandResult {
@@ -159,6 +170,70 @@ test "a list of umpires can't be empty, or have a blank name" with scenarios {
       == refusal(`terms: "umpires": can't be empty`)
     expect run_with_terms("Makassar Lab", each("", " ", "\u{200e}"))
       == refusal(`terms: "umpires[1]": can't be blank`)
+  })
+}
+
+test "an umpire's figure is held to the range, and not to the parties' results" with scenarios {
+  with_tool(() => {
+    slipped = json.decode_strict<Cargo>(example_settled.replace("1.88", "18.8"))
+    expect run_on(slipped, with_nickel_range(0.5, 3)) == refusal(
+      "lot B: the umpire's nickel result, 18.8%, is outside the contract's range of 0.5% to 3%"
+    )
+    expect total_of(run_on(slipped, open_contract())) == "2,542,664.03"
+
+    high = json.decode_strict<Cargo>(example_settled.replace("1.88", "1.97"))
+    expect total_of(run_on(high, with_nickel_range(0.5, 3))) == "301,844.10"
+  })
+}
+
+test "both ends are inside a range" with scenarios {
+  with_tool(() => {
+    expect total_of(run_on(settled_cargo(), with_nickel_range(1.81, 1.94))) == "289,859.07"
+    expect run_on(settled_cargo(), with_nickel_range(1.8101, 1.94)) == refusal(
+      "lot B: the buyer's nickel result, 1.81%, is outside the contract's range of 1.8101% to 1.94%"
+    )
+    expect run_on(settled_cargo(), with_nickel_range(1.8, 1.9399)) == refusal(
+      "lot B: the seller's nickel result, 1.94%, is outside the contract's range of 1.8% to 1.9399%"
+    )
+  })
+}
+
+test "a range needs both ends, in order" with scenarios {
+  range = `"from": 0.5, "to": 3`
+  with_tool(() => {
+    expect run_with_terms(range, `"from": 3, "to": 0.5`)
+      == refusal(`terms: "nickel.range": from can't be above to`)
+    expect run_with_terms(range, `"from": 0.5`) == refusal(`terms: "nickel.range.to": is needed`)
+    expect run_with_terms(range, `"to": 3`) == refusal(`terms: "nickel.range.from": is needed`)
+    expect run_with_terms(range, `"from": 0.5, "to": 101`)
+      == refusal(`terms: "nickel.range.to": must be 0 to 100`)
+    expect run_with_terms(range, `"from": 1.86, "to": 1.86`) == refusal(
+      "lot A: the buyer's nickel result, 1.83%, is outside the contract's range of 1.86% to 1.86%"
+    )
+  })
+}
+
+test "a figure outside its range is reported before any dispute" with scenarios {
+  var cargo = json.decode_strict<Cargo>(example_disputed), contract = open_contract()
+  contract.moisture.range = Range { from: 15, to: 55 }
+  cargo.lots[0].seller.moisture = 0.331
+  cargo.lots[0].buyer.moisture = 0.334
+  if each(false, true) { cargo.lots.reverse() }
+  with_tool(() => {
+    expect run_on(cargo, contract) == refusal(
+      "lot A: the seller's moisture result, 0.331%, is outside the contract's range of 15% to 55%"
+    )
+  })
+}
+
+test "a figure that isn't needed is still held to its range" with scenarios {
+  var contract = open_contract()
+  contract.impurities[0].range = Range { from: 5, to: 50 }
+  cargo = example_settled.replace("1.88", `1.88, "impurities": { "Fe": 1.95 }`)
+  with_tool(() => {
+    expect run_on(json.decode_strict<Cargo>(cargo), contract) == refusal(
+      "lot B: the umpire's Fe result, 1.95%, is outside the contract's range of 5% to 50%"
+    )
   })
 }
 
