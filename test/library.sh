@@ -13,14 +13,16 @@ stet add "$library" mine/nickel_invoice
 cat > src/main.stet <<'STET'
 import json
 import mine/nickel_invoice {
-  AwaitingUmpire, Cargo, Certificate, Contract, Invoice, Lot, Mistake, TooLarge, disputes_text,
-  invoice_text,
+  AwaitingUmpire, Cargo, Certificate, Contract, Invoice, Lot, Mistake, Range, TooLarge,
+  disputes_text, invoice_text,
 }
 
 const terms: Str = embed "contract.json"
 
 fn outcome(lots: List<Lot>) -> Text {
-  contract = Contract { ..json.decode_strict<Contract>(terms), impurities: [] }
+  var contract = Contract { ..json.decode_strict<Contract>(terms), impurities: [] }
+  contract.umpires = ["Third Lab"]
+  contract.nickel.range = Range { from: 1, to: 2.5 }
   invoice = Invoice.issue(contract, Cargo { barge: "B", lots }) catch e {
     return match e {
       AwaitingUmpire { disputes } => disputes_text(disputes).lines()[0]
@@ -39,7 +41,18 @@ fn main() {
   Console.print(outcome([lot]))
   Console.print(outcome([Lot { ..lot, buyer: Certificate { ..buyer, nickel: 1.7 } }]))
   Console.print(outcome([lot, lot]))
-  Console.print(outcome([lot, Lot { ..lot, name: "B", wet_kg: Int.max_value() }]))
+  Console.print(outcome([lot, Lot { ..lot, name: "B" }]))
+  Console.print(outcome([Lot { ..lot, umpire: Certificate { ..buyer, number: "2" } }]))
+  Console.print(outcome([Lot { ..lot, umpire: Certificate { ..buyer, laboratory: "Other Lab" } }]))
+  Console.print(outcome([Lot { ..lot, buyer: Certificate { ..buyer, nickel: 18 } }]))
+
+  heavy = Lot {
+    name: "B",
+    wet_kg: Int.max_value(),
+    seller: Certificate { ..seller, number: "2" },
+    buyer: Certificate { ..buyer, number: "2" },
+  }
+  Console.print(outcome([lot, heavy]))
 }
 STET
 cp "$library/examples/contract.json" src/
@@ -51,5 +64,9 @@ diff - out <<'TEXT'
 FINAL INVOICE 700000 38902.50
 NO FINAL INVOICE: these results need an umpire
 lot A is listed twice
+certificate 1 from Mine Lab is used twice: as the seller's for lot A, and as the seller's for lot B
+lot A: the umpire is the buyer's own laboratory, Smelter Lab, which tested lot A
+lot A: the umpire, Other Lab, isn't one of the contract's umpires
+lot A: the buyer's nickel result, 18%, is outside the contract's range of 1% to 2.5%
 a weight or an amount is too large to work out
 TEXT
