@@ -37,9 +37,10 @@ None.
 - The cargo's moisture is its water over its wet mass. It's shown, but doesn't enter the price.
 - An umpire's result for something that the parties agree on is shown, but isn't used.
 - The refusal of an umpire names the lot and the laboratory.
+- A `null` for a range or for the list of umpires is the same as leaving it out.
 - A lot has at most one umpire's certificate, which only has to report what's in dispute.
 - Both parties have to report nickel, moisture and every impurity in the contract. Other impurities
-  on a certificate are ignored.
+  on a certificate are ignored, and have no range.
 - Lot and laboratory names are compared without regard to case, surrounding spaces, the kind or
   number of spaces between words, invisible characters, the kind of dash or quote, or forms such as
   full-width letters and subscripts. Laboratories' names are also compared without any spaces,

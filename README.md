@@ -104,16 +104,18 @@ For every contract and cargo given to `Invoice.issue`:
   nothing about what's read from JSON or what's printed.
 - Lots, laboratories and certificates go by name. That two identical names are the same is
   proved. Which other spellings count as the same, and which don't, is up to src/names.stet,
-  which is only tested. A laboratory that goes by two names isn't caught, nor is a look-alike
-  letter from another alphabet, or a copied lot whose name and certificates are all changed.
+  which is only tested. A second name for a laboratory, or a look-alike letter from another
+  alphabet, reads as a different name. A list of umpires shuts those out as umpires, but a copied
+  certificate whose laboratory or number is changed isn't caught.
 - They rely on the claims of Stet's own libraries.
 
 ## What's checked as the program runs
 
-A contract or a cargo is refused as it's read if it has a figure that's out of range, a blank name,
-an impurity that's listed twice in the contract or on a certificate, or a penalty for one that's
-called "nickel" or "moisture". The proofs rely on these checks. Code that builds such a value itself
-panics there, before it reaches `Invoice.issue`.
+A contract or a cargo is refused as it's read if it has a figure that its field can't hold, such as
+a percentage above 100, a blank name, an empty list of umpires, a range whose `from` is above its
+`to`, an impurity that's listed twice in the contract or on a certificate, or a penalty for one
+that's called "nickel" or "moisture". The proofs rely on these checks. Code that builds such a value
+itself panics there, before it reaches `Invoice.issue`.
 
 ## What's only tested
 
@@ -121,7 +123,8 @@ panics there, before it reaches `Invoice.issue`.
   generated cargoes of up to four lots, under generated contracts with up to three bonuses and three
   impurities. The columns' layout, and that a name can't forge a line, are checked by examples.
 - Which names read the same, and which are blank. Generated names are typed again with other spaces,
-  dashes, quotes, letter forms and invisible characters.
+  dashes, quotes, letter forms and invisible characters. Cargoes whose laboratories and numbers
+  clash, in two spellings of each, are compared with a plain model of their mistakes.
 - That another project can add the library, and handle each of its results.
 - The order of the disputes, which is lot by lot.
 - Reading the JSON, the wording of refusals, and the exit codes.

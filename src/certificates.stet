@@ -4,6 +4,7 @@ part of cargo
 // A certificate is known by its laboratory and its number.
 type CertificateKey = (Text, Text)
 
+// This is opaque because the proofs only compare keys, and get lost in how they're made.
 spec fn Lot.key_in(self, role: Role) -> CertificateKey? {
   opaque
   certificate = @certificate_in(role) else return none

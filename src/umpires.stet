@@ -1,6 +1,7 @@
 // Says which laboratories may umpire.
 part of cargo
 
+// This is opaque because the proofs only compare keys, and get lost in how they're made.
 spec fn Certificate.issuer(self) -> Text {
   opaque
   laboratory_key(@laboratory)
