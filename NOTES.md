@@ -9,25 +9,44 @@ None.
 1. There's no final invoice while any result differs by more than the contract's tolerance and has
    no umpire's result.
 2. Results within the tolerance are averaged, and wider gaps take the umpire's figure. Nothing else
-   decides a result.
+   settles a result. A provisional invoice uses a stand-in for one that isn't settled, marks it, and
+   never calls it settled.
 3. For every lot, dry mass plus water equals the weighed mass to the kilogram.
 4. Cargo grades are weighted by dry mass.
 5. Every lot is billed exactly once, and the invoice identifies each result that it used.
 6. The total is the metal's value plus the bonuses less the penalties, to the cent.
 7. No invoice rests on an umpire that either party used, on any lot of the cargo, or that the
    contract's list leaves out.
-8. A blocked invoice lists every open dispute, once, with its own lot and figures, and nothing else.
-9. Sound papers with no open dispute get an invoice, unless they have no dry ore or are too large.
+8. A blocked final invoice lists every open dispute, once, with its own lot and figures, and nothing else.
+9. Sound papers with no open dispute get a final invoice, unless they have no dry ore or are too
+   large. If the contract has a provisional share, they get a provisional one on the same terms,
+   even with disputes open or the buyer's results missing.
 10. No invoice is issued from papers with a figure outside the contract's range for it, whoever
     reported it and whether or not it would be used. A range never changes a figure.
 11. No invoice rests on a certificate that's used twice, in any lot or role.
+12. Every payment is credited exactly once, and what's been paid plus the final balance is the
+    total, to the cent.
+13. No stand-in figure ever reaches a final invoice, and neither the share nor any payment changes a
+    total.
+14. Once every result is settled, the provisional invoice has the same masses, grades and total as
+    the final one.
+15. A provisional invoice can't be passed off as a final one. What it asks for is never below zero,
+    and never takes what's been paid above the advance.
 
 ## Other rules
 
 - The umpire's figure is final, even if it's outside both parties' results.
 - A bonus or a penalty goes by the cargo's grade and not by each lot's, so a clean lot can make up
   for a dirty one.
-- If the penalties exceed the cargo's value, the total is negative, and is owed by the seller.
+- If the penalties exceed the cargo's value, the total is negative. The total's line says who owes
+  it only on a final invoice with no payments.
+- After the payments, a line gives what's been paid, which is the buyer's less the seller's. With no
+  payments, that line is left out.
+- If the seller has paid more than the buyer, the difference is due now on top of the advance, even
+  if the advance is 0.00.
+- The refusal of a repeated payment gives both spellings of its reference, if they differ.
+- A share has up to four places and is at most 100. A contract with a share of 0 is refused even for
+  a final invoice.
 - A range needs both ends, and `from` can't be above `to`. The refusal of a figure names the lot,
   whose result it is, what was measured, the figure and the range.
 - Dry mass and contained nickel are rounded to the kilogram, cargo grades to five places, and each
@@ -37,26 +56,30 @@ None.
 - The cargo's moisture is its water over its wet mass. It's shown, but doesn't enter the price.
 - An umpire's result for something that the parties agree on is shown, but isn't used.
 - The refusal of an umpire names the lot and the laboratory.
-- A `null` for a range or for the list of umpires is the same as leaving it out.
+- A `null` for a range, the list of umpires, the provisional share or a buyer's certificate is the
+  same as leaving it out.
 - A lot has at most one umpire's certificate, which only has to report what's in dispute.
-- Both parties have to report nickel, moisture and every impurity in the contract. Other impurities
-  on a certificate are ignored, and have no range.
+- The seller has to report nickel, moisture and every impurity in the contract, and for a final
+  invoice so does the buyer. A lot with no buyer's certificate is then refused for its missing
+  nickel result. Other impurities on a certificate are ignored, and have no range.
 - Lot and laboratory names are compared without regard to case, surrounding spaces, the kind or
   number of spaces between words, invisible characters, the kind of dash or quote, or forms such as
   full-width letters and subscripts. Laboratories' names are also compared without any spaces,
   punctuation or symbols, so "PT. Mine Lab" is "PT MineLab".
 - Certificates' numbers are compared as lots' names are. The refusal of a repeated certificate names
   it and both places.
-- A name or a certificate's number is blank, and is refused, if it has only spaces and invisible
-  characters.
+- A name, a certificate's number or a payment's reference is blank, and is refused, if it has only
+  spaces and invisible characters.
 - A certificate has to spell an impurity exactly as the contract does. Neither may have two
   impurities whose names read the same. Those are compared as lots' names are, except that case
   counts, since Co isn't CO.
 - A contract can't list an impurity whose name reads as "nickel" or "moisture", in any case, since
   two results on the invoice would then have the same label.
-- A mistake in a lot's papers is reported before any dispute. There's no provisional invoice.
+- A mistake in a lot's papers is reported before any dispute.
 - A cargo with no lots, or no dry ore, is refused. So is one whose total weight in kilograms, or any
-  amount in cents, doesn't fit in a signed 64-bit number.
+  amount in cents, doesn't fit in a signed 64-bit number. That includes what's been paid, the
+  balance and what's due now, but not a running sum of the payments, so their order doesn't matter.
+  A provisional invoice goes by its own figures here, stand-ins included.
 - An unknown field in a JSON file is refused, so that a misspelling can't change the price.
 - Ore below a bonus's threshold is paid for its metal with no deduction, and ore below a penalty's
   threshold earns no credit.
