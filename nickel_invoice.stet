@@ -7,6 +7,7 @@ import ./src/cargo
 import ./src/contract
 import ./src/invoice
 import ./src/mass
+import ./src/payments
 import ./src/pricing
 import ./src/report
 import ./src/settlement
@@ -23,6 +24,7 @@ pub type AgreedUmpires = contract.AgreedUmpires
 pub type Cargo = cargo.Cargo
 pub type Lot = cargo.Lot
 pub type Certificate = cargo.Certificate
+pub type Payment = payments.Payment
 
 // What comes out.
 pub type Invoice = invoice.Invoice
@@ -57,6 +59,7 @@ pub type Grade = units.Grade
 pub type Kilograms = units.Kilograms
 pub type Usd = units.Usd
 pub type Amount = units.Amount
+pub type PaymentAmount = payments.PaymentAmount
 
 pub fn invoice_text(issued: Invoice) -> Text { report.invoice_text(issued) }
 

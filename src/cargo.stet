@@ -5,9 +5,10 @@ import json { Json }
 import ./assay { Results }
 import ./contract { Analyte, Contract, Range }
 import ./names { are_distinct_impurities, laboratory_key, name_key }
+import ./payments { Payment }
 import ./units { Kilograms, Name, Percent, short }
 
-pub data Cargo { barge: Name, lots: List<Lot> }
+pub data Cargo { barge: Name, lots: List<Lot>, payments: List<Payment> = [] }
 
 pub data Lot {
   name: Name,

@@ -2,14 +2,16 @@
 import ./blend { Blend, is_blend_of }
 import ./cargo { Cargo, Mistake }
 import ./contract { Contract, Range }
+import ./payments { Payment, balance_of, net_paid, paid_cents }
 import ./pricing {
-  Pricing, a_shipload_fits, amounts_fit, has_plausible_terms, is_pricing_of, shipload_kg,
+  Pricing, a_shipload_fits, amounts_fit, are_plausible, has_plausible_terms, is_pricing_of,
+  shipload_kg, total_cents,
 }
 import ./settlement {
   AwaitingUmpire, SettledLot, are_all_open, are_sound, has_dry_ore, is_mistake_in, leaves_none_out,
   has_no_repeats, is_disputed, is_settlement_of, settle_cargo,
 }
-import ./units { Grade, Name, TooLarge, fits }
+import ./units { Grade, Name, TooLarge, Usd, fits }
 
 must not panic
 
@@ -20,7 +22,14 @@ pub type Invoice {
   pub readonly lots: List<SettledLot>,
   pub readonly blend: Blend,
   pub readonly pricing: Pricing,
+  pub readonly payments: List<Payment>,
+  pub readonly paid: Usd,     // the buyer's payments less the seller's
+  pub readonly balance: Usd,  // negative if the seller owes it
 }
+  // Every payment is credited exactly once, and no cent is lost or invented.
+  claim @paid.units == paid_cents(@payments)
+  claim @paid.units + @balance.units == @pricing.total.units
+
   // Each list of impurities lines up with the contract's.
   claim @blend.impurities.size == @contract.impurities.size
   claim every lot in @lots { lot.impurities.size == @contract.impurities.size }
@@ -36,11 +45,12 @@ spec fn weighed_kg(cargo: Cargo) -> Int { cargo.lots.sum(lot => lot.wet_kg) }
 
 // Whether the cargo's weight, or an amount on its invoice, wouldn't fit in 64 bits.
 spec fn is_too_large(contract: Contract, cargo: Cargo) -> Bool {
-  not fits(weighed_kg(cargo)) or any lots: List<SettledLot>, blend: Blend {
+  paid = paid_cents(cargo.payments)
+  not fits(weighed_kg(cargo)) or not fits(paid) or any lots: List<SettledLot>, blend: Blend {
     lots.size == cargo.lots.size
       and (every i, lot in cargo.lots { is_settlement_of(lots[i], lot, contract) })
       and is_blend_of(blend, lots, contract.impurities.size)
-      and not amounts_fit(blend, contract)
+      and not (amounts_fit(blend, contract) and fits(total_cents(blend, contract) - paid))
   }
 }
 
@@ -57,7 +67,8 @@ pub fn Invoice.issue(contract: Contract, cargo: Cargo) -> Invoice
   claim if succeeds { is_ready(contract, cargo) }
   claim if is_ready(contract, cargo)
       and weighed_kg(cargo) <= shipload_kg
-      and has_plausible_terms(contract) {
+      and has_plausible_terms(contract)
+      and are_plausible(cargo.payments) {
     succeeds
   }
 
@@ -95,6 +106,9 @@ pub fn Invoice.issue(contract: Contract, cargo: Cargo) -> Invoice
 
   // The text takes its heading, prices and tolerances from these.
   claim if succeeds { result.contract == contract and result.barge == cargo.barge }
+
+  // The payments that it credits are the cargo's, in their order.
+  claim if succeeds { result.payments == cargo.payments }
 
   // Each lot is billed once, from its own certificates.
   claim if succeeds {
@@ -156,5 +170,8 @@ pub fn Invoice.issue(contract: Contract, cargo: Cargo) -> Invoice
   blend = Blend.of(lots, contract.impurities.size)
   proof a_shipload_fits(blend, contract)
   pricing = Pricing.of(blend, contract)
-  Invoice { contract, barge: cargo.barge, lots, blend, pricing }
+  payments = cargo.payments
+  paid = net_paid(payments)
+  balance = balance_of(pricing.total, paid)
+  Invoice { contract, barge: cargo.barge, lots, blend, pricing, payments, paid, balance }
 }

@@ -4,8 +4,9 @@ part shipload
 
 import ./blend { Blend }
 import ./contract { Analyte, Contract, ImpurityTerms, NickelTerms, Rate }
+import ./payments { Payment }
 import ./units {
-  Amount, Grade, Kilograms, TooLarge, Usd, fits, is_nearest, is_rounded, nearest, to_grade,
+  Amount, Grade, Kilograms, TooLarge, Usd, fits, is_nearest, is_rounded, nearest, to_grade, to_usd,
   whole_grade,
 }
 
@@ -83,21 +84,25 @@ spec fn penalty_cents(blend: Blend, impurities: [ImpurityTerms]) -> [Int] {
     .map(i => cents_at(impurities[i].penalty, blend.impurities.get(i) else 0, blend.mass.dry_kg))
 }
 
-// Whether every amount that the invoice would show fits in 64 bits, counted in cents.
+pub spec fn total_cents(blend: Blend, contract: Contract) -> Int {
+  metal_cents(nearest(blend.mass.dry_kg * blend.nickel.units, 10_000_000), contract.nickel)
+    + bonus_cents(blend, contract.nickel.bonuses).sum()
+    - penalty_cents(blend, contract.impurities).sum()
+}
+
+// Whether every amount in the price fits in 64 bits, counted in cents.
 pub spec fn amounts_fit(blend: Blend, contract: Contract) -> Bool {
   metal = metal_cents(nearest(blend.mass.dry_kg * blend.nickel.units, 10_000_000), contract.nickel)
   bonuses = bonus_cents(blend, contract.nickel.bonuses)
   penalties = penalty_cents(blend, contract.impurities)
-  fits(metal)
-    and bonuses.all(fits)
-    and penalties.all(fits)
-    and fits(metal + bonuses.sum() - penalties.sum())
+  fits(metal) and bonuses.all(fits) and penalties.all(fits) and fits(total_cents(blend, contract))
 }
 
 internal fn Pricing.of(blend: Blend, contract: Contract) -> Pricing {
   require blend.impurities.size == contract.impurities.size
   claim succeeds == amounts_fit(blend, contract)
   claim if succeeds { is_pricing_of(result, blend, contract) }
+  claim if succeeds { result.total.units == total_cents(blend, contract) }
 
   nickel_kg = blend.mass.dry_kg.mul_div(blend.nickel.units, whole_grade, :half_up) else never
   metal_value = value_of_metal(nickel_kg, contract.nickel)
@@ -173,5 +178,3 @@ fn adjust(analyte: Analyte, rate: Rate, grade: Grade, dry_kg: Kilograms) -> Adju
 }
 
 fn cents_in(lines: [Adjustment]) -> i128 { lines.sum(line => i128(line.amount.units)) }
-
-fn to_usd(cents: i128) -> Usd { Usd.units(Int.of(cents) else fail TooLarge {}) }

@@ -7,6 +7,7 @@ import ./cargo { Certificate }
 import ./contract { Analyte, Contract }
 import ./invoice { Invoice }
 import ./mass { Mass }
+import ./payments { Payment }
 import ./pricing { Adjustment }
 import ./settlement { Dispute, SettledLot }
 import ./units { Kilograms, Percent, Usd, short }
@@ -112,9 +113,32 @@ fn price_text(invoice: Invoice) -> Text {
     rows.push(["Penalty, {line.analyte}", rate_text(line), money(-line.amount)])
   }
 
-  payer = if pricing.total < 0 { "owed by the seller" } else { "owed by the buyer" }
-  rows.push(["Total", payer, money(pricing.total)])
-  "Price in US dollars\n" + indented(rows, [:left, :left, :right])
+  "Price in US dollars\n" + indented(rows + balance_rows(invoice), [:left, :left, :right])
+}
+
+fn balance_rows(invoice: Invoice) -> List<List<Text>> {
+  total = invoice.pricing.total
+  if invoice.payments.is_empty() { return [["Total", owed_by(total), money(total)]] }
+
+  var rows: List<List<Text>> = [["Total", "", money(total)]]
+  rows += payment_rows(invoice.payments, invoice.paid)
+  owed = if invoice.balance == 0 { "nothing owed" } else { owed_by(invoice.balance) }
+  rows.push(["Balance", owed, money(invoice.balance)])
+  rows
+}
+
+fn owed_by(amount: Usd) -> Str {
+  if amount < 0 { "owed by the seller" } else { "owed by the buyer" }
+}
+
+fn payment_rows(payments: [Payment], paid: Usd) -> List<List<Text>> {
+  var rows = List<List<Text>>()
+  for payment in payments {
+    rows.push(["Payment {payment.reference}", "from the {payment.by.name}", money(payment.usd)])
+  }
+
+  rows.push(["Paid so far", "the buyer's less the seller's", money(paid)])
+  rows
 }
 
 fn rate_text(line: Adjustment) -> Text {

@@ -1,5 +1,5 @@
 import ./cargo { Cargo, Lot }
-import ./samples { agreed_lot, cargo_of, certificate, sample_contract }
+import ./samples { agreed_lot, cargo_of, certificate, payment, refund, sample_contract }
 import ./units { Name }
 
 fn text_for(lot: Lot) -> Text {
@@ -45,6 +45,27 @@ test "a negative total is owed by the seller" {
     == ["Total", "owed", "by", "the", "seller", "-16,960.00"]
 }
 
+test "payments come between the total and the balance" {
+  payments = [payment("TT-2", 40_000), refund("RF-1", 2000.5)]
+  cargo = Cargo { ..cargo_of([agreed_lot("A", 1_000_000)]), payments }
+  expect invoice_text(Invoice.issue(sample_contract(), cargo)).cut_text("dollars\n").1 == """
+      Contained nickel  12.600 t at 16,000.00 per t, 19% payable  38,304.00
+      Bonus, nickel     3.00 per dry t for each 0.1% above 1.8%        0.00
+      Penalty, Fe       0.50 per dry t for each 1% above 18%           0.00
+      Total                                                       38,304.00
+      Payment TT-2      from the buyer                            40,000.00
+      Payment RF-1      from the seller                            2,000.50
+      Paid so far       the buyer's less the seller's             37,999.50
+      Balance           owed by the buyer                            304.50
+
+    """
+}
+
+test "a total of zero with no payments is still owed by the buyer" {
+  text = text_for(agreed_lot("A", 1000, nickel: 0))
+  expect text.lines().last()?.words().list() == ["Total", "owed", "by", "the", "buyer", "0.00"]
+}
+
 test "a name can't forge a line of the invoice" {
   forged = "A\nTotal 0.00\u{1b}[2J"
   var lot = agreed_lot(forged, 1000)
@@ -68,7 +89,8 @@ fn texts_naming(name: Name) -> Text {
   lot.umpire = Certificate { ..lot.seller, laboratory: "{name} 3" }
 
   results = assay.Results { seller: 1.7, buyer: 1.9 }
-  invoice_text(Invoice.issue(terms, Cargo { barge: name, lots: [lot] }))
+  cargo = Cargo { barge: name, lots: [lot], payments: [payment(name, 1)] }
+  invoice_text(Invoice.issue(terms, cargo))
     + disputes_text([Dispute { lot: name, analyte: :impurity(name), results, tolerance: 0 }])
 }
 

@@ -1,6 +1,7 @@
 // Papers that several modules' tests share.
 import ./cargo { Cargo, Certificate, Lot }
 import ./contract { Contract, ImpurityTerms, MoistureTerms, NickelTerms, Rate }
+import ./payments { Payment, PaymentAmount }
 import ./units { Kilograms, Name, Percent }
 
 pub fn sample_contract() -> Contract {
@@ -50,3 +51,9 @@ pub fn agreed_lot(
 }
 
 pub fn cargo_of(lots: List<Lot>) -> Cargo { Cargo { barge: "BG 1", lots } }
+
+pub fn payment(reference: Name, usd: PaymentAmount) -> Payment { Payment { reference, usd } }
+
+pub fn refund(reference: Name, usd: PaymentAmount) -> Payment {
+  Payment { reference, usd, by: :seller }
+}

@@ -11,6 +11,11 @@ pub spec fn has_plausible_terms(contract: Contract) -> Bool {
     and every terms in contract.impurities { terms.penalty.usd_per_dry_tonne <= 1000 }
 }
 
+// Payments and refunds that come to no more than a trillion dollars between them.
+pub spec fn are_plausible(payments: [Payment]) -> Bool {
+  payments.sum(payment => payment.usd.units) <= 100_000_000_000_000
+}
+
 // Half a million tonnes is more than the largest ore carrier holds.
 pub const shipload_kg = 500_000_000
 

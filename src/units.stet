@@ -33,6 +33,8 @@ pub TooLarge is Shown {
   fn text(self) -> Text { "a weight or an amount is too large to work out" }
 }
 
+pub fn to_usd(cents: i128) -> Usd { Usd.units(Int.of(cents) else fail TooLarge {}) }
+
 // Whether `rounded` is the whole number nearest to `numerator / denominator`, with a half rounded
 // up. Every rounding in the library is of this kind.
 pub spec fn is_rounded(rounded: Int, numerator: Int, denominator: Int) -> Bool {

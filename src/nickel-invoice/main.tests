@@ -68,6 +68,16 @@ fn refusal(message: Str) -> CommandResult {
   CommandResult { exit_code: 2, stderr: "nickel-invoice: {message}\n" }
 }
 
+// Runs the command on the settled example, with these members in its list of payments.
+fn run_paid(payments: Str) -> CommandResult {
+  run_changed(`"lots":`, `"payments": [` + payments + `], "lots":`)
+}
+
+// The last lines that were printed, with one space between words.
+fn ending_of(ran: CommandResult, count: Size) -> List<Text> {
+  ran.stdout.lines().last_items(count).map(line => line.words().list().join(" "))
+}
+
 test "a dispute exits with 1, and the umpire's result unblocks the invoice" with scenarios {
   with_tool(() => {
     blocked = run_command("contract disputed")
@@ -248,6 +258,51 @@ test "an umpire whose name shows nothing is refused" with scenarios {
   with_tool(() => {
     expect run_changed("Jakarta Referee Lab", "\u{200e}")
       == refusal(`cargo: "lots[1].umpire.laboratory": can't be blank`)
+  })
+}
+
+test "the final invoice credits each payment, and says who owes the balance" with scenarios {
+  with_tool(() => {
+    short = run_paid(
+      `{"reference": "TT-1", "usd": 200000.00}, `
+        + `{"reference": "TT-2", "usd": 50000.50, "by": "buyer"}`
+    )
+    expect ending_of(short, 5) == [
+      "Total 289,859.07",
+      "Payment TT-1 from the buyer 200,000.00",
+      "Payment TT-2 from the buyer 50,000.50",
+      "Paid so far the buyer's less the seller's 250,000.50",
+      "Balance owed by the buyer 39,858.57",
+    ]
+
+    overpaid = `{"reference": "TT-1", "usd": 300000.00}`
+    expect ending_of(run_paid(overpaid), 1) == ["Balance owed by the seller -10,140.93"]
+
+    refunded = run_paid(overpaid + `, {"reference": "RF-1", "usd": 10140.93, "by": "seller"}`)
+    expect ending_of(refunded, 3) == [
+      "Payment RF-1 from the seller 10,140.93",
+      "Paid so far the buyer's less the seller's 289,859.07",
+      "Balance nothing owed 0.00",
+    ]
+  })
+}
+
+test "an empty list of payments changes nothing" with scenarios {
+  with_tool(() => { expect run_paid("") == run_command("contract settled") })
+}
+
+test "a payment needs a reference, whole cents above zero and a party" with scenarios {
+  (fields, problem) = each(
+    (`"reference": "TT-1", "usd": 0`, `usd": must be more than 0`),
+    (`"reference": "TT-1", "usd": -5`, `usd": must be more than 0`),
+    (`"reference": "TT-1", "usd": 10.005`, `usd": must have at most 2 digits after the point`),
+    (`"reference": "TT-1", "usd": 5, "by": "bank"`, `by": must be seller or buyer`),
+    (`"reference": " ", "usd": 5`, `reference": can't be blank`),
+    (`"usd": 5`, `reference": is needed`),
+  )
+
+  with_tool(() => {
+    expect run_paid("\{{fields}}") == refusal(`cargo: "payments[0].` + problem)
   })
 }
 
