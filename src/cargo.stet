@@ -48,6 +48,7 @@ pub type Mistake =
   | no_lots
   | no_dry_ore
   | repeated_lot(lot: Text)
+  | repeated_payment(first: Text, again: Text)
   | repeated_certificate(laboratory: Text, number: Text, first: Place, again: Place)
   | missing_result(lot: Text, party: Party, analyte: Analyte)
   | out_of_range(place: Place, analyte: Analyte, figure: Percent, range: Range)
@@ -60,6 +61,9 @@ pub Mistake is Shown {
       :no_lots => "the cargo has no lots"
       :no_dry_ore => "the cargo has no dry ore, so it has no grade"
       :repeated_lot(lot) => "lot {lot} is listed twice"
+      :repeated_payment(first, again) if first == again => "payment {first} is listed twice"
+      :repeated_payment(first, again) =>
+        "payment {first} is listed twice, the second time as '{again}'"
       :repeated_certificate(laboratory, number, first, again) =>
         "certificate {number} from {laboratory} is used twice: "
           + "as the {first.role.name}'s for lot {first.lot}, "
@@ -136,10 +140,12 @@ internal fn Lot.certificate_in(self, role: Role) -> read Certificate? {
   }
 }
 
-// There are lots, each lot and certificate is listed once, and each umpire is a third laboratory.
+// There are lots, each lot, payment and certificate is listed once, and each umpire is a third
+// laboratory.
 internal spec fn Cargo.is_in_order(self) -> Bool {
   not @lots.is_empty()
     and @lots.all_distinct(lot => name_key(lot.name))
+    and @payments.all_distinct(payment => name_key(payment.reference))
     and @uses_each_certificate_once()
     and @has_independent_umpires()
 }
@@ -151,6 +157,10 @@ internal spec fn Cargo.is_out_of_order_by(self, mistake: Mistake) -> Bool {
     :repeated_lot(name) => any at, lot in @lots {
       lot.name == name and any i in 0..at { name_key(@lots[i].name) == name_key(lot.name) }
     }
+    :repeated_payment(first, again) => name_key(first) == name_key(again)
+      and any at, payment in @payments {
+        payment.reference == again and any i in 0..at { @payments[i].reference == first }
+      }
     :repeated_certificate(_, _, _, _) => @repeats_certificate_by(mistake)
     :umpire_not_independent(_, _, _, _) => @lacks_independence_by(mistake)
     else => false
@@ -165,6 +175,7 @@ internal fn Cargo.check(self) {
   @check_lot_names()
   @check_certificates()
   @check_independence()
+  @check_references()
 }
 
 fn Cargo.check_lot_names(self) {
@@ -178,5 +189,22 @@ fn Cargo.check_lot_names(self) {
     }
 
     if not seen.add(name_key(lot.name)) { fail Mistake.repeated_lot(lot.name) }
+  }
+}
+
+fn Cargo.check_references(self) {
+  claim succeeds == @payments.all_distinct(payment => name_key(payment.reference))
+  claim if fails Mistake(mistake) { @is_out_of_order_by(mistake) }
+
+  var spellings = Map<Text, Text>()
+  for at, payment in @payments {
+    invariant every i in 0..at { spellings.has(name_key(@payments[i].reference)) }
+    invariant every key, spelling in spellings {
+      key == name_key(spelling) and any i in 0..at { @payments[i].reference == spelling }
+    }
+
+    key = name_key(payment.reference)
+    if spellings.get(key) is some(first) { fail Mistake.repeated_payment(first, payment.reference) }
+    spellings[key] = payment.reference
   }
 }

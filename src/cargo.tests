@@ -1,6 +1,6 @@
 import unicode
 import ./retyped { Strokes, letters_and_digits, plain_name, read_the_same, retyped_name }
-import ./samples { agreed_lot, cargo_of, certificate }
+import ./samples { agreed_lot, cargo_of, certificate, payment, refund }
 
 test "each result comes from its own certificate" {
   lot = Lot {
@@ -101,6 +101,25 @@ test "two lots are one just when their names read the same" (one: Strokes, other
   expect are_one_lot(plain_name(one), retyped_name(one))
   expect are_one_lot(unicode.lower(retyped_name(one)), retyped_name(one))
   expect are_one_lot(retyped_name(one), retyped_name(other)) == read_the_same(one, other)
+}
+
+// One is the buyer's and the other the seller's, and their amounts differ.
+fn are_one_payment(one: Name, other: Name) -> Bool {
+  payments = [payment(one, 1), payment("TT-1", 1), refund(other, 2)]
+  Cargo { ..cargo_of([agreed_lot("A", 1000)]), payments }.check() catch e {
+    expect e == Mistake.repeated_payment(one, other)
+    return true
+  }
+
+  false
+}
+
+test "two payments are one just when their references read the same" (
+  one: Strokes,
+  other: Strokes,
+) {
+  expect are_one_payment(unicode.lower(plain_name(one)), retyped_name(one))
+  expect are_one_payment(retyped_name(one), retyped_name(other)) == read_the_same(one, other)
 }
 
 fn is_own_umpire(party: Party, own: Name, umpire: Name) -> Bool {

@@ -107,8 +107,9 @@ pub fn Invoice.issue(contract: Contract, cargo: Cargo) -> Invoice
   // The text takes its heading, prices and tolerances from these.
   claim if succeeds { result.contract == contract and result.barge == cargo.barge }
 
-  // The payments that it credits are the cargo's, in their order.
+  // The payments that it credits are the cargo's, in their order, and none is there twice.
   claim if succeeds { result.payments == cargo.payments }
+  claim if succeeds { result.payments.all_distinct(payment => payment.reference) }
 
   // Each lot is billed once, from its own certificates.
   claim if succeeds {

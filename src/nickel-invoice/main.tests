@@ -1,5 +1,5 @@
 // These tests run the real main on a simulated machine.
-import nickel_invoice { Certificate, Lot, Percent, Range }
+import nickel_invoice { Certificate, Lot, Payment, Percent, Range }
 import server/scenarios { CommandResult, run_command, start_command, write_file }
 
 const example_contract: Str = embed "../../examples/contract.json"
@@ -304,6 +304,17 @@ test "a payment needs a reference, whole cents above zero and a party" with scen
   with_tool(() => {
     expect run_paid("\{{fields}}") == refusal(`cargo: "payments[0].` + problem)
   })
+}
+
+test "a repeated reference is reported before any dispute" with scenarios {
+  (again, reason) = each(
+    ("TT-1", "payment TT-1 is listed twice"),
+    (" tt-1", "payment TT-1 is listed twice, the second time as ' tt-1'"),
+  )
+
+  var cargo = json.decode_strict<Cargo>(example_disputed)
+  cargo.payments = [Payment { reference: "TT-1", usd: 100 }, Payment { reference: again, usd: 5 }]
+  with_tool(() => { expect run_on(cargo) == refusal(reason) })
 }
 
 test "a cargo with no lots is refused" with scenarios {
