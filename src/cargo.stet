@@ -14,7 +14,7 @@ pub data Lot {
   name: Name,
   wet_kg: Kilograms,
   seller: Certificate,
-  buyer: Certificate,
+  buyer: Certificate? = none,  // only a provisional invoice can do without it
   umpire: Certificate? = none,
 }
 
@@ -95,7 +95,7 @@ internal fn Certificate.reported(self, analyte: Analyte) -> Percent? {
 }
 
 internal spec fn Lot.has_both_results(self, analyte: Analyte) -> Bool {
-  @seller.reported(analyte) is not none and @buyer.reported(analyte) is not none
+  @seller.reported(analyte) is not none and @buyer?.reported(analyte) is not none
 }
 
 // Both parties report everything that the contract calls for.
@@ -110,17 +110,17 @@ internal spec fn Lot.is_incomplete_by(self, mistake: Mistake, contract: Contract
   mistake is :missing_result(name, party, analyte)
     and name == @name
     and contract.calls_for(analyte)
-    and @certificate_of(party).reported(analyte) is none
+    and @certificate_of(party)?.reported(analyte) is none
 }
 
 // Collects one analyte's results from the lot's certificates.
 internal fn Lot.results(self, analyte: Analyte) -> Results {
   seller = @seller.reported(analyte) else fail Mistake.missing_result(@name, :seller, analyte)
-  buyer = @buyer.reported(analyte) else fail Mistake.missing_result(@name, :buyer, analyte)
+  buyer = @buyer?.reported(analyte) else fail Mistake.missing_result(@name, :buyer, analyte)
   Results { seller, buyer, umpire: @umpire?.reported(analyte) }
 }
 
-internal spec fn Lot.certificate_of(self, party: Party) -> Certificate {
+internal spec fn Lot.certificate_of(self, party: Party) -> Certificate? {
   match party {
     :seller => @seller
     :buyer => @buyer

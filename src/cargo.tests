@@ -1,6 +1,6 @@
 import unicode
 import ./retyped { Strokes, letters_and_digits, plain_name, read_the_same, retyped_name }
-import ./samples { agreed_lot, cargo_of, certificate, payment, refund }
+import ./samples { agreed_lot, buyer_of, cargo_of, certificate, payment, refund }
 
 test "each result comes from its own certificate" {
   lot = Lot {
@@ -18,7 +18,7 @@ test "each result comes from its own certificate" {
 
 test "a missing result isn't taken for zero" {
   var lot = agreed_lot("A", 1000)
-  lot.buyer.moisture = none
+  buyer_of(edit lot).moisture = none
   expect lot.results(:moisture) fails Mistake.missing_result("A", :buyer, :moisture)
   expect lot.results(:impurity("P")) fails Mistake.missing_result("A", :seller, :impurity("P"))
 }
@@ -124,7 +124,7 @@ test "two payments are one just when their references read the same" (
 
 fn is_own_umpire(party: Party, own: Name, umpire: Name) -> Bool {
   var lot = agreed_lot("A", 1000)
-  if party == :seller { lot.seller.laboratory = own } else { lot.buyer.laboratory = own }
+  if party == :seller { lot.seller.laboratory = own } else { buyer_of(edit lot).laboratory = own }
   lot.umpire = certificate(umpire, 1.8, 30, 18)
   is_refused([lot])
 }

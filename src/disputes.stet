@@ -7,7 +7,7 @@ spec fn is_open_in(dispute: Dispute, lot: Lot, contract: Contract) -> Bool {
     and contract.allows_gap(dispute.analyte, dispute.tolerance)
     and awaits_umpire(lot, dispute.analyte, dispute.tolerance)
     and lot.seller.reported(dispute.analyte) == dispute.results.seller
-    and lot.buyer.reported(dispute.analyte) == dispute.results.buyer
+    and lot.buyer?.reported(dispute.analyte) == dispute.results.buyer
     and dispute.results.umpire is none
 }
 
@@ -35,7 +35,7 @@ pub spec fn has_no_repeats(disputes: [Dispute]) -> Bool {
 spec fn disputes_over(lot: Lot, analyte: Analyte, tolerance: Percent) -> [Dispute] {
   if not awaits_umpire(lot, analyte, tolerance) { return [] }
   seller = lot.seller.reported(analyte) else return []
-  buyer = lot.buyer.reported(analyte) else return []
+  buyer = lot.buyer?.reported(analyte) else return []
   [Dispute { lot: lot.name, analyte, results: Results { seller, buyer }, tolerance }]
 }
 

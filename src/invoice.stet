@@ -126,7 +126,7 @@ pub fn Invoice.issue(contract: Contract, cargo: Cargo) -> Invoice
   claim if succeeds {
     every settled in result.lots, tested in result.lots {
       settled.lot.umpire?.laboratory != tested.lot.seller.laboratory
-        and settled.lot.umpire?.laboratory != tested.lot.buyer.laboratory
+        and settled.lot.umpire?.laboratory != tested.lot.buyer?.laboratory
     }
   }
 

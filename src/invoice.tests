@@ -1,10 +1,10 @@
 import ./cargo { Certificate, Lot }
-import ./samples { agreed_lot, cargo_of, certificate, sample_contract }
+import ./samples { agreed_lot, buyer_of, cargo_of, certificate, sample_contract }
 import ./units { Kilograms, Percent }
 
 test "a dispute blocks the invoice until the umpire reports" {
   var lot = agreed_lot("B", 1_000_000, nickel: 2, moisture: 40)
-  lot.buyer.nickel = 1.8
+  buyer_of(edit lot).nickel = 1.8
   first = agreed_lot("A", 2_000_000, nickel: 1.8, moisture: 30, iron: 20)
   expect Invoice.issue(sample_contract(), cargo_of([first, lot])) fails AwaitingUmpire { .. }
 

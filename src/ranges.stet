@@ -7,7 +7,7 @@ spec fn is_outside(figure: Percent?, range: Range?) -> Bool {
 
 spec fn Lot.is_in_range(self, analyte: Analyte, range: Range?) -> Bool {
   not is_outside(@seller.reported(analyte), range)
-    and not is_outside(@buyer.reported(analyte), range)
+    and not is_outside(@buyer?.reported(analyte), range)
     and not is_outside(@umpire?.reported(analyte), range)
 }
 

@@ -43,10 +43,8 @@ fn lot_text(settled: SettledLot, contract: Contract) -> Text {
   proved require settled.impurities.size == contract.impurities.size
 
   lot = settled.lot
-  var certificates: List<List<Text>> = [
-    certificate_row("Seller", lot.seller),
-    certificate_row("Buyer", lot.buyer),
-  ]
+  var certificates: List<List<Text>> = [certificate_row("Seller", lot.seller)]
+  if lot.buyer is some(buyer) { certificates.push(certificate_row("Buyer", buyer)) }
   if lot.umpire is some(umpire) { certificates.push(certificate_row("Umpire", umpire)) }
 
   var results: List<List<Text>> = [

@@ -1,5 +1,5 @@
 import ./cargo { Cargo, Lot }
-import ./samples { agreed_lot, cargo_of, certificate, payment, refund, sample_contract }
+import ./samples { agreed_lot, buyer_of, cargo_of, certificate, payment, refund, sample_contract }
 import ./units { Name }
 
 fn text_for(lot: Lot) -> Text {
@@ -8,8 +8,8 @@ fn text_for(lot: Lot) -> Text {
 
 test "the invoice names each certificate, and says which results were used" {
   var lot = agreed_lot("A", 1_000_000, nickel: 2, iron: 19)
-  lot.buyer.nickel = 1.8
-  lot.buyer.moisture = 30.2
+  buyer_of(edit lot).nickel = 1.8
+  buyer_of(edit lot).moisture = 30.2
   lot.umpire = Certificate { ..certificate("Third Lab", 1.9, 35, 25), number: "U-9" }
   expect text_for(lot) == """
     FINAL INVOICE
@@ -70,7 +70,7 @@ test "a name can't forge a line of the invoice" {
   forged = "A\nTotal 0.00\u{1b}[2J"
   var lot = agreed_lot(forged, 1000)
   lot.seller.laboratory = forged
-  lot.buyer.number = forged
+  buyer_of(edit lot).number = forged
   expect text_for(lot).lines().size == text_for(agreed_lot("A", 1000)).lines().size
   expect not text_for(lot).contains("\u{1b}")
 }

@@ -50,6 +50,8 @@ pub fn agreed_lot(
   }
 }
 
+pub fn buyer_of(lot: Lot) -> edit Certificate { lot.buyer else panic("the buyer has reported") }
+
 pub fn cargo_of(lots: List<Lot>) -> Cargo { Cargo { barge: "BG 1", lots } }
 
 pub fn payment(reference: Name, usd: PaymentAmount) -> Payment { Payment { reference, usd } }

@@ -29,7 +29,7 @@ pub spec fn is_settled_from(
   tolerance: Percent,
 ) -> Bool {
   lot.seller.reported(analyte) == settled.results.seller
-    and lot.buyer.reported(analyte) == settled.results.buyer
+    and lot.buyer?.reported(analyte) == settled.results.buyer
     and lot.umpire?.reported(analyte) == settled.results.umpire
     and follows_rule(settled, tolerance)
 }
@@ -52,7 +52,7 @@ pub spec fn is_settlement_of(settled: SettledLot, lot: Lot, contract: Contract) 
 
 pub spec fn awaits_umpire(lot: Lot, analyte: Analyte, tolerance: Percent) -> Bool {
   lot.seller.reported(analyte) is some(seller)
-    and lot.buyer.reported(analyte) is some(buyer)
+    and lot.buyer?.reported(analyte) is some(buyer)
     and (seller - buyer > tolerance or buyer - seller > tolerance)
     and lot.umpire?.reported(analyte) is none
 }
@@ -68,7 +68,7 @@ pub spec fn is_disputed(lot: Lot, contract: Contract) -> Bool {
 // The lot's settled moisture in a Grade's units, or none if the papers don't settle it.
 spec fn settled_moisture(lot: Lot, tolerance: Percent) -> Int? {
   seller = lot.seller.moisture else return none
-  buyer = lot.buyer.moisture else return none
+  buyer = lot.buyer?.moisture else return none
   if parties_agree(Results { seller, buyer }, tolerance) { return 5 * (seller.units + buyer.units) }
   umpire = lot.umpire?.moisture else return none
   10 * umpire.units

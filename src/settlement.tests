@@ -1,5 +1,5 @@
 import ./cargo { Certificate, Mistake }
-import ./samples { agreed_lot, cargo_of, certificate, sample_contract }
+import ./samples { agreed_lot, buyer_of, cargo_of, certificate, sample_contract }
 
 // The parties disagree on all three results.
 fn disputed_lot() -> Lot {
@@ -22,7 +22,7 @@ fn waiting(lots: List<Lot>) -> List<Text> {
 
 test "every dispute of every lot is reported at once" {
   var last = agreed_lot("C", 1000)
-  last.buyer.impurities["Fe"] = 18.5001
+  buyer_of(edit last).impurities["Fe"] = 18.5001
   expect waiting([agreed_lot("A", 1000), disputed_lot(), last])
     == ["B nickel", "B moisture", "B Fe", "C Fe"]
 }
@@ -56,6 +56,6 @@ test "a mistake in the papers is reported before any dispute" {
 test "a result that the contract doesn't mention can't be disputed" {
   var lot = agreed_lot("A", 1000)
   lot.seller.impurities["Co"] = 0.05
-  lot.buyer.impurities["Co"] = 5
+  buyer_of(edit lot).impurities["Co"] = 5
   expect waiting([lot]) == []
 }

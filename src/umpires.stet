@@ -10,7 +10,9 @@ spec fn Certificate.issuer(self) -> Text {
 // No umpire is a laboratory that either party used, on any lot.
 internal spec fn Cargo.has_independent_umpires(self) -> Bool {
   every lot in @lots, tested in @lots {
-    lot.umpire?.issuer() != tested.seller.issuer() and lot.umpire?.issuer() != tested.buyer.issuer()
+    if lot.umpire is some(umpire) {
+      tested.seller.issuer() != umpire.issuer() and tested.buyer?.issuer() != umpire.issuer()
+    }
   }
 }
 
@@ -19,7 +21,7 @@ spec fn Cargo.lacks_independence_by(self, mistake: Mistake) -> Bool {
   :umpire_not_independent(name, laboratory, party, tested_name) = mistake else return false
   (any lot in @lots { lot.name == name and lot.umpire?.laboratory == laboratory })
     and any lot in @lots {
-      lot.name == tested_name and lot.certificate_of(party).issuer() == laboratory_key(laboratory)
+      lot.name == tested_name and lot.certificate_of(party)?.issuer() == laboratory_key(laboratory)
     }
 }
 
@@ -32,16 +34,17 @@ fn Cargo.check_independence(self) {
   for at, lot in @lots {
     invariant every key, use in used {
       any i in 0..at {
-        @lots[i].name == use.1 and @lots[i].certificate_of(use.0).issuer() == key
+        @lots[i].name == use.1 and @lots[i].certificate_of(use.0)?.issuer() == key
       }
     }
 
     invariant every i in 0..at {
-      used.has(@lots[i].seller.issuer()) and used.has(@lots[i].buyer.issuer())
+      used.has(@lots[i].seller.issuer())
+        and if @lots[i].buyer is some(buyer) { used.has(buyer.issuer()) }
     }
 
     used[laboratory_key(lot.seller.laboratory)] = (:seller, lot.name)
-    used[laboratory_key(lot.buyer.laboratory)] = (:buyer, lot.name)
+    if lot.buyer is some(buyer) { used[laboratory_key(buyer.laboratory)] = (:buyer, lot.name) }
   }
 
   for lot in @lots {

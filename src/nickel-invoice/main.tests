@@ -1,6 +1,7 @@
 // These tests run the real main on a simulated machine.
 import nickel_invoice { Certificate, Lot, Payment, Percent, Range }
 import server/scenarios { CommandResult, run_command, start_command, write_file }
+import ../samples { buyer_of }
 
 const example_contract: Str = embed "../../examples/contract.json"
 const example_disputed: Str = embed "../../examples/disputed.json"
@@ -147,8 +148,8 @@ test "two certificates may share a number, or a laboratory" with scenarios {
   var cargo = settled_cargo()
   cargo.lots[0].seller.number = "KA-1101/1"
   cargo.lots[1].seller.number = "KA-1101/2"
-  cargo.lots[0].buyer.number = "KA-1101/1"
-  cargo.lots[1].buyer.laboratory = "Kendari Assay"
+  buyer_of(edit cargo.lots[0]).number = "KA-1101/1"
+  buyer_of(edit cargo.lots[1]).laboratory = "Kendari Assay"
   with_tool(() => { expect total_of(run_on(cargo)) == "289,859.07" })
 }
 
@@ -227,7 +228,7 @@ test "a figure outside its range is reported before any dispute" with scenarios 
   var cargo = json.decode_strict<Cargo>(example_disputed), contract = open_contract()
   contract.moisture.range = Range { from: 15, to: 55 }
   cargo.lots[0].seller.moisture = 0.331
-  cargo.lots[0].buyer.moisture = 0.334
+  buyer_of(edit cargo.lots[0]).moisture = 0.334
   if each(false, true) { cargo.lots.reverse() }
   with_tool(() => {
     expect run_on(cargo, contract) == refusal(
@@ -315,6 +316,15 @@ test "a repeated reference is reported before any dispute" with scenarios {
   var cargo = json.decode_strict<Cargo>(example_disputed)
   cargo.payments = [Payment { reference: "TT-1", usd: 100 }, Payment { reference: again, usd: 5 }]
   with_tool(() => { expect run_on(cargo) == refusal(reason) })
+}
+
+test "a missing buyer's certificate is reported before any dispute" with scenarios {
+  var cargo = json.decode_strict<Cargo>(each(example_settled, example_disputed))
+  cargo.lots[0].buyer = none
+  if each(false, true) { cargo.lots.reverse() }
+  with_tool(() => {
+    expect run_on(cargo) == refusal("lot A: the buyer has no nickel result")
+  })
 }
 
 test "a cargo with no lots is refused" with scenarios {
