@@ -1,23 +1,23 @@
-// Combines the settled lots into figures for the whole cargo.
+// Combines the lots into figures for the whole cargo.
 import ./cargo { Mistake }
 import ./mass { Mass }
-import ./settlement { SettledLot }
 import ./units { FivePlaces, Grade, TooLarge, fits, is_rounded, whole_grade }
+
+// One lot's mass and grades, wherever they came from. The impurities are in the contract's order.
+pub data Ore { mass: Mass, nickel: Grade, impurities: List<Grade> }
 
 // The impurities are in the contract's order.
 pub data Blend { mass: Mass, moisture: Grade, nickel: Grade, impurities: List<Grade> }
 
-pub spec fn dry_total(lots: [SettledLot]) -> Int { lots.sum(lot => lot.mass.dry_kg) }
+pub spec fn dry_total(lots: [Ore]) -> Int { lots.sum(lot => lot.mass.dry_kg) }
 
-pub spec fn nickel_total(lots: [SettledLot]) -> Int {
-  lots.sum(lot => lot.mass.dry_kg * lot.nickel.value.units)
+pub spec fn nickel_total(lots: [Ore]) -> Int { lots.sum(lot => lot.mass.dry_kg * lot.nickel.units) }
+
+pub spec fn impurity_total(lots: [Ore], index: Int) -> Int {
+  lots.sum(lot => lot.mass.dry_kg * (lot.impurities.get(index)?.units else 0))
 }
 
-pub spec fn impurity_total(lots: [SettledLot], index: Int) -> Int {
-  lots.sum(lot => lot.mass.dry_kg * (lot.impurities.get(index)?.value.units else 0))
-}
-
-pub spec fn is_blend_of(blend: Blend, lots: [SettledLot], impurity_count: Int) -> Bool {
+pub spec fn is_blend_of(blend: Blend, lots: [Ore], impurity_count: Int) -> Bool {
   blend.mass.wet_kg == lots.sum(lot => lot.mass.wet_kg)
     and blend.mass.dry_kg == dry_total(lots)
     and is_rounded(blend.moisture.units, blend.mass.water_kg * 10_000_000, blend.mass.wet_kg)
@@ -28,7 +28,7 @@ pub spec fn is_blend_of(blend: Blend, lots: [SettledLot], impurity_count: Int) -
     }
 }
 
-internal fn Blend.of(lots: [SettledLot], impurity_count: Size) -> Blend {
+internal fn Blend.of(lots: [Ore], impurity_count: Size) -> Blend {
   proved require every lot in lots { lot.impurities.size == impurity_count }
   claim if succeeds { is_blend_of(result, lots, impurity_count) }
   claim (fails TooLarge(_)) == not fits(lots.sum(lot => lot.mass.wet_kg))
@@ -42,12 +42,12 @@ internal fn Blend.of(lots: [SettledLot], impurity_count: Size) -> Blend {
 
   // Moisture is a share of the wet mass, so weighting it by dry mass would understate it.
   moisture = mass.water_kg.mul_div(whole_grade, mass.wet_kg, :half_up) else never
-  nickel = weighted_grade(lots, mass.dry_kg, lot => lot.nickel.value)
+  nickel = weighted_grade(lots, mass.dry_kg, lot => lot.nickel)
   var impurities = List<Grade>()
   for i in 0..impurity_count {
     invariant impurities.size == i
 
-    impurities.push(weighted_grade(lots, mass.dry_kg, lot => lot.impurities[i].value))
+    impurities.push(weighted_grade(lots, mass.dry_kg, lot => lot.impurities[i]))
   }
 
   Blend { mass, moisture: FivePlaces.units(moisture), nickel, impurities }
@@ -55,11 +55,7 @@ internal fn Blend.of(lots: [SettledLot], impurity_count: Size) -> Blend {
 
 // `Blend.of` claims what this returns. A claim here would have to assume that `grade_of` returns,
 // since only the caller knows that an impurity's index is in range.
-fn weighted_grade(
-  lots: [SettledLot],
-  dry_kg: Int,
-  grade_of: pure fn(SettledLot) -> Grade,
-) -> Grade {
+fn weighted_grade(lots: [Ore], dry_kg: Int, grade_of: pure fn(Ore) -> Grade) -> Grade {
   proved require dry_kg == dry_total(lots) and dry_kg > 0
 
   var total: i128 = 0

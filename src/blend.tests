@@ -1,9 +1,10 @@
 import ./cargo { Lot }
 import ./samples { agreed_lot, cargo_of, sample_contract }
+import ./settlement
 import ./units { TooLarge }
 
 fn blend_of(lots: List<Lot>) -> Blend {
-  Blend.of(settlement.settle_cargo(sample_contract(), cargo_of(lots)), 1)
+  Blend.of(settlement.settle_cargo(sample_contract(), cargo_of(lots)).map(lot => lot.ore()), 1)
 }
 
 test "of two lots that weigh the same, the drier counts for more" {

@@ -49,7 +49,7 @@ spec fn is_too_large(contract: Contract, cargo: Cargo) -> Bool {
   not fits(weighed_kg(cargo)) or not fits(paid) or any lots: List<SettledLot>, blend: Blend {
     lots.size == cargo.lots.size
       and (every i, lot in cargo.lots { is_settlement_of(lots[i], lot, contract) })
-      and is_blend_of(blend, lots, contract.impurities.size)
+      and is_blend_of(blend, lots.map(lot => lot.ore()), contract.impurities.size)
       and not (amounts_fit(blend, contract) and fits(total_cents(blend, contract) - paid))
   }
 }
@@ -159,7 +159,7 @@ pub fn Invoice.issue(contract: Contract, cargo: Cargo) -> Invoice
   }
 
   claim if succeeds {
-    is_blend_of(result.blend, result.lots, contract.impurities.size)
+    is_blend_of(result.blend, result.lots.map(lot => lot.ore()), contract.impurities.size)
   }
 
   claim if succeeds { is_pricing_of(result.pricing, result.blend, contract) }
@@ -168,7 +168,7 @@ pub fn Invoice.issue(contract: Contract, cargo: Cargo) -> Invoice
   claim if succeeds { result.pricing.nickel_kg <= result.blend.mass.dry_kg }
 
   lots = settle_cargo(contract, cargo)
-  blend = Blend.of(lots, contract.impurities.size)
+  blend = Blend.of(lots.map(lot => lot.ore()), contract.impurities.size)
   proof a_shipload_fits(blend, contract)
   pricing = Pricing.of(blend, contract)
   payments = cargo.payments

@@ -2,6 +2,7 @@
 part disputes
 
 import ./assay { Results, Settled, follows_rule, parties_agree }
+import ./blend { Ore }
 import ./cargo { Cargo, Lot, Mistake }
 import ./contract { Analyte, Contract, ImpurityTerms }
 import ./mass { Mass }
@@ -14,6 +15,15 @@ pub data SettledLot {
   nickel: Settled,
   moisture: Settled,
   impurities: List<Settled>,
+}
+
+internal fn SettledLot.ore(self) -> Ore {
+  // The claims about the cargo's grades read each lot through this function.
+  claim result.mass == @mass and result.nickel == @nickel.value
+  claim result.impurities.size == @impurities.size
+  claim every i, settled in @impurities { result.impurities[i] == settled.value }
+
+  Ore { mass: @mass, nickel: @nickel.value, impurities: @impurities.map(settled => settled.value) }
 }
 
 // A gap that's wider than the tolerance, with no umpire's result.
