@@ -167,7 +167,14 @@ internal spec fn Cargo.is_out_of_order_by(self, mistake: Mistake) -> Bool {
   }
 }
 
-internal fn Cargo.check(self) {
+// Looks for every mistake that bars both kinds of invoice, other than a missing result.
+internal fn Cargo.check_under(self, contract: Contract) {
+  @check()
+  @check_agreed_umpires(contract)
+  @check_ranges(contract)
+}
+
+fn Cargo.check(self) {
   claim succeeds == @is_in_order()
   claim if fails Mistake(mistake) { @is_out_of_order_by(mistake) }
 

@@ -26,7 +26,7 @@ internal spec fn Lot.is_out_of_range_by(self, mistake: Mistake, contract: Contra
     and is_outside(figure, range)
 }
 
-internal fn Cargo.check_ranges(self, contract: Contract) {
+fn Cargo.check_ranges(self, contract: Contract) {
   claim succeeds == every lot in @lots { lot.is_in_ranges(contract) }
   claim if fails Mistake(mistake) {
     any lot in @lots { lot.is_out_of_range_by(mistake, contract) }

@@ -122,9 +122,7 @@ pub fn settle_cargo(contract: Contract, cargo: Cargo) -> List<SettledLot> {
       and any lot in cargo.lots { is_disputed(lot, contract) }
   }
 
-  cargo.check()
-  cargo.check_agreed_umpires(contract)
-  cargo.check_ranges(contract)
+  cargo.check_under(contract)
   var lots = List<SettledLot>(), disputes = List<Dispute>()
   for at, lot in cargo.lots {
     invariant every i in 0..at { cargo.lots[i].is_complete(contract) }

@@ -75,7 +75,7 @@ internal spec fn Cargo.lacks_agreement_by(self, mistake: Mistake, contract: Cont
   }
 }
 
-internal fn Cargo.check_agreed_umpires(self, contract: Contract) {
+fn Cargo.check_agreed_umpires(self, contract: Contract) {
   claim succeeds == @has_agreed_umpires(contract)
   claim if fails Mistake(mistake) { @lacks_agreement_by(mistake, contract) }
 
