@@ -9,8 +9,10 @@ import ./src/invoice
 import ./src/mass
 import ./src/payments
 import ./src/pricing
+import ./src/provisional
 import ./src/report
 import ./src/settlement
+import ./src/stand_ins
 import ./src/units
 
 // What goes in.
@@ -38,6 +40,11 @@ pub type Pricing = pricing.Pricing
 pub type Adjustment = pricing.Adjustment
 pub type Analyte = contract.Analyte
 
+// What comes out before every result is settled.
+pub type ProvisionalInvoice = provisional.ProvisionalInvoice
+pub type ProvisionalLot = stand_ins.ProvisionalLot
+pub type Figure = stand_ins.Figure
+
 // Why there may be no invoice.
 pub type AwaitingUmpire = settlement.AwaitingUmpire
 pub type Dispute = settlement.Dispute
@@ -45,6 +52,7 @@ pub type Mistake = cargo.Mistake
 pub type Party = cargo.Party
 pub type Role = cargo.Role
 pub type Place = cargo.Place
+pub type NoProvisionalShare = provisional.NoProvisionalShare
 pub type TooLarge = units.TooLarge
 
 // What names and figures are written in.
@@ -55,6 +63,7 @@ pub type FourPlaces = units.FourPlaces
 pub type FivePlaces = units.FivePlaces
 pub type Percent = units.Percent
 pub type Step = contract.Step
+pub type Share = contract.Share
 pub type Grade = units.Grade
 pub type Kilograms = units.Kilograms
 pub type Usd = units.Usd

@@ -23,10 +23,14 @@ pub data Contract {
   nickel: NickelTerms,
   moisture: MoistureTerms,
   impurities: List<ImpurityTerms> = [],
-  umpires: AgreedUmpires? = none,  // with none, any laboratory that neither party used will do
+  umpires: AgreedUmpires? = none,    // with none, any laboratory that neither party used will do
+  provisional_share: Share? = none,  // with none, there's no provisional invoice
 } where are_distinct_impurities(impurities.map(terms => terms.name)), "an impurity is listed twice"
 
 pub type AgreedUmpires = List<Name> where not it.is_empty(), "can't be empty"
+
+// How much of a provisional invoice's total the buyer pays in advance.
+pub type Share = Percent where it > 0
 
 pub data NickelTerms {
   tolerance: Percent,

@@ -41,7 +41,7 @@ spec fn is_ready(contract: Contract, cargo: Cargo) -> Bool {
     and any lot in cargo.lots { has_dry_ore(lot, contract) }
 }
 
-spec fn weighed_kg(cargo: Cargo) -> Int { cargo.lots.sum(lot => lot.wet_kg) }
+internal spec fn weighed_kg(cargo: Cargo) -> Int { cargo.lots.sum(lot => lot.wet_kg) }
 
 // Whether the cargo's weight, or an amount on its invoice, wouldn't fit in 64 bits.
 spec fn is_too_large(contract: Contract, cargo: Cargo) -> Bool {
@@ -55,7 +55,7 @@ spec fn is_too_large(contract: Contract, cargo: Cargo) -> Bool {
 }
 
 // A Grade's unit is a tenth of a Percent's.
-spec fn is_within(grade: Grade, range: Range?) -> Bool {
+internal spec fn is_within(grade: Grade, range: Range?) -> Bool {
   allowed = range else return true
   10 * allowed.from.units <= grade.units <= 10 * allowed.to.units
 }

@@ -20,3 +20,17 @@ test "a balance that doesn't fit is refused" {
   expect balance_of(0.01, -most) fails TooLarge {}
   expect balance_of(-0.02, most) fails TooLarge {}
 }
+
+test "the advance is rounded with a half up, and is nothing if the total is negative" {
+  expect advance_on(0.05, 50) == 0.03
+  expect advance_on(0.05, 49.9999) == 0.02
+  expect advance_on(most, 100) == most
+  expect advance_on(each(-0.01, -most), 100) == 0
+}
+
+test "what's due now is never negative, and takes back a refund" {
+  expect due_of(100, 99.99) == 0.01
+  expect due_of(100, each(100, 100.01, most)) == 0
+  expect due_of(0, -5) == 5
+  expect due_of(0.01, -most) fails TooLarge {}
+}

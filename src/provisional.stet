@@ -1,0 +1,159 @@
+// Bills a share of a cargo's value before all of its results are settled.
+import ./blend { Blend, is_blend_of }
+import ./cargo { Cargo, Mistake }
+import ./contract { Contract, Share }
+import ./invoice { is_within, weighed_kg }
+import ./payments { Payment, advance_cents, advance_on, due_of, net_paid, paid_cents }
+import ./pricing {
+  Pricing, a_shipload_fits, amounts_fit, are_plausible, has_plausible_terms, is_pricing_of,
+  shipload_kg, total_cents,
+}
+import ./settlement { is_mistake_in }
+import ./stand_ins { ProvisionalLot, are_estimates_of, are_sound_so_far, estimate_cargo }
+import ./units { Amount, Name, TooLarge, Usd, fits }
+
+// This isn't an `Invoice`, so it can't be passed off as a final one. Only `issue` can make one, and
+// nobody can change it.
+pub type ProvisionalInvoice {
+  pub readonly contract: Contract,
+  pub readonly barge: Name,
+  pub readonly lots: List<ProvisionalLot>,
+  pub readonly blend: Blend,
+  pub readonly pricing: Pricing,
+  pub readonly share: Share,
+  pub readonly advance: Amount,
+  pub readonly payments: List<Payment>,
+  pub readonly paid: Usd,  // the buyer's payments less the seller's
+  pub readonly due_now: Amount,
+}
+  // Every payment is credited exactly once, and any refund waits for the final invoice.
+  claim @paid.units == paid_cents(@payments)
+  claim @due_now.units == max(@advance.units - @paid.units, 0)
+
+  // Each list of impurities lines up with the contract's.
+  claim @blend.impurities.size == @contract.impurities.size
+  claim every lot in @lots { lot.impurities.size == @contract.impurities.size }
+
+pub data NoProvisionalShare {}
+
+pub NoProvisionalShare is Shown {
+  fn text(self) -> Text {
+    "the contract has no provisional_share, so it allows no provisional invoice"
+  }
+}
+
+// Whether the cargo's weight, or an amount on its provisional invoice, wouldn't fit in 64 bits.
+spec fn is_too_large(contract: Contract, cargo: Cargo) -> Bool {
+  share = contract.provisional_share else return false
+  paid = paid_cents(cargo.payments)
+  not fits(weighed_kg(cargo)) or not fits(paid) or any lots: List<ProvisionalLot>, blend: Blend {
+    are_estimates_of(lots, cargo.lots, contract)
+      and is_blend_of(blend, lots.map(lot => lot.ore()), contract.impurities.size)
+      and not (amounts_fit(blend, contract)
+        and fits(advance_cents(total_cents(blend, contract), share) - paid))
+  }
+}
+
+spec fn has_no_dry_ore(contract: Contract, cargo: Cargo) -> Bool {
+  any lots: List<ProvisionalLot> {
+    are_estimates_of(lots, cargo.lots, contract) and every lot in lots { lot.mass.dry_kg == 0 }
+  }
+}
+
+pub fn ProvisionalInvoice.issue(contract: Contract, cargo: Cargo) -> ProvisionalInvoice
+    fails NoProvisionalShare | Mistake | TooLarge {
+  claim never panics
+  claim (fails NoProvisionalShare(_)) == (contract.provisional_share is none)
+
+  // Unsound papers are refused. A refusal names a mistake that's there, and never waits for the
+  // buyer.
+  claim if contract.provisional_share is not none and not are_sound_so_far(contract, cargo) {
+    fails Mistake(_)
+  }
+
+  claim if fails Mistake(mistake) {
+    if mistake == :no_dry_ore {
+      has_no_dry_ore(contract, cargo)
+    } else {
+      not are_sound_so_far(contract, cargo)
+        and is_mistake_in(mistake, contract, cargo)
+        and mistake is not :missing_result(_, :buyer, _)
+    }
+  }
+
+  // No real cargo is too large.
+  claim if fails TooLarge(_) { is_too_large(contract, cargo) }
+  claim if weighed_kg(cargo) <= shipload_kg
+      and has_plausible_terms(contract)
+      and are_plausible(cargo.payments) {
+    never fails TooLarge(_)
+  }
+
+  claim if succeeds {
+    result.contract == contract
+      and result.barge == cargo.barge
+      and result.share == contract.provisional_share
+      and result.payments == cargo.payments
+  }
+
+  // Each lot is billed once, from its own certificates, and priced as on a final invoice.
+  claim if succeeds { are_estimates_of(result.lots, cargo.lots, contract) }
+  claim if succeeds {
+    is_blend_of(result.blend, result.lots.map(lot => lot.ore()), contract.impurities.size)
+  }
+
+  claim if succeeds { is_pricing_of(result.pricing, result.blend, contract) }
+  claim if succeeds {
+    result.advance.units == advance_cents(result.pricing.total.units, result.share)
+  }
+
+  // A slipped decimal point never stands in.
+  claim if succeeds {
+    every lot in result.lots {
+      is_within(lot.nickel.value(), contract.nickel.range)
+        and is_within(lot.moisture.value(), contract.moisture.range)
+        and every i, terms in contract.impurities {
+          is_within(lot.impurities[i].value(), terms.range)
+        }
+    }
+  }
+
+  // The buyer is never asked to be out of pocket by more than the cargo seems to be worth.
+  claim if succeeds and result.due_now > 0 {
+    result.paid.units + result.due_now.units <= max(result.pricing.total.units, 0)
+  }
+
+  share = contract.provisional_share else fail NoProvisionalShare {}
+  lots = estimate_cargo(contract, cargo)
+  blend = Blend.of(lots.map(lot => lot.ore()), contract.impurities.size)
+  proof a_shipload_fits(blend, contract)
+  pricing = Pricing.of(blend, contract)
+  advance = advance_on(pricing.total, share)
+  paid = net_paid(cargo.payments)
+  ProvisionalInvoice {
+    contract,
+    barge: cargo.barge,
+    lots,
+    blend,
+    pricing,
+    share,
+    advance,
+    payments: cargo.payments,
+    paid,
+    due_now: due_of(advance, paid),
+  }
+}
+
+// How many results have a stand-in.
+pub fn ProvisionalInvoice.unsettled_count(self) -> Int {
+  var count = 0
+  for lot in @lots {
+    if lot.nickel.is_stand_in() { count += 1 }
+    if lot.moisture.is_stand_in() { count += 1 }
+    for figure in lot.impurities {
+      if figure.is_stand_in() { count += 1 }
+    }
+  }
+
+  count
+}
