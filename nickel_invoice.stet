@@ -72,4 +72,6 @@ pub type PaymentAmount = payments.PaymentAmount
 
 pub fn invoice_text(issued: Invoice) -> Text { report.invoice_text(issued) }
 
+pub fn provisional_text(issued: ProvisionalInvoice) -> Text { report.provisional_text(issued) }
+
 pub fn disputes_text(disputes: [Dispute]) -> Text { report.disputes_text(disputes) }

@@ -1,24 +1,37 @@
-// Writes an invoice, or the disputes that block one, as plain text.
+// Writes either kind of invoice, or the disputes that block a final one, as plain text.
 import decimal
 import printf
 import unicode { format_table }
-import ./assay { Settled }
-import ./cargo { Certificate }
+import ./assay { Results, Settled }
+import ./blend { Blend }
+import ./cargo { Certificate, Lot }
 import ./contract { Analyte, Contract }
 import ./invoice { Invoice }
 import ./mass { Mass }
 import ./payments { Payment }
-import ./pricing { Adjustment }
+import ./pricing { Adjustment, Pricing }
+import ./provisional { ProvisionalInvoice }
 import ./settlement { Dispute, SettledLot }
-import ./units { Kilograms, Percent, Usd, short }
+import ./stand_ins { Figure, ProvisionalLot }
+import ./units { Grade, Kilograms, Percent, Usd, short }
 
 // Names come from the other party's papers, so none may add a line or a terminal escape.
 // `format_table` sees to that for its cells.
 pub fn invoice_text(invoice: Invoice) -> Text {
-  var text = "FINAL INVOICE\n"
-  text += format_table([["Contract", invoice.contract.reference], ["Barge", invoice.barge]], [])
-  for lot in invoice.lots { text += "\n" + lot_text(lot, invoice.contract) }
-  text + "\n" + cargo_text(invoice) + "\n" + price_text(invoice)
+  contract = invoice.contract
+  var text = "FINAL INVOICE\n" + heading_text(contract, invoice.barge)
+  for lot in invoice.lots { text += "\n" + settled_lot_text(lot, contract) }
+  text += "\n" + cargo_text(invoice.blend, contract)
+  text + "\n" + price_text(invoice.pricing, contract, balance_rows(invoice))
+}
+
+pub fn provisional_text(invoice: ProvisionalInvoice) -> Text {
+  contract = invoice.contract
+  var text = "PROVISIONAL INVOICE\n" + heading_text(contract, invoice.barge)
+  text += "\nUnsettled results: {invoice.unsettled_count()}\n"
+  for lot in invoice.lots { text += "\n" + provisional_lot_text(lot, contract) }
+  text += "\n" + cargo_text(invoice.blend, contract)
+  text + "\n" + price_text(invoice.pricing, contract, advance_rows(invoice))
 }
 
 pub fn disputes_text(disputes: [Dispute]) -> Text {
@@ -39,24 +52,47 @@ pub fn disputes_text(disputes: [Dispute]) -> Text {
     + format_table(rows, [:left, :left, :right, :right, :right, :right])
 }
 
-fn lot_text(settled: SettledLot, contract: Contract) -> Text {
+fn heading_text(contract: Contract, barge: Str) -> Text {
+  format_table([["Contract", contract.reference], ["Barge", barge]], [])
+}
+
+fn settled_lot_text(settled: SettledLot, contract: Contract) -> Text {
   proved require settled.impurities.size == contract.impurities.size
 
-  lot = settled.lot
+  var results: List<List<Text>> = [
+    result_headings("Settled %"),
+    settled_row(:nickel, settled.nickel, contract.nickel.tolerance),
+    settled_row(:moisture, settled.moisture, contract.moisture.tolerance),
+  ]
+  for i, terms in contract.impurities {
+    results.push(settled_row(:impurity(terms.name), settled.impurities[i], terms.tolerance))
+  }
+
+  lot_text(settled.lot, settled.mass, results)
+}
+
+fn provisional_lot_text(estimate: ProvisionalLot, contract: Contract) -> Text {
+  proved require estimate.impurities.size == contract.impurities.size
+
+  // The column may hold stand-ins, so its heading can't call them settled.
+  var results: List<List<Text>> = [
+    result_headings("Figure %"),
+    figure_row(:nickel, estimate.nickel, contract.nickel.tolerance),
+    figure_row(:moisture, estimate.moisture, contract.moisture.tolerance),
+  ]
+  for i, terms in contract.impurities {
+    results.push(figure_row(:impurity(terms.name), estimate.impurities[i], terms.tolerance))
+  }
+
+  lot_text(estimate.lot, estimate.mass, results)
+}
+
+fn lot_text(lot: Lot, mass: Mass, results: [List<Text>]) -> Text {
   var certificates: List<List<Text>> = [certificate_row("Seller", lot.seller)]
   if lot.buyer is some(buyer) { certificates.push(certificate_row("Buyer", buyer)) }
   if lot.umpire is some(umpire) { certificates.push(certificate_row("Umpire", umpire)) }
 
-  var results: List<List<Text>> = [
-    ["Result", "Seller %", "Buyer %", "Tolerance", "Umpire %", "Settled %", "Used"],
-    result_row(:nickel, settled.nickel, contract.nickel.tolerance),
-    result_row(:moisture, settled.moisture, contract.moisture.tolerance),
-  ]
-  for i, terms in contract.impurities {
-    results.push(result_row(:impurity(terms.name), settled.impurities[i], terms.tolerance))
-  }
-
-  "Lot {printf.replace_control_chars(lot.name)}: {mass_text(settled.mass)}\n"
+  "Lot {printf.replace_control_chars(lot.name)}: {mass_text(mass)}\n"
     + indented(certificates, [])
     + indented(results, [:left, :right, :right, :right, :right, :right])
 }
@@ -65,41 +101,62 @@ fn certificate_row(role: Str, certificate: Certificate) -> List<Text> {
   [role, certificate.laboratory, "certificate {certificate.number}"]
 }
 
-fn result_row(analyte: Analyte, settled: Settled, tolerance: Percent) -> List<Text> {
-  results = settled.results
-  umpire = results.umpire.map(figure => "{figure}") else "-"
+fn result_headings(figure: Str) -> List<Text> {
+  ["Result", "Seller %", "Buyer %", "Tolerance", "Umpire %", figure, "Used"]
+}
+
+fn settled_row(analyte: Analyte, settled: Settled, tolerance: Percent) -> List<Text> {
+  Results { seller, buyer, umpire } = settled.results
   used = match settled.basis {
     :average => "average of seller and buyer"
     :umpire => "umpire"
   }
 
-  [
-    "{analyte}",
-    "{results.seller}",
-    "{results.buyer}",
-    "{tolerance}",
-    umpire,
-    "{settled.value}",
-    used,
-  ]
+  result_row(analyte, seller, buyer, tolerance, umpire, settled.value, used)
 }
 
-fn cargo_text(invoice: Invoice) -> Text {
-  blend = invoice.blend
+fn figure_row(analyte: Analyte, figure: Figure, tolerance: Percent) -> List<Text> {
+  value = figure.value()
+  match figure {
+    :settled(settled) => settled_row(analyte, settled, tolerance)
+    :buyer_awaited(seller, umpire) =>
+      result_row(analyte, seller, none, tolerance, umpire, value, "seller, buyer awaited")
+    :in_dispute(Results { seller, buyer, umpire }, used) =>
+      result_row(analyte, seller, buyer, tolerance, umpire, value, "{used.name}, in dispute")
+  }
+}
+
+fn result_row(
+  analyte: Analyte,
+  seller: Percent,
+  buyer: Percent?,
+  tolerance: Percent,
+  umpire: Percent?,
+  value: Grade,
+  used: Str,
+) -> List<Text> {
+  ["{analyte}", "{seller}", or_dash(buyer), "{tolerance}", or_dash(umpire), "{value}", used]
+}
+
+fn or_dash(reported: Percent?) -> Text { reported.map(figure => "{figure}") else "-" }
+
+fn cargo_text(blend: Blend, contract: Contract) -> Text {
+  proved require blend.impurities.size == contract.impurities.size
+
   var rows: List<List<Text>> = [
     ["nickel", "{blend.nickel}%", "of dry mass"],
     ["moisture", "{blend.moisture}%", "of wet mass"],
   ]
-  for i, terms in invoice.contract.impurities {
+  for i, terms in contract.impurities {
     rows.push([terms.name, "{blend.impurities[i]}%", "of dry mass"])
   }
 
   "Cargo: {mass_text(blend.mass)}\n" + indented(rows, [:left, :right])
 }
 
-fn price_text(invoice: Invoice) -> Text {
-  pricing = invoice.pricing
-  terms = invoice.contract.nickel
+// The closing rows begin with the total.
+fn price_text(pricing: Pricing, contract: Contract, closing_rows: [List<Text>]) -> Text {
+  terms = contract.nickel
   working = "{tonnes(pricing.nickel_kg)} at {money(terms.usd_per_tonne)} per t, "
     + "{short(terms.payable)} payable"
   var rows: List<List<Text>> = [["Contained nickel", working, money(pricing.metal_value)]]
@@ -111,7 +168,17 @@ fn price_text(invoice: Invoice) -> Text {
     rows.push(["Penalty, {line.analyte}", rate_text(line), money(-line.amount)])
   }
 
-  "Price in US dollars\n" + indented(rows + balance_rows(invoice), [:left, :left, :right])
+  "Price in US dollars\n" + indented(rows + closing_rows, [:left, :left, :right])
+}
+
+fn advance_rows(invoice: ProvisionalInvoice) -> List<List<Text>> {
+  var rows: List<List<Text>> = [
+    ["Total", "", money(invoice.pricing.total)],
+    ["Advance", "{short(invoice.share)} share", money(invoice.advance)],
+  ]
+  if not invoice.payments.is_empty() { rows += payment_rows(invoice.payments, invoice.paid) }
+  rows.push(["Due now", "", money(invoice.due_now)])
+  rows
 }
 
 fn balance_rows(invoice: Invoice) -> List<List<Text>> {

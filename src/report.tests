@@ -66,6 +66,46 @@ test "a total of zero with no payments is still owed by the buyer" {
   expect text.lines().last()?.words().list() == ["Total", "owed", "by", "the", "buyer", "0.00"]
 }
 
+test "a provisional invoice marks each stand-in, and ends with what's due now" {
+  var lot = agreed_lot("A", 1_000_000, nickel: 2, iron: 19)
+  lot.buyer = Certificate { laboratory: "Smelter Lab", number: "B-A", nickel: 1.9, moisture: 30.2 }
+  lot.umpire = Certificate { ..certificate("Third Lab", 1.9, 35, 25), number: "U-9", nickel: none }
+  terms = Contract { ..sample_contract(), provisional_share: 87.5 }
+  cargo = Cargo { ..cargo_of([lot]), payments: [payment("TT-1", 30_000)] }
+  expect provisional_text(ProvisionalInvoice.issue(terms, cargo)) == """
+    PROVISIONAL INVOICE
+    Contract  C-1
+    Barge     BG 1
+
+    Unsettled results: 2
+
+    Lot A: 1,000.000 t wet = 699.000 t dry + 301.000 t water
+      Seller  Mine Lab     certificate S-A
+      Buyer   Smelter Lab  certificate B-A
+      Umpire  Third Lab    certificate U-9
+      Result    Seller %  Buyer %  Tolerance  Umpire %  Figure %  Used
+      nickel      2.0000   1.9000     0.0500         -   1.90000  buyer, in dispute
+      moisture   30.0000  30.2000     0.5000   35.0000  30.10000  average of seller and buyer
+      Fe         19.0000        -     0.5000   25.0000  19.00000  seller, buyer awaited
+
+    Cargo: 1,000.000 t wet = 699.000 t dry + 301.000 t water
+      nickel     1.90000%  of dry mass
+      moisture  30.10000%  of wet mass
+      Fe        19.00000%  of dry mass
+
+    Price in US dollars
+      Contained nickel  13.281 t at 16,000.00 per t, 19% payable  40,374.24
+      Bonus, nickel     3.00 per dry t for each 0.1% above 1.8%    2,097.00
+      Penalty, Fe       0.50 per dry t for each 1% above 18%        -349.50
+      Total                                                       42,121.74
+      Advance           87.5% share                               36,856.52
+      Payment TT-1      from the buyer                            30,000.00
+      Paid so far       the buyer's less the seller's             30,000.00
+      Due now                                                      6,856.52
+
+    """
+}
+
 test "a name can't forge a line of the invoice" {
   forged = "A\nTotal 0.00\u{1b}[2J"
   var lot = agreed_lot(forged, 1000)
@@ -75,10 +115,11 @@ test "a name can't forge a line of the invoice" {
   expect not text_for(lot).contains("\u{1b}")
 }
 
-// An invoice and a list of disputes, in which every name begins with this one.
+// Both kinds of invoice and a list of disputes, in which every name begins with this one.
 fn texts_naming(name: Name) -> Text {
   var terms = sample_contract()
   terms.reference = name
+  terms.provisional_share = 90
   terms.impurities[0].name = "{name} impurity"
 
   var lot = agreed_lot(name, 1000)
@@ -91,6 +132,7 @@ fn texts_naming(name: Name) -> Text {
   results = assay.Results { seller: 1.7, buyer: 1.9 }
   cargo = Cargo { barge: name, lots: [lot], payments: [payment(name, 1)] }
   invoice_text(Invoice.issue(terms, cargo))
+    + provisional_text(ProvisionalInvoice.issue(terms, cargo))
     + disputes_text([Dispute { lot: name, analyte: :impurity(name), results, tolerance: 0 }])
 }
 
