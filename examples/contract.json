@@ -21,5 +21,6 @@
       "penalty": { "above": 0.01, "step": 0.001, "usd_per_dry_tonne": 0.20 }
     }
   ],
-  "umpires": ["Jakarta Referee Lab", "Makassar Lab"]
+  "umpires": ["Jakarta Referee Lab", "Makassar Lab"],
+  "provisional_share": 90
 }

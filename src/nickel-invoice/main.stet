@@ -1,4 +1,4 @@
-// nickel-invoice CONTRACT CARGO
+// nickel-invoice [--provisional] CONTRACT CARGO
 //
 // Drives the library from two JSON files. Only this module reads or prints anything.
 import cli
@@ -6,7 +6,8 @@ import io
 import json { Json }
 import system
 import nickel_invoice {
-  AwaitingUmpire, Cargo, Contract, Invoice, Mistake, TooLarge, disputes_text, invoice_text,
+  AwaitingUmpire, Cargo, Contract, Invoice, Mistake, NoProvisionalShare, ProvisionalInvoice,
+  TooLarge, disputes_text, invoice_text, provisional_text,
 }
 
 must only panic explicitly
@@ -19,7 +20,8 @@ const exit_output_lost = 3
 // Prints the final invoice for a barge of nickel ore, or the results that need an umpire.
 data Options {
   contract: cli.File,  // the contract's terms, as JSON
-  cargo: cli.File,     // each lot's weight and certificates, as JSON
+  cargo: cli.File,     // each lot's weight and certificates, and any payments, as JSON
+  provisional: Bool,   // print a provisional invoice, with stand-ins for unsettled results
 }
 
 Options is cli.Cli { contract as "CONTRACT", cargo as "CARGO" }
@@ -32,8 +34,14 @@ fn read_json<T: Json + Owned>(file: cli.File) -> T {
   json.decode_strict<T>(contents) catch e { fail BadFile { message: "{file.path()}: {e}" } }
 }
 
-fn issue_from_files(options: Options) -> Invoice {
-  Invoice.issue(read_json<Contract>(options.contract), read_json<Cargo>(options.cargo))
+fn invoice_from_files(options: Options) -> Text {
+  contract = read_json<Contract>(options.contract)
+  cargo = read_json<Cargo>(options.cargo)
+  if options.provisional {
+    return provisional_text(ProvisionalInvoice.issue(contract, cargo))
+  }
+
+  invoice_text(Invoice.issue(contract, cargo))
 }
 
 fn print(exit_code: u8, text: Str) -> u8 {
@@ -50,14 +58,15 @@ fn complain(exit_code: u8, message: Str) -> u8 {
 
 fn main() -> u8 {
   options = cli.read<Options>("nickel-invoice") catch e { return cli.report(e) }
-  issued = issue_from_files(options) catch e {
+  text = invoice_from_files(options) catch e {
     return match e {
       AwaitingUmpire { disputes } => print(exit_awaiting_umpire, disputes_text(disputes))
       BadFile { message } => complain(exit_bad_input, message)
       Mistake(mistake) => complain(exit_bad_input, mistake.text())
+      NoProvisionalShare(problem) => complain(exit_bad_input, problem.text())
       TooLarge(problem) => complain(exit_bad_input, problem.text())
     }
   }
 
-  print(exit_invoiced, invoice_text(issued))
+  print(exit_invoiced, text)
 }

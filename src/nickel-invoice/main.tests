@@ -1,7 +1,7 @@
 // These tests run the real main on a simulated machine.
-import nickel_invoice { Certificate, Lot, Payment, Percent, Range }
+import nickel_invoice { Certificate, Lot, Percent, Range, Usd }
 import server/scenarios { CommandResult, run_command, start_command, write_file }
-import ../samples { buyer_of }
+import ../samples { buyer_of, payment }
 
 const example_contract: Str = embed "../../examples/contract.json"
 const example_disputed: Str = embed "../../examples/disputed.json"
@@ -27,6 +27,17 @@ fn run_changed(from: Str, to: Str) -> CommandResult {
 }
 
 fn settled_cargo() -> Cargo { json.decode_strict<Cargo>(example_settled) }
+
+fn disputed_cargo() -> Cargo { json.decode_strict<Cargo>(example_disputed) }
+
+// The cargo at loading, when only the seller has reported.
+fn loaded_cargo() -> Cargo {
+  var cargo = disputed_cargo()
+  for edit lot in cargo.lots { lot.buyer = none }
+  cargo
+}
+
+fn example_terms() -> Contract { json.decode_strict<Contract>(example_contract) }
 
 fn umpired_by(laboratory: Str) -> Cargo {
   json.decode_strict<Cargo>(example_settled.replace("Jakarta Referee Lab", laboratory))
@@ -54,6 +65,12 @@ fn run_on(cargo: Cargo, contract: Contract = open_contract()) -> CommandResult {
   run_command("terms cargo")
 }
 
+fn run_provisional(cargo: Cargo, contract: Contract = example_terms()) -> CommandResult {
+  write_file("terms", json.encode(contract))
+  write_file("cargo", json.encode(cargo))
+  run_command("--provisional terms cargo")
+}
+
 // Runs the command on the settled example, with one piece of the contract's text replaced.
 fn run_with_terms(from: Str, to: Str) -> CommandResult {
   write_file("terms", example_contract.replace(from, to))
@@ -74,9 +91,18 @@ fn run_paid(payments: Str) -> CommandResult {
   run_changed(`"lots":`, `"payments": [` + payments + `], "lots":`)
 }
 
-// The last lines that were printed, with one space between words.
-fn ending_of(ran: CommandResult, count: Size) -> List<Text> {
-  ran.stdout.lines().last_items(count).map(line => line.words().list().join(" "))
+// The lines that were printed, with one space between words.
+fn lines_of(ran: CommandResult) -> List<Text> {
+  ran.stdout.lines().map(line => line.words().list().join(" "))
+}
+
+fn ending_of(ran: CommandResult, count: Size) -> List<Text> { lines_of(ran).last_items(count) }
+
+// Checks that the command printed a provisional invoice with these lines, in this order.
+fn expect_provisional(ran: CommandResult, lines: List<Text>) {
+  expect (ran.exit_code, ran.stderr) == (0, "")
+  expect ran.stdout.starts_with("PROVISIONAL INVOICE\n")
+  expect lines_of(ran).filter(line => lines.has(line)) == lines
 }
 
 test "a dispute exits with 1, and the umpire's result unblocks the invoice" with scenarios {
@@ -313,9 +339,12 @@ test "a repeated reference is reported before any dispute" with scenarios {
     (" tt-1", "payment TT-1 is listed twice, the second time as ' tt-1'"),
   )
 
-  var cargo = json.decode_strict<Cargo>(example_disputed)
-  cargo.payments = [Payment { reference: "TT-1", usd: 100 }, Payment { reference: again, usd: 5 }]
-  with_tool(() => { expect run_on(cargo) == refusal(reason) })
+  var cargo = disputed_cargo()
+  cargo.payments = [payment("TT-1", 100), payment(again, 5)]
+  with_tool(() => {
+    expect run_on(cargo) == refusal(reason)
+    expect run_provisional(cargo) == refusal(reason)
+  })
 }
 
 test "a missing buyer's certificate is reported before any dispute" with scenarios {
@@ -324,6 +353,131 @@ test "a missing buyer's certificate is reported before any dispute" with scenari
   if each(false, true) { cargo.lots.reverse() }
   with_tool(() => {
     expect run_on(cargo) == refusal("lot A: the buyer has no nickel result")
+  })
+}
+
+test "at loading, the seller's results stand in for all eight" with scenarios {
+  with_tool(() => {
+    expect_provisional(run_provisional(loaded_cargo()), [
+      "Unsettled results: 8",
+      "Cargo: 7,506.070 t wet = 4,950.461 t dry + 2,555.609 t water",
+      "nickel 1.89545% of dry mass",
+      "Total 301,525.42",
+      "Advance 90% share 271,372.88",
+      "Due now 271,372.88",
+    ])
+    expect run_on(loaded_cargo(), example_terms())
+      == refusal("lot A: the buyer has no nickel result")
+  })
+}
+
+test "a dispute doesn't block a provisional invoice, which credits what's paid" with scenarios {
+  (paid, due) = each((20_000_000, "52,488.98"), (27_137_288, "0.00"))
+  cargo = Cargo { ..disputed_cargo(), payments: [payment("TT-1", Usd.units(paid))] }
+  with_tool(() => {
+    expect_provisional(run_provisional(cargo), [
+      "Unsettled results: 1",
+      "nickel 1.9400 1.8100 0.0500 - 1.81000 buyer, in dispute",
+      "Total 280,543.31",
+      "Advance 90% share 252,488.98",
+      "Due now {due}",
+    ])
+
+    blocked = run_on(cargo, example_terms())
+    expect blocked.exit_code == 1
+    expect blocked == run_command("contract disputed")
+  })
+}
+
+test "one cargo can have stand-ins of every kind" with scenarios {
+  var cargo = disputed_cargo()
+  cargo.lots[1].seller.nickel = 1.75
+  cargo.lots[0].seller.moisture = 34
+  buyer_of(edit cargo.lots[0]).impurities = Map.of_pairs([("Fe", 19.5)])
+  with_tool(() => {
+    expect_provisional(run_provisional(cargo), [
+      "Unsettled results: 4",
+      "moisture 34.0000 33.4000 0.5000 - 34.00000 seller, in dispute",
+      "Fe 18.6000 19.5000 0.5000 - 19.50000 buyer, in dispute",
+      "P 0.0060 - 0.0020 - 0.00600 seller, buyer awaited",
+      "nickel 1.7500 1.8100 0.0500 - 1.75000 seller, in dispute",
+      "Cargo: 7,506.070 t wet = 4,906.606 t dry + 2,599.464 t water",
+      "nickel 1.80265% of dry mass",
+      "Total 269,741.73",
+      "Advance 90% share 242,767.56",
+    ])
+  })
+}
+
+test "until the buyer reports, an umpire's figure is only shown" with scenarios {
+  var cargo = settled_cargo()
+  cargo.lots[1].buyer = none
+  with_tool(() => {
+    expect_provisional(run_provisional(cargo), [
+      "nickel 1.9400 - 0.0500 1.8800 1.94000 seller, buyer awaited",
+      "Total 298,441.96",
+      "Advance 90% share 268,597.76",
+    ])
+  })
+}
+
+test "a settled cargo still gets a provisional invoice, if that's asked for" with scenarios {
+  with_tool(() => {
+    half = Contract { ..example_terms(), provisional_share: 50 }
+    expect_provisional(run_provisional(settled_cargo(), half), [
+      "Unsettled results: 0",
+      "Total 289,859.07",
+      "Advance 50% share 144,929.54",
+    ])
+  })
+}
+
+test "a negative total has no advance, and is squared up on the final invoice" with scenarios {
+  var contract = Contract { ..example_terms(), provisional_share: 50 }
+  contract.impurities[0].penalty.usd_per_dry_tonne = 60
+  with_tool(() => {
+    expect_provisional(run_provisional(settled_cargo(), contract), [
+      "Total -34,587.66",
+      "Advance 50% share 0.00",
+      "Due now 0.00",
+    ])
+
+    paid = Cargo { ..settled_cargo(), payments: [payment("TT-1", 1000)] }
+    expect ending_of(run_on(paid, contract), 1) == ["Balance owed by the seller -35,587.66"]
+  })
+}
+
+test "a provisional invoice needs a share above 0, and of at most 100" with scenarios {
+  with_tool(() => {
+    expect run_provisional(settled_cargo(), Contract { ..example_terms(), provisional_share: none })
+      == refusal("the contract has no provisional_share, so it allows no provisional invoice")
+
+    (share, problem) = each(("0", "must be more than 0"), ("100.0001", "must be 0 to 100"))
+    write_file("terms", example_contract.replace(": 90", ": {share}"))
+    expect run_command(each("--provisional terms settled", "terms settled"))
+      == refusal(`terms: "provisional_share": ` + problem)
+  })
+}
+
+test "other mistakes in the papers bar a provisional invoice too" with scenarios {
+  var slipped = loaded_cargo(), incomplete = loaded_cargo(), copied = loaded_cargo()
+  slipped.lots[0].seller.nickel = 18.6
+  incomplete.lots[0].seller.impurities.retain((name, _) => name != "Fe")
+  copied.lots[1].seller.number = "KA-1101"
+
+  var own_umpire = umpired_by("Smelter Lab")
+  own_umpire.lots[1].buyer = none
+  with_tool(() => {
+    expect run_provisional(slipped) == refusal(
+      "lot A: the seller's nickel result, 18.6%, is outside the contract's range of 0.5% to 3%"
+    )
+    expect run_provisional(incomplete) == refusal("lot A: the seller has no Fe result")
+    expect run_provisional(copied) == refusal(
+      "certificate KA-1101 from Kendari Assay is used twice: "
+        + "as the seller's for lot A, and as the seller's for lot B"
+    )
+    expect run_provisional(own_umpire, Contract { ..example_terms(), umpires: none })
+      == refusal("lot B: the umpire is the buyer's own laboratory, Smelter Lab, which tested lot A")
   })
 }
 
