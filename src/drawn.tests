@@ -1,6 +1,7 @@
 // Generated contracts and cargoes, held as plain numbers so that a model can work on them.
 import ./cargo { Cargo, Certificate, Lot }
 import ./contract { Contract, ImpurityTerms, MoistureTerms, NickelTerms, Rate }
+import ./payments { Payment }
 import ./units { FourPlaces, Usd }
 
 // Parts per million, which is a percentage with four places.
@@ -21,6 +22,7 @@ pub data DrawnContract {
   payable: Ppm,
   bonuses: DrawnRates,
   penalties: DrawnRates,
+  share: StepPpm,
 }
 
 // The buyer's figure is often drawn from the seller's, so that ties and near misses are common.
@@ -29,8 +31,15 @@ pub type BuyerFigure = at_tolerance(is_higher: Bool) | just_beyond(is_higher: Bo
 // The umpire's figure is on its certificate only if it has reported.
 pub data DrawnResults { seller: Ppm, buyer: BuyerFigure, umpire: Ppm, has_reported: Bool }
 
-pub data DrawnLot { wet_kg: u32, results: [DrawnResults; 5] }
+// A certificate from the buyer may have only some of its results.
+pub type BuyerProgress = no_certificate | partial(has_result: [Bool; 5]) | complete
+
+pub data DrawnLot { wet_kg: u32, results: [DrawnResults; 5], buyer: BuyerProgress }
 pub type DrawnLots = List<DrawnLot> where 1 <= it.size <= 4
+
+pub type Cents = Int where 1 <= it <= 1_000_000_000_000
+pub data DrawnPayment { cents: Cents, is_refund: Bool }
+pub type DrawnPayments = List<DrawnPayment> where it.size <= 4
 
 pub fn DrawnContract.analyte_count(self) -> Int { 2 + @penalties.size }
 
@@ -45,6 +54,14 @@ pub fn DrawnResults.buyer_ppm(self, tolerance: Ppm) -> Int {
 }
 
 pub fn DrawnLot.has_umpire(self) -> Bool { @results.any(results => results.has_reported) }
+
+pub fn DrawnLot.buyer_has(self, analyte: Int) -> Bool {
+  match @buyer {
+    :no_certificate => false
+    :partial(has_result) => has_result[analyte]
+    :complete => true
+  }
+}
 
 pub fn DrawnContract.papers(self) -> Contract {
   Contract {
@@ -61,6 +78,7 @@ pub fn DrawnContract.papers(self) -> Contract {
       tolerance: FourPlaces.units(@tolerances[2 + i]),
       penalty: @penalties[i].papers(),
     }),
+    provisional_share: FourPlaces.units(@share),
   }
 }
 
@@ -76,10 +94,17 @@ fn DrawnRate.papers(self) -> Rate {
 // aren't in alphabetical order.
 pub fn lot_name(index: Int) -> Text { "L{9 - index}" }
 
-pub fn drawn_cargo(terms: DrawnContract, lots: [DrawnLot]) -> Cargo {
+pub fn payment_reference(index: Int) -> Text { "TT-{9 - index}" }
+
+pub fn drawn_cargo(terms: DrawnContract, lots: [DrawnLot], payments: [DrawnPayment]) -> Cargo {
   Cargo {
     barge: "BG {lots.size}",
     lots: List.filled_by(lots.size, i => lots[i].papers(terms, lot_name(i))),
+    payments: List.filled_by(payments.size, i => Payment {
+      reference: payment_reference(i),
+      usd: Usd.units(payments[i].cents),
+      by: if payments[i].is_refund { :seller } else { :buyer },
+    }),
   }
 }
 
@@ -88,15 +113,15 @@ fn DrawnLot.papers(self, terms: DrawnContract, name: Str) -> Lot {
     if @results[i].has_reported { @results[i].umpire } else { none }
   })
 
+  buyer = certificate("Smelter {name}", "B-{name}", i => {
+    if @buyer_has(i) { @results[i].buyer_ppm(terms.tolerances[i]) } else { none }
+  })
+
   Lot {
     name,
     wet_kg: @wet_kg,
     seller: certificate("Mine {name}", "S-{name}", i => @results[i].seller),
-    buyer: certificate(
-      "Smelter {name}",
-      "B-{name}",
-      i => @results[i].buyer_ppm(terms.tolerances[i]),
-    ),
+    buyer: if @buyer == :no_certificate { none } else { buyer },
     umpire: if @has_umpire() { umpire } else { none },
   }
 }

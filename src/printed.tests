@@ -1,7 +1,11 @@
 // Compares all that's printed for generated papers with a plain model, which is written from the
 // README and calls nothing of the library's.
-import ./drawn { DrawnContract, DrawnLot, DrawnLots, DrawnRate, analytes, drawn_cargo, lot_name }
+import ./drawn {
+  DrawnContract, DrawnLot, DrawnLots, DrawnPayment, DrawnPayments, DrawnRate, analytes, drawn_cargo,
+  lot_name, payment_reference,
+}
 import ./invoice { Invoice }
+import ./provisional { ProvisionalInvoice }
 import ./report
 import ./settlement { AwaitingUmpire }
 import ./cargo
@@ -12,8 +16,8 @@ fn plain_lines(text: Str) -> List<Text> {
   text.lines().filter(line => not line.is_empty()).map(line => line.words().list().join(" "))
 }
 
-fn printed(terms: DrawnContract, lots: [DrawnLot]) -> List<Text> {
-  invoice = Invoice.issue(terms.papers(), drawn_cargo(terms, lots)) catch e {
+fn printed(terms: DrawnContract, lots: [DrawnLot], payments: [DrawnPayment] = []) -> List<Text> {
+  invoice = Invoice.issue(terms.papers(), drawn_cargo(terms, lots, payments)) catch e {
     return match e {
       AwaitingUmpire { disputes } => plain_lines(report.disputes_text(disputes))
       cargo.Mistake(mistake) => [mistake.text()]
@@ -22,6 +26,19 @@ fn printed(terms: DrawnContract, lots: [DrawnLot]) -> List<Text> {
   }
 
   plain_lines(report.invoice_text(invoice))
+}
+
+fn printed_provisionally(
+  terms: DrawnContract,
+  lots: [DrawnLot],
+  payments: [DrawnPayment],
+) -> List<Text> {
+  papers = drawn_cargo(terms, lots, payments)
+  invoice = ProvisionalInvoice.issue(terms.papers(), papers) catch cargo.Mistake(mistake) {
+    return [mistake.text()]
+  }
+
+  plain_lines(report.provisional_text(invoice))
 }
 
 fn fixed(count: Int, places: Int) -> Text {
@@ -42,8 +59,8 @@ fn is_wide(terms: DrawnContract, lot: DrawnLot, analyte: Int) -> Bool {
 // The start of a result's row, as in "nickel 1.8600 1.8300".
 fn parties_cells(terms: DrawnContract, lot: DrawnLot, analyte: Int) -> Text {
   results = lot.results[analyte]
-  buyer = results.buyer_ppm(terms.tolerances[analyte])
-  "{analytes[analyte]} {fixed(results.seller, 4)} {fixed(buyer, 4)}"
+  buyer = fixed(results.buyer_ppm(terms.tolerances[analyte]), 4)
+  "{analytes[analyte]} {fixed(results.seller, 4)} {if lot.buyer_has(analyte) { buyer } else { "-" }}"
 }
 
 fn model_disputes(terms: DrawnContract, lots: [DrawnLot]) -> List<Text> {
@@ -59,7 +76,12 @@ fn model_disputes(terms: DrawnContract, lots: [DrawnLot]) -> List<Text> {
   rows
 }
 
-test "the printed disputes match a plain model" (terms: DrawnContract, lots: DrawnLots) {
+test "the printed disputes match a plain model" (
+  terms: DrawnContract,
+  drawn: DrawnLots,
+  payments: DrawnPayments,
+) {
+  lots = drawn.map(lot => DrawnLot { ..lot, buyer: :complete })
   rows = model_disputes(terms, lots)
   heading: List<Text> = [
     "NO FINAL INVOICE: these results need an umpire",
@@ -67,14 +89,16 @@ test "the printed disputes match a plain model" (terms: DrawnContract, lots: Dra
   ]
 
   if rows.is_empty() {
-    expect printed(terms, lots)[0] != heading[0]
+    expect printed(terms, lots, payments)[0] != heading[0]
   } else {
-    expect printed(terms, lots) == heading + rows
+    expect printed(terms, lots, payments) == heading + rows
   }
 }
 
-// The umpire reports on just what's in dispute, besides anything that it has already reported.
+// The buyer reports on everything. The umpire reports on just what's in dispute, besides anything
+// that it has already reported.
 fn umpired(terms: DrawnContract, take lot: DrawnLot) -> DrawnLot {
+  lot.buyer = :complete
   for i in 0..terms.analyte_count() {
     if is_wide(terms, lot, i) { lot.results[i].has_reported = true }
   }
@@ -82,11 +106,19 @@ fn umpired(terms: DrawnContract, take lot: DrawnLot) -> DrawnLot {
   lot
 }
 
-// In tenths of a part per million.
-fn settled(terms: DrawnContract, lot: DrawnLot, analyte: Int) -> Int {
+// The figure that's used, in tenths of a part per million, and how it's marked.
+fn figure(terms: DrawnContract, lot: DrawnLot, analyte: Int) -> (Int, Text) {
   results = lot.results[analyte]
-  if is_wide(terms, lot, analyte) { return 10 * results.umpire }
-  5 * (results.seller + results.buyer_ppm(terms.tolerances[analyte]))
+  seller = 10 * results.seller
+  buyer = 10 * results.buyer_ppm(terms.tolerances[analyte])
+  if not lot.buyer_has(analyte) { return (seller, "seller, buyer awaited") }
+  if not is_wide(terms, lot, analyte) {
+    return ((seller + buyer) / 2, "average of seller and buyer")
+  }
+
+  if results.has_reported { return (10 * results.umpire, "umpire") }
+  stand_in = if analyte == 0 { min(seller, buyer) } else { max(seller, buyer) }
+  (stand_in, if stand_in == seller { "seller, in dispute" } else { "buyer, in dispute" })
 }
 
 fn nearest(numerator: i128, denominator: i128) -> Int {
@@ -94,26 +126,26 @@ fn nearest(numerator: i128, denominator: i128) -> Int {
 }
 
 fn dry_kg(terms: DrawnContract, lot: DrawnLot) -> Int {
-  nearest(i128(lot.wet_kg) * (10_000_000 - settled(terms, lot, 1)), 10_000_000)
+  nearest(i128(lot.wet_kg) * (10_000_000 - figure(terms, lot, 1).0), 10_000_000)
 }
 
 fn masses(wet: Int, dry: Int) -> Text {
   "{fixed(wet, 3)} t wet = {fixed(dry, 3)} t dry + {fixed(wet - dry, 3)} t water"
 }
 
-fn model_lot(terms: DrawnContract, lot: DrawnLot, name: Str) -> List<Text> {
+fn model_lot(terms: DrawnContract, lot: DrawnLot, name: Str, column: Str) -> List<Text> {
   var lines: List<Text> = [
     "Lot {name}: {masses(lot.wet_kg, dry_kg(terms, lot))}",
     "Seller Mine {name} certificate S-{name}",
-    "Buyer Smelter {name} certificate B-{name}",
   ]
+  if lot.buyer != :no_certificate { lines.push("Buyer Smelter {name} certificate B-{name}") }
   if lot.has_umpire() { lines.push("Umpire Referee {name} certificate U-{name}") }
 
-  lines.push("Result Seller % Buyer % Tolerance Umpire % Settled % Used")
+  lines.push("Result Seller % Buyer % Tolerance Umpire % {column} % Used")
   for i in 0..terms.analyte_count() {
     umpire = if lot.results[i].has_reported { fixed(lot.results[i].umpire, 4) } else { "-" }
-    used = if is_wide(terms, lot, i) { "umpire" } else { "average of seller and buyer" }
-    figures = "{fixed(terms.tolerances[i], 4)} {umpire} {fixed(settled(terms, lot, i), 5)}"
+    (value, used) = figure(terms, lot, i)
+    figures = "{fixed(terms.tolerances[i], 4)} {umpire} {fixed(value, 5)}"
     lines.push("{parties_cells(terms, lot, i)} {figures} {used}")
   }
 
@@ -135,8 +167,8 @@ fn cents_at(rate: DrawnRate, grade: Int, dry: Int) -> Int {
   nearest(i128(dry) * max(grade - 10 * rate.above, 0) * rate.cents, 10_000 * rate.step)
 }
 
-// The grades are in the order of `analytes`.
-fn model_price(terms: DrawnContract, grades: [Int], dry: Int) -> List<Text> {
+// The lines before the total, and the total. The grades are in the order of `analytes`.
+fn model_price(terms: DrawnContract, grades: [Int], dry: Int) -> (List<Text>, Int) {
   nickel_kg = nearest(i128(dry) * grades[0], 10_000_000)
   var total = nearest(i128(nickel_kg) * terms.payable * terms.cents_per_tonne, 1_000_000_000)
   price = "{fixed(terms.cents_per_tonne, 2)} per t, {short_percent(terms.payable)} payable"
@@ -153,20 +185,77 @@ fn model_price(terms: DrawnContract, grades: [Int], dry: Int) -> List<Text> {
     total -= cents
   }
 
-  lines.push("Total owed by the {if total < 0 { "seller" } else { "buyer" }} {fixed(total, 2)}")
-  lines
+  (lines, total)
 }
 
-fn model_invoice(terms: DrawnContract, lots: [DrawnLot]) -> List<Text> {
+// The payments' lines, and what's been paid.
+fn model_payments(payments: [DrawnPayment]) -> (List<Text>, Int) {
+  var lines = List<Text>(), paid = 0
+  for at, payment in payments {
+    payer = if payment.is_refund { "seller" } else { "buyer" }
+    lines.push("Payment {payment_reference(at)} from the {payer} {fixed(payment.cents, 2)}")
+    paid += if payment.is_refund { -payment.cents } else { payment.cents }
+  }
+
+  if not payments.is_empty() {
+    lines.push("Paid so far the buyer's less the seller's {fixed(paid, 2)}")
+  }
+
+  (lines, paid)
+}
+
+fn model_balance(total: Int, payments: [DrawnPayment]) -> List<Text> {
+  if payments.is_empty() {
+    return ["Total owed by the {if total < 0 { "seller" } else { "buyer" }} {fixed(total, 2)}"]
+  }
+
+  (listed, paid) = model_payments(payments)
+  owed = ["owed by the seller", "nothing owed", "owed by the buyer"][(total - paid).sign() + 1]
+  ["Total {fixed(total, 2)}"] + listed + ["Balance {owed} {fixed(total - paid, 2)}"]
+}
+
+fn model_advance(total: Int, share: Int, payments: [DrawnPayment]) -> List<Text> {
+  (listed, paid) = model_payments(payments)
+  advance = if total < 0 { 0 } else { nearest(i128(total) * share, 1_000_000) }
+  ["Total {fixed(total, 2)}", "Advance {short_percent(share)} share {fixed(advance, 2)}"]
+    + listed
+    + ["Due now {fixed(max(advance - paid, 0), 2)}"]
+}
+
+fn unsettled_in(terms: DrawnContract, lot: DrawnLot) -> Int {
+  var count = 0
+  for i in 0..terms.analyte_count() {
+    is_disputed = is_wide(terms, lot, i) and not lot.results[i].has_reported
+    if is_disputed or not lot.buyer_has(i) { count += 1 }
+  }
+
+  count
+}
+
+table Kind    | heading: Str          | column: Str {
+  final       | "FINAL INVOICE"       | "Settled"
+  provisional | "PROVISIONAL INVOICE" | "Figure"
+}
+
+fn model_invoice(
+  kind: Kind,
+  terms: DrawnContract,
+  lots: [DrawnLot],
+  payments: [DrawnPayment],
+) -> List<Text> {
   wet = lots.sum(lot => Int(lot.wet_kg))
   dry = lots.sum(lot => dry_kg(terms, lot))
   if dry == 0 { return ["the cargo has no dry ore, so it has no grade"] }
 
-  var lines: List<Text> = ["FINAL INVOICE", "Contract C-{terms.number}", "Barge BG {lots.size}"]
-  for at, lot in lots { lines += model_lot(terms, lot, lot_name(at)) }
+  var lines: List<Text> = [kind.heading, "Contract C-{terms.number}", "Barge BG {lots.size}"]
+  if kind == :provisional {
+    lines.push("Unsettled results: {lots.sum(lot => unsettled_in(terms, lot))}")
+  }
+
+  for at, lot in lots { lines += model_lot(terms, lot, lot_name(at), kind.column) }
 
   var grades = List.filled_by(terms.analyte_count(), i => {
-    nearest(lots.sum(lot => i128(dry_kg(terms, lot)) * settled(terms, lot, i)), dry)
+    nearest(lots.sum(lot => i128(dry_kg(terms, lot)) * figure(terms, lot, i).0), dry)
   })
 
   grades[1] = nearest(i128(wet - dry) * 10_000_000, wet)
@@ -177,10 +266,38 @@ fn model_invoice(terms: DrawnContract, lots: [DrawnLot]) -> List<Text> {
   }
 
   lines.push("Price in US dollars")
-  lines + model_price(terms, grades, dry)
+  (price, total) = model_price(terms, grades, dry)
+  lines + price + match kind {
+    :final => model_balance(total, payments)
+    :provisional => model_advance(total, terms.share, payments)
+  }
 }
 
-test "every line of the invoice matches a plain model" (terms: DrawnContract, lots: DrawnLots) {
+test "every line of the invoice matches a plain model" (
+  terms: DrawnContract,
+  lots: DrawnLots,
+  payments: DrawnPayments,
+) {
   final = lots.map(lot => umpired(terms, lot))
-  expect printed(terms, final) == model_invoice(terms, final)
+  expect printed(terms, final) == model_invoice(:final, terms, final, [])
+  expect printed(terms, final, payments) == model_invoice(:final, terms, final, payments)
+}
+
+test "every line of the provisional invoice matches a plain model" (
+  terms: DrawnContract,
+  lots: DrawnLots,
+  payments: DrawnPayments,
+) {
+  expect printed_provisionally(terms, lots, payments)
+    == model_invoice(:provisional, terms, lots, payments)
+
+  final = lots.map(lot => umpired(terms, lot))
+  expect printed_provisionally(terms, final, payments)
+    == model_invoice(:provisional, terms, final, payments)
+}
+
+test "papers that need a stand-in get no final invoice" (terms: DrawnContract, lots: DrawnLots) {
+  if lots.any(lot => unsettled_in(terms, lot) > 0) {
+    expect printed(terms, lots)[0] != "FINAL INVOICE"
+  }
 }
