@@ -1,7 +1,9 @@
 // Draws papers whose laboratories and numbers often clash. A plain model lists all their mistakes:
 // there has to be an invoice if there are none, and otherwise a refusal that names one of them.
-import ./cargo { Certificate, Lot, Mistake }
+import ./cargo { Cargo, Certificate, Lot, Mistake }
+import ./contract { Contract }
 import ./invoice { Invoice }
+import ./provisional { ProvisionalInvoice }
 import ./samples { cargo_of, certificate, sample_contract }
 import ./units { Name }
 
@@ -24,7 +26,14 @@ table Number  | plain: Str | retyped: Str {
 }
 
 data DrawnCertificate { laboratory: Laboratory, number: Number, is_retyped: Bool }
-data DrawnLot { seller: DrawnCertificate, buyer: DrawnCertificate, umpire: DrawnCertificate? }
+
+data DrawnLot {
+  seller: DrawnCertificate,
+  buyer: DrawnCertificate,
+  has_buyer: Bool,
+  umpire: DrawnCertificate?,
+}
+
 type DrawnLots = List<DrawnLot> where 1 <= it.size <= 3
 type DrawnUmpires = List<Laboratory> where 1 <= it.size <= 4
 
@@ -40,24 +49,23 @@ fn DrawnCertificate.papers(self) -> Certificate {
   certificate(@typed_laboratory(), 1.8, 30, 18, number: @typed_number())
 }
 
-// Why the library refuses these papers, or none if it issues an invoice.
-fn refusal(lots: [DrawnLot], agreed: DrawnUmpires?) -> Text? {
-  papers = List.filled_by(lots.size, i => Lot {
+fn drawn_cargo(lots: [DrawnLot]) -> Cargo {
+  cargo_of(List.filled_by(lots.size, i => Lot {
     name: "L{i}",
     wet_kg: 1000,
     seller: lots[i].seller.papers(),
-    buyer: lots[i].buyer.papers(),
+    buyer: if lots[i].has_buyer { lots[i].buyer.papers() } else { none },
     umpire: lots[i].umpire?.papers(),
-  })
+  }))
+}
 
-  var contract = sample_contract()
+fn drawn_contract(agreed: DrawnUmpires?) -> Contract {
+  var contract = Contract { ..sample_contract(), provisional_share: 90 }
   if agreed is some(listed) {
     contract.umpires = listed.map(laboratory => Name(laboratory.retyped))
   }
 
-  _ = Invoice.issue(contract, cargo_of(papers)) catch Mistake(mistake) { return mistake.text() }
-
-  none
+  contract
 }
 
 // The model sees a cargo as one list of certificates.
@@ -67,7 +75,10 @@ fn entries_of(lots: [DrawnLot]) -> List<Entry> {
   var entries = List<Entry>()
   for i, lot in lots {
     entries.push(Entry { lot: "L{i}", role: "seller", drawn: lot.seller })
-    entries.push(Entry { lot: "L{i}", role: "buyer", drawn: lot.buyer })
+    if lot.has_buyer {
+      entries.push(Entry { lot: "L{i}", role: "buyer", drawn: lot.buyer })
+    }
+
     if lot.umpire is some(drawn) { entries.push(Entry { lot: "L{i}", role: "umpire", drawn }) }
   }
 
@@ -120,15 +131,32 @@ fn unlisted_umpires(entries: [Entry], agreed: DrawnUmpires?) -> List<Text> {
     })
 }
 
+fn mistakes_in(lots: [DrawnLot], agreed: DrawnUmpires?) -> List<Text> {
+  entries = entries_of(lots)
+  repeated_certificates(entries) + own_umpires(entries) + unlisted_umpires(entries, agreed)
+}
+
 test "papers are refused just when they have a mistake, and one is named" (
+  drawn: DrawnLots,
+  agreed: DrawnUmpires?,
+) {
+  lots = drawn.map(lot => DrawnLot { ..lot, has_buyer: true })
+  _ = Invoice.issue(drawn_contract(agreed), drawn_cargo(lots)) catch Mistake(mistake) {
+    expect mistakes_in(lots, agreed).has(mistake.text())
+    return
+  }
+
+  expect mistakes_in(lots, agreed) == []
+}
+
+test "the same mistakes bar a provisional invoice, with or without the buyer's certificates" (
   lots: DrawnLots,
   agreed: DrawnUmpires?,
 ) {
-  entries = entries_of(lots)
-  mistakes =
-    repeated_certificates(entries) + own_umpires(entries) + unlisted_umpires(entries, agreed)
-  match refusal(lots, agreed) {
-    some(reason) => expect mistakes.has(reason)
-    none => expect mistakes == []
+  _ = ProvisionalInvoice.issue(drawn_contract(agreed), drawn_cargo(lots)) catch Mistake(mistake) {
+    expect mistakes_in(lots, agreed).has(mistake.text())
+    return
   }
+
+  expect mistakes_in(lots, agreed) == []
 }
