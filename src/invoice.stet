@@ -5,7 +5,7 @@ import ./contract { Contract, Range }
 import ./payments { Payment, balance_of, net_paid, paid_cents }
 import ./pricing {
   Pricing, a_shipload_fits, amounts_fit, are_plausible, has_plausible_terms, is_pricing_of,
-  shipload_kg, total_cents,
+  paid_is_bounded, shipload_kg, total_cents,
 }
 import ./settlement {
   AwaitingUmpire, SettledLot, are_all_open, are_sound, has_dry_ore, is_mistake_in, leaves_none_out,
@@ -168,10 +168,18 @@ pub fn Invoice.issue(contract: Contract, cargo: Cargo) -> Invoice
   claim if succeeds { result.pricing.nickel_kg <= result.blend.mass.dry_kg }
 
   lots = settle_cargo(contract, cargo)
-  blend = Blend.of(lots.map(lot => lot.ore()), contract.impurities.size)
+  prove every i, lot in cargo.lots { lots[i].lot.name == lot.name }
+  prove lots.all_distinct(settled => settled.lot.name)
+  ores = lots.map(lot => lot.ore())
+  prove every i, lot in lots { ores[i].mass == lot.mass }
+  prove ores.sum(ore => ore.mass.wet_kg) == weighed_kg(cargo)
+  blend = Blend.of(ores, contract.impurities.size)
+  prove any i in 0..ores.size { ores[i].mass.dry_kg > 0 }
+  prove every i, lot in cargo.lots { has_dry_ore(lot, contract) == (ores[i].mass.dry_kg > 0) }
   proof a_shipload_fits(blend, contract)
   pricing = Pricing.of(blend, contract)
   payments = cargo.payments
+  proof paid_is_bounded(payments)
   paid = net_paid(payments)
   balance = balance_of(pricing.total, paid)
   Invoice { contract, barge: cargo.barge, lots, blend, pricing, payments, paid, balance }

@@ -4,7 +4,7 @@ part shipload
 
 import ./blend { Blend }
 import ./contract { Analyte, Contract, ImpurityTerms, NickelTerms, Rate }
-import ./payments { Payment }
+import ./payments { Payment, paid_cents }
 import ./units {
   Amount, Grade, Kilograms, TooLarge, Usd, fits, is_nearest, is_rounded, nearest, to_grade, to_usd,
   whole_grade,

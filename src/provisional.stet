@@ -6,7 +6,7 @@ import ./invoice { is_within, weighed_kg }
 import ./payments { Payment, advance_cents, advance_on, due_of, net_paid, paid_cents }
 import ./pricing {
   Pricing, a_shipload_fits, amounts_fit, are_plausible, has_plausible_terms, is_pricing_of,
-  shipload_kg, total_cents,
+  paid_is_bounded, shipload_kg, total_cents,
 }
 import ./settlement { is_mistake_in }
 import ./stand_ins { ProvisionalLot, are_estimates_of, are_sound_so_far, estimate_cargo }
@@ -125,10 +125,14 @@ pub fn ProvisionalInvoice.issue(contract: Contract, cargo: Cargo) -> Provisional
 
   share = contract.provisional_share else fail NoProvisionalShare {}
   lots = estimate_cargo(contract, cargo)
-  blend = Blend.of(lots.map(lot => lot.ore()), contract.impurities.size)
+  ores = lots.map(lot => lot.ore())
+  prove every i, lot in lots { ores[i].mass == lot.mass }
+  prove ores.sum(ore => ore.mass.wet_kg) == weighed_kg(cargo)
+  blend = Blend.of(ores, contract.impurities.size)
   proof a_shipload_fits(blend, contract)
   pricing = Pricing.of(blend, contract)
   advance = advance_on(pricing.total, share)
+  proof paid_is_bounded(cargo.payments)
   paid = net_paid(cargo.payments)
   ProvisionalInvoice {
     contract,

@@ -27,9 +27,18 @@ proof fn sum_is_bounded(lines: [Int]) {
   claim 0 <= lines.sum() <= lines.size * largest_line_cents
 }
 
+// A total that's within this many cents of zero leaves room for any plausible payments.
+const largest_total_cents = 6_000_000_000_000_000_000
+
+pub proof fn paid_is_bounded(payments: [Payment]) {
+  spec moved = payments.sum(payment => payment.usd.units)
+  claim -moved <= paid_cents(payments) <= moved
+}
+
 pub proof fn a_shipload_fits(blend: Blend, contract: Contract) {
   claim if blend.mass.dry_kg <= shipload_kg and has_plausible_terms(contract) {
     amounts_fit(blend, contract)
+      and -largest_total_cents <= total_cents(blend, contract) <= largest_total_cents
   }
 
   if blend.mass.dry_kg <= shipload_kg and has_plausible_terms(contract) {
