@@ -163,6 +163,9 @@ pub fn Invoice.issue(contract: Contract, cargo: Cargo) -> Invoice
   }
 
   claim if succeeds { is_pricing_of(result.pricing, result.blend, contract) }
+  claim if succeeds {
+    result.pricing.total.units == total_cents(result.blend, contract)
+  }
 
   // The buyer never pays for more metal than there is ore.
   claim if succeeds { result.pricing.nickel_kg <= result.blend.mass.dry_kg }

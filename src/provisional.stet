@@ -104,6 +104,10 @@ pub fn ProvisionalInvoice.issue(contract: Contract, cargo: Cargo) -> Provisional
 
   claim if succeeds { is_pricing_of(result.pricing, result.blend, contract) }
   claim if succeeds {
+    result.pricing.total.units == total_cents(result.blend, contract)
+  }
+
+  claim if succeeds {
     result.advance.units == advance_cents(result.pricing.total.units, result.share)
   }
 
