@@ -1,5 +1,5 @@
 #!/usr/bin/env python3
-"""Invoices a very large cargo, and checks its masses and amounts with exact fractions."""
+"""Checks the masses and amounts on a very large cargo's invoices, with exact fractions."""
 import json
 import os
 import random
@@ -11,6 +11,7 @@ from math import floor
 from pathlib import Path
 
 LOTS = 20_000
+PAYMENTS = 20_000
 CONTRACT = Path(__file__).parent.parent / "examples" / "contract.json"
 
 contract = json.loads(CONTRACT.read_text(), parse_float=Fraction)
@@ -52,48 +53,99 @@ def adjustment(rate, grade, dry):
     return rounded(dry * max(grade - rate["above"], 0) / rate["step"] * rate["usd_per_dry_tonne"], 2)
 
 
-lots, expected_masses = [], []
-total_wet = total_dry = 0
-weighted = dict.fromkeys(terms, 0)
-for number in range(LOTS):
-    seller, buyer, umpire = ({name: draw(name) for name in terms} for _ in range(3))
-    settled = {
-        name: (seller[name] + buyer[name]) / 2
-        if abs(seller[name] - buyer[name]) <= terms[name]["tolerance"]
-        else umpire[name]
-        for name in terms
-    }
-    wet_kg = rng.randint(1, 10_000_000)
-    wet = Fraction(wet_kg, 1000)
-    dry = rounded(wet * (1 - settled["moisture"] / 100), 3)
-    total_wet += wet
-    total_dry += dry
-    for name in terms:
-        weighted[name] += dry * settled[name]
-    expected_masses.append(f"Lot {number}: {masses(wet, dry)}")
-    lots.append({
+def figure_used(name, seller, buyer, umpire):
+    if buyer is None:
+        return seller[name]
+    if abs(seller[name] - buyer[name]) <= terms[name]["tolerance"]:
+        return (seller[name] + buyer[name]) / 2
+    if umpire is not None:
+        return umpire[name]
+    return (min if name == "nickel" else max)(seller[name], buyer[name])
+
+
+def expected_for(lots):
+    """Returns the lines that give masses, and the amounts before the total."""
+    mass_lines = []
+    total_wet = total_dry = 0
+    weighted = dict.fromkeys(terms, 0)
+    for number, (wet_kg, *results) in enumerate(lots):
+        used = {name: figure_used(name, *results) for name in terms}
+        wet = Fraction(wet_kg, 1000)
+        dry = rounded(wet * (1 - used["moisture"] / 100), 3)
+        total_wet += wet
+        total_dry += dry
+        for name in terms:
+            weighted[name] += dry * used[name]
+        mass_lines.append(f"Lot {number}: {masses(wet, dry)}")
+
+    nickel = contract["nickel"]
+    grades = {name: rounded(weighted[name] / total_dry, 5) for name in terms}
+    metal = rounded(total_dry * grades["nickel"] / 100, 3)
+    amounts = [rounded(metal * nickel["usd_per_tonne"] * nickel["payable"] / 100, 2)]
+    amounts += [adjustment(rate, grades["nickel"], total_dry) for rate in nickel["bonuses"]]
+    for impurity in contract["impurities"]:
+        amounts.append(-adjustment(impurity["penalty"], grades[impurity["name"]], total_dry))
+    return mass_lines + [f"Cargo: {masses(total_wet, total_dry)}"], amounts
+
+
+def lot_papers(number, wet_kg, seller, buyer, umpire):
+    return {
         "name": str(number),
         "wet_kg": wet_kg,
         "seller": certificate("Mine", number, seller),
-        "buyer": certificate("Smelter", number, buyer),
-        "umpire": certificate(contract["umpires"][number % 2], number, umpire),
-    })
+        "buyer": buyer and certificate("Smelter", number, buyer),
+        "umpire": umpire and certificate(contract["umpires"][number % 2], number, umpire),
+    }
 
-nickel = contract["nickel"]
-grades = {name: rounded(weighted[name] / total_dry, 5) for name in terms}
-metal = rounded(total_dry * grades["nickel"] / 100, 3)
-amounts = [rounded(metal * nickel["usd_per_tonne"] * nickel["payable"] / 100, 2)]
-amounts += [adjustment(rate, grades["nickel"], total_dry) for rate in nickel["bonuses"]]
-amounts += [-adjustment(i["penalty"], grades[i["name"]], total_dry) for i in contract["impurities"]]
 
-with tempfile.TemporaryDirectory() as work:
-    cargo = Path(work) / "cargo.json"
-    cargo.write_text(json.dumps({"barge": "Large", "lots": lots}))
-    command = [os.environ["PROGRAM"], CONTRACT, cargo]
-    lines = subprocess.run(command, check=True, capture_output=True, text=True).stdout.splitlines()
+def check(options, lots, payments, amounts_after):
+    """Runs the command. `amounts_after` gives the amounts that should follow a total."""
+    papers = {
+        "barge": "Large",
+        "lots": [lot_papers(number, *lot) for number, lot in enumerate(lots)],
+        "payments": [
+            {"reference": f"TT-{number}", "usd": float(usd), "by": payer}
+            for number, (usd, payer) in enumerate(payments)
+        ],
+    }
+    with tempfile.TemporaryDirectory() as work:
+        cargo = Path(work) / "cargo.json"
+        cargo.write_text(json.dumps(papers))
+        command = [os.environ["PROGRAM"], *options, CONTRACT, cargo]
+        ran = subprocess.run(command, check=True, capture_output=True, text=True)
 
-assert [line for line in lines if line.startswith("Lot ")] == expected_masses
-assert f"Cargo: {masses(total_wet, total_dry)}" in lines
-printed = [line.split()[-1] for line in lines[lines.index("Price in US dollars") + 1 :]]
-expected = [shown(amount, 2) for amount in amounts + [sum(amounts)]]
-assert printed == expected, (printed, expected)
+    lines = ran.stdout.splitlines()
+    mass_lines, amounts = expected_for(lots)
+    assert [line for line in lines if line.startswith(("Lot ", "Cargo: "))] == mass_lines
+    printed = [line.split()[-1] for line in lines[lines.index("Price in US dollars") + 1 :]]
+    total = sum(amounts)
+    expected = [shown(amount, 2) for amount in amounts + [total] + amounts_after(total)]
+    assert printed == expected, (printed[:9], expected[:9], printed[-2:], expected[-2:])
+
+
+lots = []
+for _ in range(LOTS):
+    seller, buyer, umpire = ({name: draw(name) for name in terms} for _ in range(3))
+    lots.append((rng.randint(1, 10_000_000), seller, buyer, umpire))
+
+payments = [
+    (Fraction(rng.randint(1, 10_000_000), 100), rng.choice(["buyer", "buyer", "seller"]))
+    for _ in range(PAYMENTS)
+]
+paid = sum(usd if payer == "buyer" else -usd for usd, payer in payments)
+credits = [usd for usd, _ in payments] + [paid]
+
+
+def advance_and_due(total):
+    advance = rounded(total * contract["provisional_share"] / 100, 2)
+    return [advance] + credits + [advance - paid]
+
+
+check([], lots, [], lambda total: [])
+check([], lots, payments, lambda total: credits + [total - paid])
+
+unsettled = [
+    (wet_kg, seller, rng.choice([buyer, None]), rng.choice([umpire, None]))
+    for wet_kg, seller, buyer, umpire in lots
+]
+check(["--provisional"], unsettled, payments, advance_and_due)

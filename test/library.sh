@@ -13,8 +13,8 @@ stet add "$library" mine/nickel_invoice
 cat > src/main.stet <<'STET'
 import json
 import mine/nickel_invoice {
-  AwaitingUmpire, Cargo, Certificate, Contract, Invoice, Lot, Mistake, Range, TooLarge,
-  disputes_text, invoice_text,
+  AwaitingUmpire, Cargo, Certificate, Contract, Invoice, Lot, Mistake, NoProvisionalShare, Payment,
+  ProvisionalInvoice, Range, Share, TooLarge, disputes_text, invoice_text, provisional_text,
 }
 
 const terms: Str = embed "contract.json"
@@ -32,6 +32,20 @@ fn outcome(lots: List<Lot>) -> Text {
   }
 
   "{invoice_text(invoice).lines()[0]} {invoice.lots[0].mass.dry_kg} {invoice.pricing.total}"
+}
+
+// Bills a lot at loading, pays what's due, and then squares it up.
+fn bill_twice(lot: Lot, provisional_share: Share?) -> Text {
+  contract = Contract { ..json.decode_strict<Contract>(terms), impurities: [], provisional_share }
+  loaded = Cargo { barge: "B", lots: [Lot { ..lot, buyer: none }] }
+  first = ProvisionalInvoice.issue(contract, loaded) catch NoProvisionalShare(problem) {
+    return problem.text()
+  }
+
+  payments = [Payment { reference: "TT-1", usd: first.due_now }]
+  final = Invoice.issue(contract, Cargo { barge: "B", lots: [lot], payments })
+  "{provisional_text(first).lines()[0]} {first.unsettled_count()} {first.lots[0].nickel.value()} "
+    + "{first.advance} {final.paid} {final.balance}"
 }
 
 fn main() {
@@ -53,6 +67,8 @@ fn main() {
     buyer: Certificate { ..buyer, number: "2" },
   }
   Console.print(outcome([lot, heavy]))
+  Console.print(bill_twice(lot, 90))
+  Console.print(bill_twice(lot, none))
 }
 STET
 cp "$library/examples/contract.json" src/
@@ -69,4 +85,24 @@ lot A: the umpire is the buyer's own laboratory, Smelter Lab, which tested lot A
 lot A: the umpire, Other Lab, isn't one of the contract's umpires
 lot A: the buyer's nickel result, 18%, is outside the contract's range of 1% to 2.5%
 a weight or an amount is too large to work out
+PROVISIONAL INVOICE 2 1.80000 35012.25 35012.25 3890.25
+the contract has no provisional_share, so it allows no provisional invoice
 TEXT
+
+# Checks that a function of a provisional invoice, p, and a final one, f, doesn't compile.
+expect_misuse() {
+  cat > src/main.stet <<STET
+import mine/nickel_invoice { Invoice, ProvisionalInvoice, invoice_text }
+
+pub fn forged(p: ProvisionalInvoice, f: Invoice) -> Text { $1 }
+
+fn main() {}
+STET
+  if stet check src/main.stet > out 2>&1 || ! grep -qF -- "$2" out; then
+    echo "expected '$2' for $1, but got: $(cat out)"
+    exit 1
+  fi
+}
+
+expect_misuse 'invoice_text(f) + invoice_text(p)' type-mismatch
+expect_misuse 'invoice_text(Invoice { ..f, pricing: p.pricing })' private-field
