@@ -11,6 +11,55 @@ The second run prints [examples/invoice.txt](examples/invoice.txt). The command 
 invoice, 1 if an umpire is needed, 2 for bad input and 3 if the invoice or the list of disputes
 couldn't be written.
 
+## One barge, from loading to its final balance
+
+**At loading,** only the seller has reported ([loading.json](examples/loading.json)). The contract's
+`"provisional_share"` is 90, so `--provisional` bills 90% of what the seller's results come to.
+[examples/provisional.txt](examples/provisional.txt) is the whole invoice, which ends:
+
+```console
+$ tmp/nickel-invoice --provisional examples/contract.json examples/loading.json | tail -n 3
+  Total                                                         301,525.42
+  Advance           90% share                                   271,372.88
+  Due now                                                       271,372.88
+```
+
+**On arrival,** the buyer has paid that in two transfers, which are now the cargo's `"payments"`,
+and has tested the ore ([arrived.json](examples/arrived.json)). Lot B's nickel is in dispute, so
+there's no final invoice yet:
+
+```console
+$ tmp/nickel-invoice examples/contract.json examples/arrived.json
+NO FINAL INVOICE: these results need an umpire
+Lot  Result  Seller %  Buyer %     Gap  Tolerance
+B    nickel    1.9400   1.8100  0.1300     0.0500
+```
+
+A new provisional invoice uses the buyer's lower figure. Its advance is less than what's been paid,
+but any refund waits for the final invoice:
+
+```console
+$ tmp/nickel-invoice --provisional examples/contract.json examples/arrived.json | tail -n 6
+  Total                                                         280,543.31
+  Advance           90% share                                   252,488.98
+  Payment TT-1      from the buyer                              200,000.00
+  Payment TT-2      from the buyer                               71,372.88
+  Paid so far       the buyer's less the seller's               271,372.88
+  Due now                                                             0.00
+```
+
+**Once the umpire reports** ([umpired.json](examples/umpired.json)), the final invoice credits both
+payments:
+
+```console
+$ tmp/nickel-invoice examples/contract.json examples/umpired.json | tail -n 5
+  Total                                                         289,859.07
+  Payment TT-1      from the buyer                              200,000.00
+  Payment TT-2      from the buyer                               71,372.88
+  Paid so far       the buyer's less the seller's               271,372.88
+  Balance           owed by the buyer                            18,486.19
+```
+
 ## How a cargo is priced
 
 1. Each lot's nickel, moisture and impurities are settled one by one. If the parties' results differ
@@ -26,9 +75,33 @@ Results and `payable` are percentages, and tolerances and steps are percentage p
 to four places. Moisture is a share of the wet mass, and other results are shares of the dry mass.
 The files in examples/ show every field. [NOTES.md](NOTES.md) has the finer rules.
 
+## Provisional invoices and payments
+
+A provisional invoice needs a `"provisional_share"` in the contract, which is a percentage above 0.
+A lot may then have no buyer's certificate, or one with only some results. Each result is taken on
+its own, and the invoice says how many are unsettled.
+
+| The result | The figure that's used | How it's marked |
+|-|-|-|
+| is settled | the settled figure | as on a final invoice |
+| has no buyer's figure | the seller's, even if an umpire has reported | seller, buyer awaited |
+| is waiting for an umpire | the lower nickel, or the higher moisture or impurity | seller, in dispute; or buyer, in dispute |
+
+The cargo is priced from these figures by steps 2 to 5. The *advance* is the share of the total, or
+0.00 if the total is negative. *Due now* is the advance less what's been paid, but never below 0.00.
+
+A payment has a `"reference"` and an amount in `"usd"`, which is above zero and in whole cents. It's
+the buyer's unless it has `"by": "seller"`, as a refund does. What's been paid is the buyer's
+payments less the seller's. The final invoice's *balance* is the total less what's been paid, and is
+owed by the seller if it's negative. With no payments, the final invoice ends at its total.
+
 ## Mistakes in the papers
 
 A mistake is reported before any dispute, and the command exits with 2. Of several, one is named.
+The same mistakes bar both kinds of invoice, except that only a final one needs the buyer's results.
+
+**A payment's reference may stand only once in a cargo,** whoever paid. "TT-1" and " tt-1" are one
+reference.
 
 **A certificate may stand only once in a cargo,** in any role. It's known by its laboratory and its
 number, so two laboratories may use one number, and both parties may use one laboratory. Enter a
@@ -64,70 +137,103 @@ pub fn summary(contract: Contract, cargo: Cargo) -> Text {
 }
 ```
 
-An `Invoice` holds each lot's certificates, results and settled figures. `invoice_text` writes it
-out, and `disputes_text` writes the disputes. nickel_invoice.stet lists all that you can use.
+An `Invoice` holds each lot's certificates, results and settled figures, and the `payments`, what's
+been `paid` and the `balance`. `invoice_text` writes it out, and `disputes_text` writes the
+disputes.
+
+`ProvisionalInvoice.issue` takes the same papers, and fails with `NoProvisionalShare`, a `Mistake`
+or `TooLarge`. Its result is a type of its own, which can't be used as an `Invoice`. It has a
+`Figure` for each result, which is either settled or a stand-in, and has the `advance`, `due_now`
+and `unsettled_count()`. `provisional_text` writes it out. nickel_invoice.stet lists all that you
+can use.
 
 ## What's proved
 
-For every contract and cargo given to `Invoice.issue`:
+For every contract and cargo given to `Invoice.issue` or `ProvisionalInvoice.issue`:
 
-**When there's an invoice**
+**When there's a final invoice**
 
-- Papers are *sound* if there are lots, no lot or certificate is listed twice, no umpire is a
-  laboratory that a party used on any lot or that the contract's list leaves out, both parties
-  report all that the contract calls for, and no figure is outside its range. Unsound papers always
-  fail with a `Mistake`, and the mistake that's named is really there.
+- Papers are *sound* if there are lots, no lot, certificate or payment's reference is listed twice,
+  no umpire is a laboratory that a party used on any lot or that the contract's list leaves out,
+  both parties report all that the contract calls for, and no figure is outside its range. Unsound
+  papers always fail with a `Mistake`, and the mistake that's named is really there.
 - Sound papers fail with `AwaitingUmpire` just when a gap beyond the tolerance lacks an umpire's
   result. It lists every such gap once, with its own lot, figures and tolerance, and nothing else.
 - Sound papers with no such gap get an invoice, unless they have no dry ore, or their weight or one
   of the invoice's amounts doesn't fit in 64 bits. Everything fits for a cargo of up to 500,000 t,
-  with metal at up to $1,000,000 a tonne, and up to 100 bonuses and 100 penalties of up to $1,000 a
-  step.
+  with metal at up to $1,000,000 a tonne, up to 100 bonuses and 100 penalties of up to $1,000 a
+  step, and up to $1 trillion of payments and refunds.
 - It doesn't panic.
 
-**What the invoice holds**
+**What the final invoice holds**
 
 - It has the given contract and barge, and one entry for each lot given, in which dry mass plus
   water is the weighed mass.
 - Each settled figure is the exact average or the umpire's figure, as the tolerance decides, from
   that lot's own certificates. It would be the same if the parties' results were swapped. It's
-  inside the contract's range.
+  inside the contract's range. So no stand-in is ever used.
 - The cargo's nickel and impurity grades are weighted by dry mass.
 - Each bonus and each penalty in the contract has one line, with its own analyte, rate and grade.
 - The contained nickel, its value, each bonus and each penalty follow the steps above, correctly
   rounded, and the total is their exact balance. A grade that isn't above a threshold is charged
   nothing for it.
+- It has the cargo's payments in their order. What's been paid counts each of them once, and what's
+  been paid plus the balance is the total.
+
+**The provisional invoice**
+
+- It fails with `NoProvisionalShare` just when the contract has no share. Otherwise it's issued for
+  all papers that are sound apart from the buyer's missing results, unless its figures leave no dry
+  ore or are too large, as above. Other papers fail with a `Mistake` that's really there.
+- It has one entry for each lot given. Each figure is the one in the table above, from that lot's
+  own certificates, is held as that kind of figure, and is inside the contract's range.
+- Its masses, grades and amounts follow from those figures by the final invoice's rules.
+- It credits the same payments, each once. The advance and what's due now are as described above,
+  and paying what's due never takes what's been paid above the total, or above zero if the total is
+  negative.
+- Issuing it doesn't panic.
+
+**Between invoices**
+
+- If the same papers get both invoices, the provisional one has no stand-in, and has the final one's
+  figures, masses, grades and total.
+- Two invoices of one kind have the same total if their papers differ only in the share and the
+  payments.
 
 **Where the proofs stop**
 
-- They start from a `Contract` and a `Cargo`, and end at the `Invoice` or the failure. They say
+- They start from a `Contract` and a `Cargo`, and end at the invoice or the failure. They say
   nothing about what's read from JSON or what's printed.
-- Lots, laboratories and certificates go by name. That two identical names are the same is
-  proved. Which other spellings count as the same, and which don't, is up to src/names.stet,
-  which is only tested. A second name for a laboratory, or a look-alike letter from another
-  alphabet, reads as a different name. A list of umpires shuts those out as umpires, but a copied
-  certificate whose laboratory or number is changed isn't caught.
+- Lots, laboratories, certificates and payments go by name, so a payment that's entered again under
+  a new reference is credited again. That two identical names are the same is proved. Which other
+  spellings count as the same, and which don't, is up to src/names.stet, which is only tested. A
+  second name for a laboratory, or a look-alike letter from another alphabet, reads as a different
+  name. A list of umpires shuts those out as umpires, but a copied certificate whose laboratory or
+  number is changed isn't caught.
 - They rely on the claims of Stet's own libraries.
 
 ## What's checked as the program runs
 
 A contract or a cargo is refused as it's read if it has a figure that its field can't hold, such as
-a percentage above 100, a blank name, an empty list of umpires, a range whose `from` is above its
-`to`, an impurity that's listed twice in the contract or on a certificate, or a penalty for one
-that's called "nickel" or "moisture". The proofs rely on these checks. Code that builds such a value
-itself panics there, before it reaches `Invoice.issue`.
+a percentage above 100, a share or a payment of 0, a blank name, an empty list of umpires, a range
+whose `from` is above its `to`, an impurity that's listed twice in the contract or on a certificate,
+or a penalty for one that's called "nickel" or "moisture". The proofs rely on these checks. Code
+that builds such a value itself panics there, before it asks for an invoice.
 
 ## What's only tested
 
-- The text. Every line of the invoice and of the list of disputes is compared with a plain model, on
-  generated cargoes of up to four lots, under generated contracts with up to three bonuses and three
-  impurities. The columns' layout, and that a name can't forge a line, are checked by examples.
+- The text. Every line of both invoices and of the list of disputes is compared with a plain model,
+  on generated cargoes of up to four lots and four payments, under generated contracts with up to
+  three bonuses and three impurities. The columns' layout, and that a name can't forge a line, are
+  checked by examples.
+- The count of unsettled results.
 - Which names read the same, and which are blank. Generated names are typed again with other spaces,
   dashes, quotes, letter forms and invisible characters. Cargoes whose laboratories and numbers
   clash, in two spellings of each, are compared with a plain model of their mistakes.
-- That another project can add the library, and handle each of its results.
+- That another project can add the library, and handle each of its results, and that it can't use a
+  provisional invoice as a final one.
 - The order of the disputes, which is lot by lot.
 - Reading the JSON, the wording of refusals, and the exit codes.
 
 Totals are also compared with a model on longer generated cargoes, and with one in exact fractions
-on a cargo of 20,000 lots.
+on a cargo of 20,000 lots and 20,000 payments.

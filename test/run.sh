@@ -28,6 +28,9 @@ expect_text out 'NO FINAL INVOICE'
 expect_exit 0 "$PROGRAM" "$examples/contract.json" "$examples/settled.json"
 diff "$examples/invoice.txt" out
 
+expect_exit 0 "$PROGRAM" --provisional "$examples/contract.json" "$examples/loading.json"
+diff "$examples/provisional.txt" out
+
 expect_exit 2 "$PROGRAM" "$examples/contract.json" missing
 expect_text err 'no such file or folder'
 
