@@ -205,7 +205,6 @@ fn Cargo.check_references(self) {
 
   var spellings = Map<Text, Text>()
   for at, payment in @payments {
-    invariant every i in 0..at { spellings.has(name_key(@payments[i].reference)) }
     invariant every key, spelling in spellings {
       key == name_key(spelling) and any i in 0..at { @payments[i].reference == spelling }
     }

@@ -171,10 +171,8 @@ pub fn Invoice.issue(contract: Contract, cargo: Cargo) -> Invoice
   claim if succeeds { result.pricing.nickel_kg <= result.blend.mass.dry_kg }
 
   lots = settle_cargo(contract, cargo)
-  prove every i, lot in cargo.lots { lots[i].lot.name == lot.name }
   prove lots.all_distinct(settled => settled.lot.name)
   ores = lots.map(lot => lot.ore())
-  prove every i, lot in lots { ores[i].mass == lot.mass }
   prove ores.sum(ore => ore.mass.wet_kg) == weighed_kg(cargo)
   blend = Blend.of(ores, contract.impurities.size)
   prove any i in 0..ores.size { ores[i].mass.dry_kg > 0 }

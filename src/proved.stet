@@ -51,7 +51,6 @@ pub proof fn final_total_ignores_share_and_payments(
     }
 
     ores = one.lots.map(lot => lot.ore())
-    prove other.lots.map(lot => lot.ore()) == ores
     has_one_blend(one.blend, other.blend, ores, contract.impurities.size)
   }
 }
@@ -77,7 +76,6 @@ pub proof fn provisional_total_ignores_share_and_payments(
     }
 
     ores = one.lots.map(lot => lot.ore())
-    prove other.lots.map(lot => lot.ore()) == ores
     has_one_blend(one.blend, other.blend, ores, contract.impurities.size)
   }
 }

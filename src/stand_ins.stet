@@ -115,7 +115,6 @@ pub fn estimate_cargo(contract: Contract, cargo: Cargo) -> List<ProvisionalLot> 
   var lots = List<ProvisionalLot>()
   for at, lot in cargo.lots {
     invariant every i in 0..at { has_sellers_results(cargo.lots[i], contract) }
-    invariant are_estimates_of(lots, cargo.lots[..at], contract)
 
     lots.push(estimate_lot(contract, lot))
   }
