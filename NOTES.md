@@ -73,6 +73,8 @@ None.
 - A certificate has to spell an impurity exactly as the contract does. Neither may have two
   impurities whose names read the same. Those are compared as lots' names are, except that case
   counts, since Co isn't CO.
+- A buyer's figure under another spelling, such as "FE", counts as not reported. A provisional
+  invoice then uses the seller's, marked "seller, buyer awaited", and a final one is refused.
 - A contract can't list an impurity whose name reads as "nickel" or "moisture", in any case, since
   two results on the invoice would then have the same label.
 - A mistake in a lot's papers is reported before any dispute.
