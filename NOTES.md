@@ -2,7 +2,10 @@
 
 ## Open questions about the spec
 
-None.
+- Should a rejected lot's moisture or impurities still need an umpire? The ticket for `reject_below`
+  says that they no longer matter to the bill, but SPEC.md and rule 1 let any open dispute block the
+  final invoice. The rule is kept, so they do, although the umpire's figure can't change the total.
+  Likewise a rejected lot's papers have to be complete and sound (rules 7, 10 and 11).
 
 ## Rules that must always hold
 
@@ -13,14 +16,15 @@ None.
    never calls it settled.
 3. For every lot, dry mass plus water equals the weighed mass to the kilogram.
 4. Cargo grades are weighted by dry mass.
-5. Every lot is billed exactly once, and the invoice identifies each result that it used.
+5. Every lot is on the invoice exactly once, and is billed unless it's left out. The invoice
+   identifies each result that it used.
 6. The total is the metal's value plus the bonuses less the penalties, to the cent.
 7. No invoice rests on an umpire that either party used, on any lot of the cargo, or that the
    contract's list leaves out.
 8. A blocked final invoice lists every open dispute, once, with its own lot and figures, and nothing else.
-9. Sound papers with no open dispute get a final invoice, unless they have no dry ore or are too
-   large. If the contract has a provisional share, they get a provisional one on the same terms,
-   even with disputes open or the buyer's results missing.
+9. Sound papers with no open dispute get a final invoice, unless their accepted lots have no dry ore
+   or they're too large. If the contract has a provisional share, they get a provisional one on the
+   same terms, even with disputes open or the buyer's results missing.
 10. No invoice is issued from papers with a figure outside the contract's range for it, whoever
     reported it and whether or not it would be used. A range never changes a figure.
 11. No invoice rests on a certificate that's used twice, in any lot or role.
@@ -32,6 +36,8 @@ None.
     the final one.
 15. A provisional invoice can't be passed off as a final one. What it asks for is never below zero,
     and never takes what's been paid above the advance.
+16. A lot is left out just when its nickel figure is below the contract's limit.
+17. The cargo's weights, grades and total are what the accepted lots alone would give.
 
 ## Other rules
 
@@ -56,8 +62,8 @@ None.
 - The cargo's moisture is its water over its wet mass. It's shown, but doesn't enter the price.
 - An umpire's result for something that the parties agree on is shown, but isn't used.
 - The refusal of an umpire names the lot and the laboratory.
-- A `null` for a range, the list of umpires, the provisional share or a buyer's certificate is the
-  same as leaving it out.
+- A `null` for a range, the nickel limit, the list of umpires, the provisional share or a buyer's
+  certificate is the same as leaving it out.
 - A lot has at most one umpire's certificate, which only has to report what's in dispute.
 - The seller has to report nickel, moisture and every impurity in the contract, and for a final
   invoice so does the buyer. A lot with no buyer's certificate is then refused for its missing
@@ -78,10 +84,15 @@ None.
 - A contract can't list an impurity whose name reads as "nickel" or "moisture", in any case, since
   two results on the invoice would then have the same label.
 - A mistake in a lot's papers is reported before any dispute.
-- A cargo with no lots, or no dry ore, is refused. So is one whose total weight in kilograms, or any
-  amount in cents, doesn't fit in a signed 64-bit number. That includes what's been paid, the
-  balance and what's due now, but not a running sum of the payments, so their order doesn't matter.
-  A provisional invoice goes by its own figures here, stand-ins included.
+- A cargo with no lots, or no dry ore, is refused. So is one whose accepted weight or left-out
+  weight in kilograms, or any amount in cents, doesn't fit in a signed 64-bit number. That includes
+  what's been paid, the balance and what's due now, but not a running sum of the payments, so their
+  order doesn't matter. A provisional invoice goes by its own figures here, stand-ins included.
+- The refusal for having no dry ore gives the nickel limit whenever a lot was left out, even one
+  with no dry ore of its own. For a final invoice, any dispute is reported first.
+- The "Left out" line is there whenever a lot is left out, even one that weighs nothing.
+- A provisional invoice says "Rejected" once a lot's nickel is settled, even if its other results
+  aren't. Those still count as unsettled.
 - An unknown field in a JSON file is refused, so that a misspelling can't change the price.
 - Ore below a bonus's threshold is paid for its metal with no deduction, and ore below a penalty's
   threshold earns no credit.
