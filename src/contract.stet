@@ -38,6 +38,7 @@ pub data NickelTerms {
   payable: Percent,          // the share of that price that the buyer pays
   bonuses: List<Rate> = [],  // each applies on top of the others
   range: Range? = none,
+  reject_below: Percent? = none,  // a lot with less nickel than this is left out
 }
 
 pub data MoistureTerms { tolerance: Percent, range: Range? = none }

@@ -90,6 +90,7 @@ spec fn differ_only_in_share(one: Contract, other: Contract) -> Bool {
 
 spec fn is_same_lot(estimate: ProvisionalLot, settled: SettledLot) -> Bool {
   estimate.mass == settled.mass
+    and estimate.is_left_out == settled.is_left_out
     and estimate.nickel == :settled(settled.nickel)
     and estimate.moisture == :settled(settled.moisture)
     and estimate.impurities.size == settled.impurities.size

@@ -24,6 +24,13 @@ pub fn sample_contract() -> Contract {
   }
 }
 
+// The sample contract with a nickel limit, and a share so that it allows either invoice.
+pub fn limited_to(limit: Percent) -> Contract {
+  var contract = Contract { ..sample_contract(), provisional_share: 90 }
+  contract.nickel.reject_below = limit
+  contract
+}
+
 pub fn certificate(
   laboratory: Name,
   nickel: Percent,

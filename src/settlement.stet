@@ -6,6 +6,7 @@ import ./blend { Ore }
 import ./cargo { Cargo, Lot, Mistake }
 import ./contract { Analyte, Contract, ImpurityTerms }
 import ./mass { Mass }
+import ./rejection { is_below_limit, is_too_poor }
 import ./units { Percent, is_rounded }
 
 // A lot's papers, and what was settled from them. The impurities are in the contract's order.
@@ -15,6 +16,7 @@ pub data SettledLot {
   nickel: Settled,
   moisture: Settled,
   impurities: List<Settled>,
+  is_left_out: Bool,  // its nickel is below the contract's limit, so it isn't billed
 }
 
 internal fn SettledLot.ore(self) -> Ore {
@@ -48,6 +50,7 @@ pub spec fn is_settlement_of(settled: SettledLot, lot: Lot, contract: Contract) 
   identical(settled.lot, lot)
     and is_settled_from(settled.nickel, lot, :nickel, contract.nickel.tolerance)
     and is_settled_from(settled.moisture, lot, :moisture, contract.moisture.tolerance)
+    and settled.is_left_out == is_below_limit(settled.nickel.value.units, contract)
     and settled.mass.wet_kg == lot.wet_kg
     and is_rounded(
       settled.mass.dry_kg,
@@ -180,7 +183,8 @@ fn settle_lot(contract: Contract, lot: Lot, edit disputes: List<Dispute>) -> Set
 
   if impurities.size < contract.impurities.size { return none }
   mass = Mass.split(lot.wet_kg, try moisture?.value)
-  SettledLot { lot, mass, nickel: try nickel, moisture: try moisture, impurities }
+  is_left_out = is_too_poor(try nickel?.value, contract)
+  SettledLot { lot, mass, nickel: try nickel, moisture: try moisture, impurities, is_left_out }
 }
 
 // Returns none if it added a dispute.

@@ -4,6 +4,7 @@ import ./blend { Ore }
 import ./cargo { Cargo, Lot, Mistake, Party }
 import ./contract { Analyte, Contract }
 import ./mass { Mass }
+import ./rejection { is_below_limit, is_too_poor }
 import ./settlement { awaits_umpire, is_mistake_in, is_settled_from }
 import ./units { Grade, Percent, is_rounded, to_grade }
 
@@ -20,6 +21,7 @@ pub data ProvisionalLot {
   nickel: Figure,
   moisture: Figure,
   impurities: List<Figure>,
+  is_left_out: Bool,  // only for now, if its nickel is a stand-in
 }
 
 pub fn Figure.value(self) -> Grade {
@@ -74,6 +76,7 @@ pub spec fn is_estimate_of(estimate: ProvisionalLot, lot: Lot, contract: Contrac
   identical(estimate.lot, lot)
     and is_figure_from(estimate.nickel, lot, :nickel, contract.nickel.tolerance)
     and is_figure_from(estimate.moisture, lot, :moisture, contract.moisture.tolerance)
+    and estimate.is_left_out == is_below_limit(estimate.nickel.value().units, contract)
     and estimate.mass.wet_kg == lot.wet_kg
     and is_rounded(
       estimate.mass.dry_kg,
@@ -137,7 +140,8 @@ fn estimate_lot(contract: Contract, lot: Lot) -> ProvisionalLot {
   }
 
   mass = Mass.split(lot.wet_kg, moisture.value())
-  ProvisionalLot { lot, mass, nickel, moisture, impurities }
+  is_left_out = is_too_poor(nickel.value(), contract)
+  ProvisionalLot { lot, mass, nickel, moisture, impurities, is_left_out }
 }
 
 fn figure_for(lot: Lot, analyte: Analyte, tolerance: Percent) -> Figure {

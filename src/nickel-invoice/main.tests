@@ -481,6 +481,30 @@ test "other mistakes in the papers bar a provisional invoice too" with scenarios
   })
 }
 
+test "a nickel limit is from 0 to 100, with up to four places" with scenarios {
+  (limit, problem) = each(
+    ("-1", "must be 0 to 100"),
+    ("101", "must be 0 to 100"),
+    ("1.50001", "must have at most 4 digits after the point"),
+  )
+
+  with_tool(() => {
+    write_file(
+      "terms",
+      example_contract.replace(`"payable"`, `"reject_below": ` + limit + `, "payable"`),
+    )
+    expect run_command(each("--provisional terms settled", "terms settled"))
+      == refusal(`terms: "nickel.reject_below": ` + problem)
+  })
+}
+
+test "a null limit is no limit" with scenarios {
+  with_tool(() => {
+    expect run_with_terms(`"payable"`, `"reject_below": null, "payable"`)
+      == run_command("contract settled")
+  })
+}
+
 test "a cargo with no lots is refused" with scenarios {
   with_tool(() => {
     write_file("cargo", `{"barge": "BG 1", "lots": []}`)
