@@ -4,7 +4,7 @@ import ./mass { Mass }
 import ./units { FivePlaces, Grade, TooLarge, fits, is_rounded, whole_grade }
 
 // One lot's mass and grades, wherever they came from. The impurities are in the contract's order.
-pub data Ore { mass: Mass, nickel: Grade, impurities: List<Grade> }
+pub data Ore { mass: Mass, nickel: Grade, impurities: List<Grade>, is_left_out: Bool }
 
 // The impurities are in the contract's order.
 pub data Blend { mass: Mass, moisture: Grade, nickel: Grade, impurities: List<Grade> }

@@ -43,10 +43,11 @@ pub type Role = seller | buyer | umpire
 // Where a certificate stands in a cargo.
 pub data Place { lot: Text, role: Role }
 
-// A mistake in a cargo's papers, which no umpire's result would mend.
+// A mistake in a cargo's papers, or a lack of any ore to bill.
 pub type Mistake =
   | no_lots
   | no_dry_ore
+  | below_limit(limit: Percent)
   | repeated_lot(lot: Text)
   | repeated_payment(first: Text, again: Text)
   | repeated_certificate(laboratory: Text, number: Text, first: Place, again: Place)
@@ -60,6 +61,8 @@ pub Mistake is Shown {
     match self {
       :no_lots => "the cargo has no lots"
       :no_dry_ore => "the cargo has no dry ore, so it has no grade"
+      :below_limit(limit) =>
+        "the ore is below the limit of {short(limit)} nickel, so no dry ore is left to bill"
       :repeated_lot(lot) => "lot {lot} is listed twice"
       :repeated_payment(first, again) if first == again => "payment {first} is listed twice"
       :repeated_payment(first, again) =>

@@ -7,9 +7,10 @@ import ./pricing {
   Pricing, a_shipload_fits, amounts_fit, are_plausible, has_plausible_terms, is_pricing_of,
   paid_is_bounded, shipload_kg, total_cents,
 }
+import ./rejection { accepted, blend_accepted, weights_fit }
 import ./settlement {
   AwaitingUmpire, SettledLot, are_all_open, are_sound, has_dry_ore, is_mistake_in, leaves_none_out,
-  has_no_repeats, is_disputed, is_settlement_of, settle_cargo,
+  has_no_repeats, is_disputed, is_rejected, is_settlement_of, settle_cargo,
 }
 import ./units { Grade, Name, TooLarge, Usd, fits }
 
@@ -34,23 +35,28 @@ pub type Invoice {
   claim @blend.impurities.size == @contract.impurities.size
   claim every lot in @lots { lot.impurities.size == @contract.impurities.size }
 
-// The papers are sound, no result is waiting for an umpire, and there's some dry ore.
+// The papers are sound, no result is waiting for an umpire, and an accepted lot has dry ore.
 spec fn is_ready(contract: Contract, cargo: Cargo) -> Bool {
   are_sound(contract, cargo)
     and (every lot in cargo.lots { not is_disputed(lot, contract) })
-    and any lot in cargo.lots { has_dry_ore(lot, contract) }
+    and any lot in cargo.lots {
+      has_dry_ore(lot, contract) and not is_rejected(lot, contract)
+    }
 }
 
 internal spec fn weighed_kg(cargo: Cargo) -> Int { cargo.lots.sum(lot => lot.wet_kg) }
 
-// Whether the cargo's weight, or an amount on its invoice, wouldn't fit in 64 bits.
+// Whether a weight or an amount on the cargo's invoice wouldn't fit in 64 bits.
 spec fn is_too_large(contract: Contract, cargo: Cargo) -> Bool {
   paid = paid_cents(cargo.payments)
-  not fits(weighed_kg(cargo)) or not fits(paid) or any lots: List<SettledLot>, blend: Blend {
+  not fits(paid) or any lots: List<SettledLot> {
+    ores = lots.map(lot => lot.ore())
     lots.size == cargo.lots.size
       and (every i, lot in cargo.lots { is_settlement_of(lots[i], lot, contract) })
-      and is_blend_of(blend, lots.map(lot => lot.ore()), contract.impurities.size)
-      and not (amounts_fit(blend, contract) and fits(total_cents(blend, contract) - paid))
+      and (not weights_fit(ores) or any blend: Blend {
+        is_blend_of(blend, accepted(ores), contract.impurities.size)
+          and not (amounts_fit(blend, contract) and fits(total_cents(blend, contract) - paid))
+      })
   }
 }
 
@@ -79,8 +85,17 @@ pub fn Invoice.issue(contract: Contract, cargo: Cargo) -> Invoice
   claim if fails Mistake(mistake) {
     if mistake == :no_dry_ore {
       every lot in cargo.lots {
-        not is_disputed(lot, contract) and not has_dry_ore(lot, contract)
+        not is_disputed(lot, contract)
+          and not has_dry_ore(lot, contract)
+          and not is_rejected(lot, contract)
       }
+    } else if mistake is :below_limit(limit) {
+      contract.nickel.reject_below == limit
+        and (any lot in cargo.lots { is_rejected(lot, contract) })
+        and every lot in cargo.lots {
+          not is_disputed(lot, contract)
+            and (is_rejected(lot, contract) or not has_dry_ore(lot, contract))
+        }
     } else {
       not are_sound(contract, cargo) and is_mistake_in(mistake, contract, cargo)
     }
@@ -111,7 +126,7 @@ pub fn Invoice.issue(contract: Contract, cargo: Cargo) -> Invoice
   claim if succeeds { result.payments == cargo.payments }
   claim if succeeds { result.payments.all_distinct(payment => payment.reference) }
 
-  // Each lot is billed once, from its own certificates.
+  // Each lot is listed once, and is settled from its own certificates.
   claim if succeeds {
     result.lots.size == cargo.lots.size
       and every i, lot in cargo.lots { is_settlement_of(result.lots[i], lot, contract) }
@@ -158,8 +173,13 @@ pub fn Invoice.issue(contract: Contract, cargo: Cargo) -> Invoice
     }
   }
 
+  // A lot is left out just when its settled nickel is below the limit, and then isn't in the blend.
   claim if succeeds {
-    is_blend_of(result.blend, result.lots.map(lot => lot.ore()), contract.impurities.size)
+    every i, lot in cargo.lots { result.lots[i].is_left_out == is_rejected(lot, contract) }
+  }
+
+  claim if succeeds {
+    is_blend_of(result.blend, accepted(result.lots.map(lot => lot.ore())), contract.impurities.size)
   }
 
   claim if succeeds { is_pricing_of(result.pricing, result.blend, contract) }
@@ -174,7 +194,7 @@ pub fn Invoice.issue(contract: Contract, cargo: Cargo) -> Invoice
   prove lots.all_distinct(settled => settled.lot.name)
   ores = lots.map(lot => lot.ore())
   prove ores.sum(ore => ore.mass.wet_kg) == weighed_kg(cargo)
-  blend = Blend.of(ores, contract.impurities.size)
+  blend = blend_accepted(ores, contract)
   prove any i in 0..ores.size { ores[i].mass.dry_kg > 0 }
   prove every i, lot in cargo.lots { has_dry_ore(lot, contract) == (ores[i].mass.dry_kg > 0) }
   proof a_shipload_fits(blend, contract)

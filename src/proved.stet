@@ -4,6 +4,7 @@ import ./cargo { Cargo, Lot }
 import ./contract { Contract }
 import ./invoice { Invoice }
 import ./provisional { ProvisionalInvoice }
+import ./rejection { accepted }
 import ./settlement { SettledLot, is_settlement_of }
 import ./stand_ins { ProvisionalLot, is_estimate_of }
 
@@ -26,7 +27,7 @@ pub proof fn settled_invoices_agree(contract: Contract, cargo: Cargo) {
 
     ores = final.lots.map(lot => lot.ore())
     prove provisional.lots.map(lot => lot.ore()) == ores
-    has_one_blend(provisional.blend, final.blend, ores, contract.impurities.size)
+    has_one_blend(provisional.blend, final.blend, accepted(ores), contract.impurities.size)
   }
 }
 
@@ -51,7 +52,7 @@ pub proof fn final_total_ignores_share_and_payments(
     }
 
     ores = one.lots.map(lot => lot.ore())
-    has_one_blend(one.blend, other.blend, ores, contract.impurities.size)
+    has_one_blend(one.blend, other.blend, accepted(ores), contract.impurities.size)
   }
 }
 
@@ -76,7 +77,7 @@ pub proof fn provisional_total_ignores_share_and_payments(
     }
 
     ores = one.lots.map(lot => lot.ore())
-    has_one_blend(one.blend, other.blend, ores, contract.impurities.size)
+    has_one_blend(one.blend, other.blend, accepted(ores), contract.impurities.size)
   }
 }
 

@@ -8,6 +8,7 @@ import ./pricing {
   Pricing, a_shipload_fits, amounts_fit, are_plausible, has_plausible_terms, is_pricing_of,
   paid_is_bounded, shipload_kg, total_cents,
 }
+import ./rejection { accepted, blend_accepted, lacks_ore_by, weights_fit }
 import ./settlement { is_mistake_in }
 import ./stand_ins { ProvisionalLot, are_estimates_of, are_sound_so_far, estimate_cargo }
 import ./units { Amount, Name, TooLarge, Usd, fits }
@@ -42,21 +43,25 @@ pub NoProvisionalShare is Shown {
   }
 }
 
-// Whether the cargo's weight, or an amount on its provisional invoice, wouldn't fit in 64 bits.
+// Whether a weight or an amount on the cargo's provisional invoice wouldn't fit in 64 bits.
 spec fn is_too_large(contract: Contract, cargo: Cargo) -> Bool {
   share = contract.provisional_share else return false
   paid = paid_cents(cargo.payments)
-  not fits(weighed_kg(cargo)) or not fits(paid) or any lots: List<ProvisionalLot>, blend: Blend {
+  not fits(paid) or any lots: List<ProvisionalLot> {
+    ores = lots.map(lot => lot.ore())
     are_estimates_of(lots, cargo.lots, contract)
-      and is_blend_of(blend, lots.map(lot => lot.ore()), contract.impurities.size)
-      and not (amounts_fit(blend, contract)
-        and fits(advance_cents(total_cents(blend, contract), share) - paid))
+      and (not weights_fit(ores) or any blend: Blend {
+        is_blend_of(blend, accepted(ores), contract.impurities.size)
+          and not (amounts_fit(blend, contract)
+            and fits(advance_cents(total_cents(blend, contract), share) - paid))
+      })
   }
 }
 
-spec fn has_no_dry_ore(contract: Contract, cargo: Cargo) -> Bool {
+spec fn has_nothing_to_bill(mistake: Mistake, contract: Contract, cargo: Cargo) -> Bool {
   any lots: List<ProvisionalLot> {
-    are_estimates_of(lots, cargo.lots, contract) and every lot in lots { lot.mass.dry_kg == 0 }
+    are_estimates_of(lots, cargo.lots, contract)
+      and lacks_ore_by(mistake, lots.map(lot => lot.ore()), contract)
   }
 }
 
@@ -72,8 +77,8 @@ pub fn ProvisionalInvoice.issue(contract: Contract, cargo: Cargo) -> Provisional
   }
 
   claim if fails Mistake(mistake) {
-    if mistake == :no_dry_ore {
-      has_no_dry_ore(contract, cargo)
+    if mistake is :no_dry_ore | :below_limit(_) {
+      has_nothing_to_bill(mistake, contract, cargo)
     } else {
       not are_sound_so_far(contract, cargo)
         and is_mistake_in(mistake, contract, cargo)
@@ -96,10 +101,11 @@ pub fn ProvisionalInvoice.issue(contract: Contract, cargo: Cargo) -> Provisional
       and result.payments == cargo.payments
   }
 
-  // Each lot is billed once, from its own certificates, and priced as on a final invoice.
+  // Each lot is listed once, with figures from its own certificates. The accepted ones are priced
+  // as on a final invoice.
   claim if succeeds { are_estimates_of(result.lots, cargo.lots, contract) }
   claim if succeeds {
-    is_blend_of(result.blend, result.lots.map(lot => lot.ore()), contract.impurities.size)
+    is_blend_of(result.blend, accepted(result.lots.map(lot => lot.ore())), contract.impurities.size)
   }
 
   claim if succeeds { is_pricing_of(result.pricing, result.blend, contract) }
@@ -132,7 +138,7 @@ pub fn ProvisionalInvoice.issue(contract: Contract, cargo: Cargo) -> Provisional
   ores = lots.map(lot => lot.ore())
   prove every i, lot in lots { ores[i].mass == lot.mass }
   prove ores.sum(ore => ore.mass.wet_kg) == weighed_kg(cargo)
-  blend = Blend.of(ores, contract.impurities.size)
+  blend = blend_accepted(ores, contract)
   proof a_shipload_fits(blend, contract)
   pricing = Pricing.of(blend, contract)
   advance = advance_on(pricing.total, share)

@@ -1,6 +1,8 @@
 // Leaves out the lots that are too poor in nickel.
+import ./blend { Blend, Ore, is_blend_of }
+import ./cargo { Mistake }
 import ./contract { Contract }
-import ./units { Grade, to_grade }
+import ./units { Grade, TooLarge, fits, to_grade }
 
 // The figure is in a Grade's units, which are a tenth of a Percent's.
 pub spec fn is_below_limit(nickel: Int, contract: Contract) -> Bool {
@@ -12,4 +14,45 @@ internal fn is_too_poor(nickel: Grade, contract: Contract) -> Bool {
 
   limit = contract.nickel.reject_below else return false
   nickel < to_grade(limit)
+}
+
+pub spec fn accepted(lots: [Ore]) -> [Ore] { lots.filter(lot => not lot.is_left_out) }
+
+pub spec fn weights_fit(lots: [Ore]) -> Bool { fits(accepted(lots).sum(lot => lot.mass.wet_kg)) }
+
+// Whether the accepted lots have no dry ore, and this refusal gives the right reason for that.
+pub spec fn lacks_ore_by(mistake: Mistake, lots: [Ore], contract: Contract) -> Bool {
+  (every lot in lots { lot.is_left_out or lot.mass.dry_kg == 0 })
+    and if any lot in lots { lot.is_left_out } {
+      mistake is :below_limit(limit) and contract.nickel.reject_below == limit
+    } else {
+      mistake == :no_dry_ore
+    }
+}
+
+internal fn blend_accepted(lots: [Ore], contract: Contract) -> Blend {
+  proved require every lot in lots {
+    lot.impurities.size == contract.impurities.size
+      and lot.is_left_out == is_below_limit(lot.nickel.units, contract)
+  }
+
+  claim if succeeds {
+    is_blend_of(result, accepted(lots), contract.impurities.size)
+  }
+
+  claim if succeeds {
+    any lot in lots { not lot.is_left_out and lot.mass.dry_kg > 0 }
+  }
+
+  claim if fails TooLarge(_) { not weights_fit(lots) }
+  claim if fails Mistake(mistake) { lacks_ore_by(mistake, lots, contract) }
+
+  kept = lots.filter(lot => not lot.is_left_out)
+  if contract.nickel.reject_below is some(limit)
+      and lots.any(lot => lot.is_left_out)
+      and kept.all(lot => lot.mass.dry_kg == 0) {
+    fail Mistake.below_limit(limit)
+  }
+
+  Blend.of(kept, contract.impurities.size)
 }

@@ -22,10 +22,16 @@ pub data SettledLot {
 internal fn SettledLot.ore(self) -> Ore {
   // The claims about the cargo's grades read each lot through this function.
   claim result.mass == @mass and result.nickel == @nickel.value
+  claim result.is_left_out == @is_left_out
   claim result.impurities.size == @impurities.size
   claim every i, settled in @impurities { result.impurities[i] == settled.value }
 
-  Ore { mass: @mass, nickel: @nickel.value, impurities: @impurities.map(settled => settled.value) }
+  Ore {
+    mass: @mass,
+    nickel: @nickel.value,
+    impurities: @impurities.map(settled => settled.value),
+    is_left_out: @is_left_out,
+  }
 }
 
 // A gap that's wider than the tolerance, with no umpire's result.
@@ -78,19 +84,24 @@ pub spec fn is_disputed(lot: Lot, contract: Contract) -> Bool {
     }
 }
 
-// The lot's settled moisture in a Grade's units, or none if the papers don't settle it.
-spec fn settled_moisture(lot: Lot, tolerance: Percent) -> Int? {
-  seller = lot.seller.moisture else return none
-  buyer = lot.buyer?.moisture else return none
+// The lot's settled figure in a Grade's units, or none if the papers don't settle it.
+spec fn settled_figure(lot: Lot, analyte: Analyte, tolerance: Percent) -> Int? {
+  seller = lot.seller.reported(analyte) else return none
+  buyer = lot.buyer?.reported(analyte) else return none
   if parties_agree(Results { seller, buyer }, tolerance) { return 5 * (seller.units + buyer.units) }
-  umpire = lot.umpire?.moisture else return none
+  umpire = lot.umpire?.reported(analyte) else return none
   10 * umpire.units
 }
 
 // Half a kilogram is enough, since it's rounded up.
 pub spec fn has_dry_ore(lot: Lot, contract: Contract) -> Bool {
-  settled_moisture(lot, contract.moisture.tolerance) is some(moisture)
+  settled_figure(lot, :moisture, contract.moisture.tolerance) is some(moisture)
     and 2 * lot.wet_kg * (10_000_000 - moisture) >= 10_000_000
+}
+
+pub spec fn is_rejected(lot: Lot, contract: Contract) -> Bool {
+  settled_figure(lot, :nickel, contract.nickel.tolerance) is some(nickel)
+    and is_below_limit(nickel, contract)
 }
 
 // Nothing is wrong with the papers, though some results may be waiting for an umpire.

@@ -38,6 +38,7 @@ pub fn Figure.is_stand_in(self) -> Bool { self is not :settled(_) }
 internal fn ProvisionalLot.ore(self) -> Ore {
   // The claims about the cargo's grades read each lot through this function.
   claim result.mass == @mass and result.nickel == @nickel.value()
+  claim result.is_left_out == @is_left_out
   claim result.impurities.size == @impurities.size
   claim every i, figure in @impurities { result.impurities[i] == figure.value() }
 
@@ -45,6 +46,7 @@ internal fn ProvisionalLot.ore(self) -> Ore {
     mass: @mass,
     nickel: @nickel.value(),
     impurities: @impurities.map(figure => figure.value()),
+    is_left_out: @is_left_out,
   }
 }
 
