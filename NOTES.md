@@ -84,10 +84,11 @@
 - A contract can't list an impurity whose name reads as "nickel" or "moisture", in any case, since
   two results on the invoice would then have the same label.
 - A mistake in a lot's papers is reported before any dispute.
-- A cargo with no lots, or no dry ore, is refused. So is one whose accepted weight or left-out
-  weight in kilograms, or any amount in cents, doesn't fit in a signed 64-bit number. That includes
-  what's been paid, the balance and what's due now, but not a running sum of the payments, so their
-  order doesn't matter. A provisional invoice goes by its own figures here, stand-ins included.
+- A cargo with no lots, or no dry ore, is refused. So is one whose accepted weight in kilograms, or
+  any amount in cents, doesn't fit in a signed 64-bit number. That includes what's been paid, the
+  balance and what's due now, but not the weight that's left out. Nor does it include a running sum
+  of the payments, so their order doesn't matter. A provisional invoice goes by its own figures
+  here, stand-ins included.
 - The refusal for having no dry ore gives the nickel limit whenever a lot was left out, even one
   with no dry ore of its own. For a final invoice, any dispute is reported first.
 - The "Left out" line is there whenever a lot is left out, even one that weighs nothing.

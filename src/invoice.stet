@@ -7,7 +7,7 @@ import ./pricing {
   Pricing, a_shipload_fits, amounts_fit, are_plausible, has_plausible_terms, is_pricing_of,
   paid_is_bounded, shipload_kg, total_cents,
 }
-import ./rejection { accepted, blend_accepted, weights_fit }
+import ./rejection { accepted, accepted_kg, blend_accepted, is_below_limit, weigh_left_out }
 import ./settlement {
   AwaitingUmpire, SettledLot, are_all_open, are_sound, has_dry_ore, is_mistake_in, leaves_none_out,
   has_no_repeats, is_disputed, is_rejected, is_settlement_of, settle_cargo,
@@ -21,7 +21,8 @@ pub type Invoice {
   pub readonly contract: Contract,
   pub readonly barge: Name,
   pub readonly lots: List<SettledLot>,
-  pub readonly blend: Blend,
+  pub readonly blend: Blend,       // of the accepted lots
+  pub readonly left_out_kg: i128,  // the wet mass of the others
   pub readonly pricing: Pricing,
   pub readonly payments: List<Payment>,
   pub readonly paid: Usd,     // the buyer's payments less the seller's
@@ -35,6 +36,11 @@ pub type Invoice {
   claim @blend.impurities.size == @contract.impurities.size
   claim every lot in @lots { lot.impurities.size == @contract.impurities.size }
 
+  // A lot is left out just when its nickel figure is below the contract's limit.
+  claim every lot in @lots {
+    lot.is_left_out == is_below_limit(lot.nickel.value.units, @contract)
+  }
+
 // The papers are sound, no result is waiting for an umpire, and an accepted lot has dry ore.
 spec fn is_ready(contract: Contract, cargo: Cargo) -> Bool {
   are_sound(contract, cargo)
@@ -46,14 +52,14 @@ spec fn is_ready(contract: Contract, cargo: Cargo) -> Bool {
 
 internal spec fn weighed_kg(cargo: Cargo) -> Int { cargo.lots.sum(lot => lot.wet_kg) }
 
-// Whether a weight or an amount on the cargo's invoice wouldn't fit in 64 bits.
+// Whether the accepted weight or an amount on the cargo's invoice wouldn't fit in 64 bits.
 spec fn is_too_large(contract: Contract, cargo: Cargo) -> Bool {
   paid = paid_cents(cargo.payments)
   not fits(paid) or any lots: List<SettledLot> {
     ores = lots.map(lot => lot.ore())
     lots.size == cargo.lots.size
       and (every i, lot in cargo.lots { is_settlement_of(lots[i], lot, contract) })
-      and (not weights_fit(ores) or any blend: Blend {
+      and (not fits(accepted_kg(ores)) or any blend: Blend {
         is_blend_of(blend, accepted(ores), contract.impurities.size)
           and not (amounts_fit(blend, contract) and fits(total_cents(blend, contract) - paid))
       })
@@ -182,6 +188,11 @@ pub fn Invoice.issue(contract: Contract, cargo: Cargo) -> Invoice
     is_blend_of(result.blend, accepted(result.lots.map(lot => lot.ore())), contract.impurities.size)
   }
 
+  // Every kilogram that was weighed is either billed or reported as left out.
+  claim if succeeds {
+    result.blend.mass.wet_kg + result.left_out_kg == weighed_kg(cargo)
+  }
+
   claim if succeeds { is_pricing_of(result.pricing, result.blend, contract) }
   claim if succeeds {
     result.pricing.total.units == total_cents(result.blend, contract)
@@ -195,6 +206,7 @@ pub fn Invoice.issue(contract: Contract, cargo: Cargo) -> Invoice
   ores = lots.map(lot => lot.ore())
   prove ores.sum(ore => ore.mass.wet_kg) == weighed_kg(cargo)
   blend = blend_accepted(ores, contract)
+  left_out_kg = weigh_left_out(ores)
   prove any i in 0..ores.size { ores[i].mass.dry_kg > 0 }
   prove every i, lot in cargo.lots { has_dry_ore(lot, contract) == (ores[i].mass.dry_kg > 0) }
   proof a_shipload_fits(blend, contract)
@@ -203,5 +215,15 @@ pub fn Invoice.issue(contract: Contract, cargo: Cargo) -> Invoice
   proof paid_is_bounded(payments)
   paid = net_paid(payments)
   balance = balance_of(pricing.total, paid)
-  Invoice { contract, barge: cargo.barge, lots, blend, pricing, payments, paid, balance }
+  Invoice {
+    contract,
+    barge: cargo.barge,
+    lots,
+    blend,
+    left_out_kg,
+    pricing,
+    payments,
+    paid,
+    balance,
+  }
 }

@@ -8,7 +8,9 @@ import ./pricing {
   Pricing, a_shipload_fits, amounts_fit, are_plausible, has_plausible_terms, is_pricing_of,
   paid_is_bounded, shipload_kg, total_cents,
 }
-import ./rejection { accepted, blend_accepted, lacks_ore_by, weights_fit }
+import ./rejection {
+  accepted, accepted_kg, blend_accepted, is_below_limit, lacks_ore_by, weigh_left_out,
+}
 import ./settlement { is_mistake_in }
 import ./stand_ins { ProvisionalLot, are_estimates_of, are_sound_so_far, estimate_cargo }
 import ./units { Amount, Name, TooLarge, Usd, fits }
@@ -19,7 +21,8 @@ pub type ProvisionalInvoice {
   pub readonly contract: Contract,
   pub readonly barge: Name,
   pub readonly lots: List<ProvisionalLot>,
-  pub readonly blend: Blend,
+  pub readonly blend: Blend,       // of the accepted lots
+  pub readonly left_out_kg: i128,  // the wet mass of the others
   pub readonly pricing: Pricing,
   pub readonly share: Share,
   pub readonly advance: Amount,
@@ -35,6 +38,11 @@ pub type ProvisionalInvoice {
   claim @blend.impurities.size == @contract.impurities.size
   claim every lot in @lots { lot.impurities.size == @contract.impurities.size }
 
+  // A lot is left out just when its nickel figure is below the contract's limit.
+  claim every lot in @lots {
+    lot.is_left_out == is_below_limit(lot.nickel.value().units, @contract)
+  }
+
 pub data NoProvisionalShare {}
 
 pub NoProvisionalShare is Shown {
@@ -43,14 +51,14 @@ pub NoProvisionalShare is Shown {
   }
 }
 
-// Whether a weight or an amount on the cargo's provisional invoice wouldn't fit in 64 bits.
+// Whether the accepted weight or an amount on the provisional invoice wouldn't fit in 64 bits.
 spec fn is_too_large(contract: Contract, cargo: Cargo) -> Bool {
   share = contract.provisional_share else return false
   paid = paid_cents(cargo.payments)
   not fits(paid) or any lots: List<ProvisionalLot> {
     ores = lots.map(lot => lot.ore())
     are_estimates_of(lots, cargo.lots, contract)
-      and (not weights_fit(ores) or any blend: Blend {
+      and (not fits(accepted_kg(ores)) or any blend: Blend {
         is_blend_of(blend, accepted(ores), contract.impurities.size)
           and not (amounts_fit(blend, contract)
             and fits(advance_cents(total_cents(blend, contract), share) - paid))
@@ -108,6 +116,11 @@ pub fn ProvisionalInvoice.issue(contract: Contract, cargo: Cargo) -> Provisional
     is_blend_of(result.blend, accepted(result.lots.map(lot => lot.ore())), contract.impurities.size)
   }
 
+  // Every kilogram that was weighed is either billed or reported as left out.
+  claim if succeeds {
+    result.blend.mass.wet_kg + result.left_out_kg == weighed_kg(cargo)
+  }
+
   claim if succeeds { is_pricing_of(result.pricing, result.blend, contract) }
   claim if succeeds {
     result.pricing.total.units == total_cents(result.blend, contract)
@@ -139,6 +152,7 @@ pub fn ProvisionalInvoice.issue(contract: Contract, cargo: Cargo) -> Provisional
   prove every i, lot in lots { ores[i].mass == lot.mass }
   prove ores.sum(ore => ore.mass.wet_kg) == weighed_kg(cargo)
   blend = blend_accepted(ores, contract)
+  left_out_kg = weigh_left_out(ores)
   proof a_shipload_fits(blend, contract)
   pricing = Pricing.of(blend, contract)
   advance = advance_on(pricing.total, share)
@@ -149,6 +163,7 @@ pub fn ProvisionalInvoice.issue(contract: Contract, cargo: Cargo) -> Provisional
     barge: cargo.barge,
     lots,
     blend,
+    left_out_kg,
     pricing,
     share,
     advance,

@@ -18,7 +18,7 @@ internal fn is_too_poor(nickel: Grade, contract: Contract) -> Bool {
 
 pub spec fn accepted(lots: [Ore]) -> [Ore] { lots.filter(lot => not lot.is_left_out) }
 
-pub spec fn weights_fit(lots: [Ore]) -> Bool { fits(accepted(lots).sum(lot => lot.mass.wet_kg)) }
+pub spec fn accepted_kg(lots: [Ore]) -> Int { accepted(lots).sum(lot => lot.mass.wet_kg) }
 
 // Whether the accepted lots have no dry ore, and this refusal gives the right reason for that.
 pub spec fn lacks_ore_by(mistake: Mistake, lots: [Ore], contract: Contract) -> Bool {
@@ -44,7 +44,7 @@ internal fn blend_accepted(lots: [Ore], contract: Contract) -> Blend {
     any lot in lots { not lot.is_left_out and lot.mass.dry_kg > 0 }
   }
 
-  claim if fails TooLarge(_) { not weights_fit(lots) }
+  claim if fails TooLarge(_) { not fits(accepted_kg(lots)) }
   claim if fails Mistake(mistake) { lacks_ore_by(mistake, lots, contract) }
 
   kept = lots.filter(lot => not lot.is_left_out)
@@ -55,4 +55,11 @@ internal fn blend_accepted(lots: [Ore], contract: Contract) -> Blend {
   }
 
   Blend.of(kept, contract.impurities.size)
+}
+
+// An i128 holds any such weight, so lots that count for nothing can't make a cargo too large.
+internal fn weigh_left_out(lots: [Ore]) -> i128 {
+  claim result >= 0 and result + accepted_kg(lots) == lots.sum(lot => lot.mass.wet_kg)
+
+  lots.sum(lot => if lot.is_left_out { i128(lot.mass.wet_kg) } else { 0 })
 }

@@ -13,7 +13,7 @@ import ./pricing { Adjustment, Pricing }
 import ./provisional { ProvisionalInvoice }
 import ./settlement { Dispute, SettledLot }
 import ./stand_ins { Figure, ProvisionalLot }
-import ./units { Grade, Kilograms, Percent, Usd, short }
+import ./units { Grade, Percent, Usd, short }
 
 // Names come from the other party's papers, so none may add a line or a terminal escape.
 // `format_table` sees to that for its cells.
@@ -22,6 +22,7 @@ pub fn invoice_text(invoice: Invoice) -> Text {
   var text = "FINAL INVOICE\n" + heading_text(contract, invoice.barge)
   for lot in invoice.lots { text += "\n" + settled_lot_text(lot, contract) }
   text += "\n" + cargo_text(invoice.blend, contract)
+  if invoice.lots.any(lot => lot.is_left_out) { text += left_out_text(invoice.left_out_kg) }
   text + "\n" + price_text(invoice.pricing, contract, balance_rows(invoice))
 }
 
@@ -31,6 +32,7 @@ pub fn provisional_text(invoice: ProvisionalInvoice) -> Text {
   text += "\nUnsettled results: {invoice.unsettled_count()}\n"
   for lot in invoice.lots { text += "\n" + provisional_lot_text(lot, contract) }
   text += "\n" + cargo_text(invoice.blend, contract)
+  if invoice.lots.any(lot => lot.is_left_out) { text += left_out_text(invoice.left_out_kg) }
   text + "\n" + price_text(invoice.pricing, contract, advance_rows(invoice))
 }
 
@@ -58,6 +60,7 @@ fn heading_text(contract: Contract, barge: Str) -> Text {
 
 fn settled_lot_text(settled: SettledLot, contract: Contract) -> Text {
   proved require settled.impurities.size == contract.impurities.size
+  proved require if settled.is_left_out { contract.nickel.reject_below is not none }
 
   var results: List<List<Text>> = [
     result_headings("Settled %"),
@@ -68,11 +71,13 @@ fn settled_lot_text(settled: SettledLot, contract: Contract) -> Text {
     results.push(settled_row(:impurity(terms.name), settled.impurities[i], terms.tolerance))
   }
 
-  lot_text(settled.lot, settled.mass, results)
+  text = lot_text(settled.lot, settled.mass, results)
+  if settled.is_left_out { text + rejection_text(contract, is_for_now: false) } else { text }
 }
 
 fn provisional_lot_text(estimate: ProvisionalLot, contract: Contract) -> Text {
   proved require estimate.impurities.size == contract.impurities.size
+  proved require if estimate.is_left_out { contract.nickel.reject_below is not none }
 
   // The column may hold stand-ins, so its heading can't call them settled.
   var results: List<List<Text>> = [
@@ -84,7 +89,9 @@ fn provisional_lot_text(estimate: ProvisionalLot, contract: Contract) -> Text {
     results.push(figure_row(:impurity(terms.name), estimate.impurities[i], terms.tolerance))
   }
 
-  lot_text(estimate.lot, estimate.mass, results)
+  text = lot_text(estimate.lot, estimate.mass, results)
+  if not estimate.is_left_out { return text }
+  text + rejection_text(contract, is_for_now: estimate.nickel.is_stand_in())
 }
 
 fn lot_text(lot: Lot, mass: Mass, results: [List<Text>]) -> Text {
@@ -95,6 +102,14 @@ fn lot_text(lot: Lot, mass: Mass, results: [List<Text>]) -> Text {
   "Lot {printf.replace_control_chars(lot.name)}: {mass_text(mass)}\n"
     + indented(certificates, [])
     + indented(results, [:left, :right, :right, :right, :right, :right])
+}
+
+fn rejection_text(contract: Contract, is_for_now: Bool) -> Text {
+  proved require contract.nickel.reject_below is not none
+
+  limit = contract.nickel.reject_below else never
+  verdict = if is_for_now { "Left out for now" } else { "Rejected" }
+  "  {verdict}: nickel is below {short(limit)}\n"
 }
 
 fn certificate_row(role: Str, certificate: Certificate) -> List<Text> {
@@ -153,6 +168,8 @@ fn cargo_text(blend: Blend, contract: Contract) -> Text {
 
   "Cargo: {mass_text(blend.mass)}\n" + indented(rows, [:left, :right])
 }
+
+fn left_out_text(wet_kg: i128) -> Text { "Left out: {tonnes(wet_kg)} wet\n" }
 
 // The closing rows begin with the total.
 fn price_text(pricing: Pricing, contract: Contract, closing_rows: [List<Text>]) -> Text {
@@ -215,7 +232,7 @@ fn mass_text(mass: Mass) -> Text {
   "{tonnes(mass.wet_kg)} wet = {tonnes(mass.dry_kg)} dry + {tonnes(mass.water_kg)} water"
 }
 
-fn tonnes(kg: Kilograms) -> Text { "{decimal.text(kg, 3).with_commas()} t" }
+fn tonnes(kg: i128) -> Text { "{decimal.text(kg, 3).with_commas()} t" }
 
 fn money(amount: Usd) -> Text { amount.text().with_commas() }
 

@@ -1,5 +1,7 @@
 import ./cargo { Cargo, Lot }
-import ./samples { agreed_lot, buyer_of, cargo_of, certificate, payment, refund, sample_contract }
+import ./samples {
+  agreed_lot, buyer_of, cargo_of, certificate, limited_to, payment, refund, sample_contract,
+}
 import ./units { Name }
 
 fn text_for(lot: Lot) -> Text {
@@ -104,6 +106,61 @@ test "a provisional invoice marks each stand-in, and ends with what's due now" {
       Due now                                                      6,856.52
 
     """
+}
+
+test "a rejected lot keeps its place, and its weight is given under the cargo's grades" {
+  cargo = cargo_of([agreed_lot("A", 2_000_000, nickel: 1.2, iron: 40), agreed_lot("B", 1_000_000)])
+  expect invoice_text(Invoice.issue(limited_to(1.5), cargo)).cut_text("\nPrice").0 == """
+    FINAL INVOICE
+    Contract  C-1
+    Barge     BG 1
+
+    Lot A: 2,000.000 t wet = 1,400.000 t dry + 600.000 t water
+      Seller  Mine Lab     certificate S-A
+      Buyer   Smelter Lab  certificate B-A
+      Result    Seller %  Buyer %  Tolerance  Umpire %  Settled %  Used
+      nickel      1.2000   1.2000     0.0500         -    1.20000  average of seller and buyer
+      moisture   30.0000  30.0000     0.5000         -   30.00000  average of seller and buyer
+      Fe         40.0000  40.0000     0.5000         -   40.00000  average of seller and buyer
+      Rejected: nickel is below 1.5%
+
+    Lot B: 1,000.000 t wet = 700.000 t dry + 300.000 t water
+      Seller  Mine Lab     certificate S-B
+      Buyer   Smelter Lab  certificate B-B
+      Result    Seller %  Buyer %  Tolerance  Umpire %  Settled %  Used
+      nickel      1.8000   1.8000     0.0500         -    1.80000  average of seller and buyer
+      moisture   30.0000  30.0000     0.5000         -   30.00000  average of seller and buyer
+      Fe         18.0000  18.0000     0.5000         -   18.00000  average of seller and buyer
+
+    Cargo: 1,000.000 t wet = 700.000 t dry + 300.000 t water
+      nickel     1.80000%  of dry mass
+      moisture  30.00000%  of wet mass
+      Fe        18.00000%  of dry mass
+    Left out: 2,000.000 t wet
+
+    """
+}
+
+test "a lot is left out for now only if its nickel is a stand-in" {
+  awaited = Lot { ..agreed_lot("A", 1000, nickel: 1.2), buyer: none }
+  var settled = agreed_lot("B", 2000, nickel: 1.2)
+  buyer_of(edit settled).moisture = none
+  cargo = cargo_of([awaited, settled, agreed_lot("C", 4000)])
+  text = provisional_text(ProvisionalInvoice.issue(limited_to(1.5), cargo))
+  expect text.contains("\nUnsettled results: 4\n")
+  expect text.contains("\n  Left out for now: nickel is below 1.5%\n\nLot B")
+  expect text.contains("\n  Rejected: nickel is below 1.5%\n\nLot C")
+  expect text.contains("\nLeft out: 3.000 t wet\n\nPrice")
+}
+
+test "the weight that's left out is given, however small or large" {
+  (wet_kg, shown) = each((0, "0.000"), (Int.max_value(), "18,446,744,073,709,551.614"))
+  cargo = cargo_of([
+    agreed_lot("A", wet_kg, nickel: 1),
+    agreed_lot("B", wet_kg, nickel: 1),
+    agreed_lot("C", 1000),
+  ])
+  expect invoice_text(Invoice.issue(limited_to(1.5), cargo)).contains("\nLeft out: {shown} t wet\n")
 }
 
 test "a name can't forge a line of the invoice" {
