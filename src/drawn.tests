@@ -63,7 +63,7 @@ pub fn DrawnLot.buyer_has(self, analyte: Int) -> Bool {
   }
 }
 
-pub fn DrawnContract.papers(self) -> Contract {
+pub fn DrawnContract.papers(self, limit: Ppm? = none) -> Contract {
   Contract {
     reference: "C-{@number}",
     nickel: NickelTerms {
@@ -71,6 +71,7 @@ pub fn DrawnContract.papers(self) -> Contract {
       usd_per_tonne: Usd.units(@cents_per_tonne),
       payable: FourPlaces.units(@payable),
       bonuses: @bonuses.map(rate => rate.papers()),
+      reject_below: limit.map(ppm => FourPlaces.units(ppm)),
     },
     moisture: MoistureTerms { tolerance: FourPlaces.units(@tolerances[1]) },
     impurities: List.filled_by(@penalties.size, i => ImpurityTerms {

@@ -1,8 +1,8 @@
 // Compares all that's printed for generated papers with a plain model, which is written from the
 // README and calls nothing of the library's.
 import ./drawn {
-  DrawnContract, DrawnLot, DrawnLots, DrawnPayment, DrawnPayments, DrawnRate, analytes, drawn_cargo,
-  lot_name, payment_reference,
+  DrawnContract, DrawnLot, DrawnLots, DrawnPayment, DrawnPayments, DrawnRate, Ppm, analytes,
+  drawn_cargo, lot_name, payment_reference,
 }
 import ./invoice { Invoice }
 import ./provisional { ProvisionalInvoice }
@@ -16,8 +16,13 @@ fn plain_lines(text: Str) -> List<Text> {
   text.lines().filter(line => not line.is_empty()).map(line => line.words().list().join(" "))
 }
 
-fn printed(terms: DrawnContract, lots: [DrawnLot], payments: [DrawnPayment] = []) -> List<Text> {
-  invoice = Invoice.issue(terms.papers(), drawn_cargo(terms, lots, payments)) catch e {
+fn printed(
+  terms: DrawnContract,
+  lots: [DrawnLot],
+  payments: [DrawnPayment] = [],
+  limit: Ppm? = none,
+) -> List<Text> {
+  invoice = Invoice.issue(terms.papers(limit), drawn_cargo(terms, lots, payments)) catch e {
     return match e {
       AwaitingUmpire { disputes } => plain_lines(report.disputes_text(disputes))
       cargo.Mistake(mistake) => [mistake.text()]
@@ -32,9 +37,10 @@ fn printed_provisionally(
   terms: DrawnContract,
   lots: [DrawnLot],
   payments: [DrawnPayment],
+  limit: Ppm? = none,
 ) -> List<Text> {
   papers = drawn_cargo(terms, lots, payments)
-  invoice = ProvisionalInvoice.issue(terms.papers(), papers) catch cargo.Mistake(mistake) {
+  invoice = ProvisionalInvoice.issue(terms.papers(limit), papers) catch cargo.Mistake(mistake) {
     return [mistake.text()]
   }
 
@@ -158,6 +164,15 @@ fn short_percent(ppm: Int) -> Text {
   "{text.trim_suffix(".")}%"
 }
 
+// The line that ends a lot that's left out, or none if it's accepted.
+fn model_rejection(terms: DrawnContract, lot: DrawnLot, limit: Ppm?) -> Text? {
+  least = try limit
+  (nickel, used) = figure(terms, lot, 0)
+  if nickel >= 10 * least { return none }
+  is_settled = used is "umpire" | "average of seller and buyer"
+  "{if is_settled { "Rejected" } else { "Left out for now" }}: nickel is below {short_percent(least)}"
+}
+
 fn rate_cells(rate: DrawnRate) -> Text {
   steps = "{short_percent(rate.step)} above {short_percent(rate.above)}"
   "{fixed(rate.cents, 2)} per dry t for each {steps}"
@@ -242,9 +257,17 @@ fn model_invoice(
   terms: DrawnContract,
   lots: [DrawnLot],
   payments: [DrawnPayment],
+  limit: Ppm? = none,
 ) -> List<Text> {
-  wet = lots.sum(lot => Int(lot.wet_kg))
-  dry = lots.sum(lot => dry_kg(terms, lot))
+  billed = lots.filter(lot => model_rejection(terms, lot, limit) is none)
+  wet = billed.sum(lot => Int(lot.wet_kg))
+  dry = billed.sum(lot => dry_kg(terms, lot))
+  if dry == 0 and billed.size < lots.size and limit is some(least) {
+    return [
+      "the ore is below the limit of {short_percent(least)} nickel, so no dry ore is left to bill",
+    ]
+  }
+
   if dry == 0 { return ["the cargo has no dry ore, so it has no grade"] }
 
   var lines: List<Text> = [kind.heading, "Contract C-{terms.number}", "Barge BG {lots.size}"]
@@ -252,10 +275,13 @@ fn model_invoice(
     lines.push("Unsettled results: {lots.sum(lot => unsettled_in(terms, lot))}")
   }
 
-  for at, lot in lots { lines += model_lot(terms, lot, lot_name(at), kind.column) }
+  for at, lot in lots {
+    lines += model_lot(terms, lot, lot_name(at), kind.column)
+    if model_rejection(terms, lot, limit) is some(line) { lines.push(line) }
+  }
 
   var grades = List.filled_by(terms.analyte_count(), i => {
-    nearest(lots.sum(lot => i128(dry_kg(terms, lot)) * figure(terms, lot, i).0), dry)
+    nearest(billed.sum(lot => i128(dry_kg(terms, lot)) * figure(terms, lot, i).0), dry)
   })
 
   grades[1] = nearest(i128(wet - dry) * 10_000_000, wet)
@@ -263,6 +289,10 @@ fn model_invoice(
   lines.push("Cargo: {masses(wet, dry)}")
   for i, grade in grades {
     lines.push("{analytes[i]} {fixed(grade, 5)}% of {if i == 1 { "wet" } else { "dry" }} mass")
+  }
+
+  if billed.size < lots.size {
+    lines.push("Left out: {fixed(lots.sum(lot => Int(lot.wet_kg)) - wet, 3)} t wet")
   }
 
   lines.push("Price in US dollars")
@@ -294,6 +324,49 @@ test "every line of the provisional invoice matches a plain model" (
   final = lots.map(lot => umpired(terms, lot))
   expect printed_provisionally(terms, final, payments)
     == model_invoice(:provisional, terms, final, payments)
+}
+
+// The drawn limit, and those at and around each lot's nickel, so that ties and near misses are
+// tried.
+fn limits_for(terms: DrawnContract, lots: [DrawnLot], drawn: Ppm) -> List<Ppm> {
+  var limits: List<Ppm> = [drawn]
+  for lot in lots {
+    nickel = figure(terms, lot, 0).0 / 10
+    for ppm in nickel - 1..=nickel + 1 {
+      if Ppm.of(ppm) is some(limit) { limits.push(limit) }
+    }
+  }
+
+  limits
+}
+
+test "under a nickel limit, every line of both invoices matches a plain model" (
+  terms: DrawnContract,
+  lots: DrawnLots,
+  payments: DrawnPayments,
+  drawn: Ppm,
+) {
+  for limit in limits_for(terms, lots, drawn) {
+    expect printed_provisionally(terms, lots, payments, limit)
+      == model_invoice(:provisional, terms, lots, payments, limit)
+  }
+
+  final = lots.map(lot => umpired(terms, lot))
+  for limit in limits_for(terms, final, drawn) {
+    expect printed(terms, final, payments, limit)
+      == model_invoice(:final, terms, final, payments, limit)
+  }
+}
+
+test "a nickel limit changes no list of disputes" (
+  terms: DrawnContract,
+  drawn: DrawnLots,
+  limit: Ppm,
+) {
+  lots = drawn.map(lot => DrawnLot { ..lot, buyer: :complete })
+  if not model_disputes(terms, lots).is_empty() {
+    expect printed(terms, lots, [], limit) == printed(terms, lots)
+  }
 }
 
 test "papers that need a stand-in get no final invoice" (terms: DrawnContract, lots: DrawnLots) {
