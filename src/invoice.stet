@@ -1,6 +1,6 @@
 // The library's entry point: `Invoice.issue(contract, cargo)`.
 import ./blend { Blend, is_blend_of }
-import ./cargo { Cargo, Mistake }
+import ./cargo { Cargo, Lot, Mistake }
 import ./contract { Contract, Range }
 import ./payments { Payment, balance_of, net_paid, paid_cents }
 import ./pricing {
@@ -52,18 +52,37 @@ spec fn is_ready(contract: Contract, cargo: Cargo) -> Bool {
 
 internal spec fn weighed_kg(cargo: Cargo) -> Int { cargo.lots.sum(lot => lot.wet_kg) }
 
+spec fn are_settlements_of(settled: [SettledLot], lots: [Lot], contract: Contract) -> Bool {
+  settled.size == lots.size and every i, lot in lots { is_settlement_of(settled[i], lot, contract) }
+}
+
 // Whether the accepted weight or an amount on the cargo's invoice wouldn't fit in 64 bits.
 spec fn is_too_large(contract: Contract, cargo: Cargo) -> Bool {
   paid = paid_cents(cargo.payments)
-  not fits(paid) or any lots: List<SettledLot> {
-    ores = lots.map(lot => lot.ore())
-    lots.size == cargo.lots.size
-      and (every i, lot in cargo.lots { is_settlement_of(lots[i], lot, contract) })
-      and (not fits(accepted_kg(ores)) or any blend: Blend {
-        is_blend_of(blend, accepted(ores), contract.impurities.size)
-          and not (amounts_fit(blend, contract) and fits(total_cents(blend, contract) - paid))
-      })
-  }
+  not fits(paid)
+    or (any lots: List<SettledLot> {
+      are_settlements_of(lots, cargo.lots, contract)
+        and not fits(accepted_kg(lots.map(lot => lot.ore())))
+    })
+    or any lots: List<SettledLot>, blend: Blend {
+      are_settlements_of(lots, cargo.lots, contract)
+        and is_blend_of(blend, accepted(lots.map(lot => lot.ore())), contract.impurities.size)
+        and not (amounts_fit(blend, contract) and fits(total_cents(blend, contract) - paid))
+    }
+}
+
+// Shows the prover which lots and blend make `is_too_large` true.
+proof fn amounts_show_too_large(
+  contract: Contract,
+  cargo: Cargo,
+  lots: [SettledLot],
+  blend: Blend,
+) {
+  require are_settlements_of(lots, cargo.lots, contract)
+  require is_blend_of(blend, accepted(lots.map(lot => lot.ore())), contract.impurities.size)
+
+  spec balance = total_cents(blend, contract) - paid_cents(cargo.payments)
+  claim (amounts_fit(blend, contract) and fits(balance)) or is_too_large(contract, cargo)
 }
 
 // A Grade's unit is a tenth of a Percent's.
@@ -209,6 +228,7 @@ pub fn Invoice.issue(contract: Contract, cargo: Cargo) -> Invoice
   left_out_kg = weigh_left_out(ores)
   prove any i in 0..ores.size { ores[i].mass.dry_kg > 0 }
   prove every i, lot in cargo.lots { has_dry_ore(lot, contract) == (ores[i].mass.dry_kg > 0) }
+  proof amounts_show_too_large(contract, cargo, lots, blend)
   proof a_shipload_fits(blend, contract)
   pricing = Pricing.of(blend, contract)
   payments = cargo.payments

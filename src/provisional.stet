@@ -55,15 +55,32 @@ pub NoProvisionalShare is Shown {
 spec fn is_too_large(contract: Contract, cargo: Cargo) -> Bool {
   share = contract.provisional_share else return false
   paid = paid_cents(cargo.payments)
-  not fits(paid) or any lots: List<ProvisionalLot> {
-    ores = lots.map(lot => lot.ore())
-    are_estimates_of(lots, cargo.lots, contract)
-      and (not fits(accepted_kg(ores)) or any blend: Blend {
-        is_blend_of(blend, accepted(ores), contract.impurities.size)
-          and not (amounts_fit(blend, contract)
-            and fits(advance_cents(total_cents(blend, contract), share) - paid))
-      })
-  }
+  not fits(paid)
+    or (any lots: List<ProvisionalLot> {
+      are_estimates_of(lots, cargo.lots, contract)
+        and not fits(accepted_kg(lots.map(lot => lot.ore())))
+    })
+    or any lots: List<ProvisionalLot>, blend: Blend {
+      are_estimates_of(lots, cargo.lots, contract)
+        and is_blend_of(blend, accepted(lots.map(lot => lot.ore())), contract.impurities.size)
+        and not (amounts_fit(blend, contract)
+          and fits(advance_cents(total_cents(blend, contract), share) - paid))
+    }
+}
+
+// Shows the prover which lots and blend make `is_too_large` true.
+proof fn amounts_show_too_large(
+  contract: Contract,
+  cargo: Cargo,
+  lots: [ProvisionalLot],
+  blend: Blend,
+  share: Share,
+) {
+  require contract.provisional_share == share and are_estimates_of(lots, cargo.lots, contract)
+  require is_blend_of(blend, accepted(lots.map(lot => lot.ore())), contract.impurities.size)
+
+  spec due = advance_cents(total_cents(blend, contract), share) - paid_cents(cargo.payments)
+  claim (amounts_fit(blend, contract) and fits(due)) or is_too_large(contract, cargo)
 }
 
 spec fn has_nothing_to_bill(mistake: Mistake, contract: Contract, cargo: Cargo) -> Bool {
@@ -153,6 +170,7 @@ pub fn ProvisionalInvoice.issue(contract: Contract, cargo: Cargo) -> Provisional
   prove ores.sum(ore => ore.mass.wet_kg) == weighed_kg(cargo)
   blend = blend_accepted(ores, contract)
   left_out_kg = weigh_left_out(ores)
+  proof amounts_show_too_large(contract, cargo, lots, blend, share)
   proof a_shipload_fits(blend, contract)
   pricing = Pricing.of(blend, contract)
   advance = advance_on(pricing.total, share)
