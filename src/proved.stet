@@ -1,7 +1,7 @@
 // Rules that compare two invoices. None of this is built into the program.
 import ./blend { Blend, Ore, is_blend_of }
 import ./cargo { Cargo, Lot }
-import ./contract { Contract }
+import ./contract { Contract, NickelTerms }
 import ./invoice { Invoice }
 import ./provisional { ProvisionalInvoice }
 import ./rejection { accepted }
@@ -81,6 +81,84 @@ pub proof fn provisional_total_ignores_share_and_payments(
   }
 }
 
+// A final invoice has the masses, grades and total that its accepted lots would get if they were
+// the whole cargo, and the contract had no limit.
+pub proof fn final_invoice_ignores_lots_left_out(
+  contract: Contract,
+  cargo: Cargo,
+  unlimited: Contract,
+  smaller: Cargo,
+) {
+  require is_without_limit(unlimited, contract)
+  claim if Invoice.issue(contract, cargo) returns whole
+      and Invoice.issue(unlimited, smaller) returns alone
+      and has_just_accepted(smaller, whole.lots) {
+    whole.blend == alone.blend and whole.pricing.total == alone.pricing.total
+  }
+
+  if Invoice.issue(contract, cargo) returns whole
+      and Invoice.issue(unlimited, smaller) returns alone
+      and has_just_accepted(smaller, whole.lots) {
+    kept = whole.lots.filter(lot => not lot.is_left_out)
+    prove every lot in whole.lots { is_settlement_of(lot, lot.lot, contract) }
+    prove every i, lot in smaller.lots { kept[i].ore() == alone.lots[i].ore() } by {
+      prove is_settlement_of(kept[i], lot, unlimited)
+      has_one_settlement(kept[i], alone.lots[i], lot, unlimited)
+    }
+
+    ores = kept.map(lot => lot.ore())
+    accepts_settled_lots(whole.lots)
+    prove alone.lots.map(lot => lot.ore()) == ores
+    prove accepted(ores) == ores
+    has_one_blend(whole.blend, alone.blend, ores, contract.impurities.size)
+  }
+}
+
+// So does a provisional one.
+pub proof fn provisional_invoice_ignores_lots_left_out(
+  contract: Contract,
+  cargo: Cargo,
+  unlimited: Contract,
+  smaller: Cargo,
+) {
+  require is_without_limit(unlimited, contract)
+  claim if ProvisionalInvoice.issue(contract, cargo) returns whole
+      and ProvisionalInvoice.issue(unlimited, smaller) returns alone
+      and has_just_accepted_so_far(smaller, whole.lots) {
+    whole.blend == alone.blend and whole.pricing.total == alone.pricing.total
+  }
+
+  if ProvisionalInvoice.issue(contract, cargo) returns whole
+      and ProvisionalInvoice.issue(unlimited, smaller) returns alone
+      and has_just_accepted_so_far(smaller, whole.lots) {
+    kept = whole.lots.filter(lot => not lot.is_left_out)
+    prove every lot in whole.lots { is_estimate_of(lot, lot.lot, contract) }
+    prove every i, lot in smaller.lots { kept[i].ore() == alone.lots[i].ore() } by {
+      prove is_estimate_of(kept[i], lot, unlimited)
+      has_one_estimate(kept[i], alone.lots[i], lot, unlimited)
+    }
+
+    ores = kept.map(lot => lot.ore())
+    accepts_provisional_lots(whole.lots)
+    prove alone.lots.map(lot => lot.ore()) == ores
+    prove accepted(ores) == ores
+    has_one_blend(whole.blend, alone.blend, ores, contract.impurities.size)
+  }
+}
+
+spec fn is_without_limit(unlimited: Contract, contract: Contract) -> Bool {
+  unlimited
+    == Contract { ..contract, nickel: NickelTerms { ..contract.nickel, reject_below: none } }
+}
+
+spec fn has_just_accepted(cargo: Cargo, lots: [SettledLot]) -> Bool {
+  identical(cargo.lots, lots.filter(lot => not lot.is_left_out).map(kept => kept.lot))
+}
+
+spec fn has_just_accepted_so_far(cargo: Cargo, lots: [ProvisionalLot]) -> Bool {
+  identical(cargo.lots, lots.filter(lot => not lot.is_left_out).map(kept => kept.lot))
+}
+
 spec fn differ_only_in_share(one: Contract, other: Contract) -> Bool {
   one.reference == other.reference
     and one.nickel == other.nickel
@@ -123,6 +201,16 @@ proof fn has_one_estimate(
 ) {
   require is_estimate_of(one, lot, contract) and is_estimate_of(other, lot, contract)
   claim one.ore() == other.ore()
+}
+
+proof fn accepts_settled_lots(lots: [SettledLot]) {
+  claim accepted(lots.map(lot => lot.ore()))
+    == lots.filter(lot => not lot.is_left_out).map(lot => lot.ore())
+}
+
+proof fn accepts_provisional_lots(lots: [ProvisionalLot]) {
+  claim accepted(lots.map(lot => lot.ore()))
+    == lots.filter(lot => not lot.is_left_out).map(lot => lot.ore())
 }
 
 proof fn has_one_blend(one: Blend, other: Blend, lots: [Ore], impurity_count: Int) {
