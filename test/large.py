@@ -63,20 +63,29 @@ def figure_used(name, seller, buyer, umpire):
     return (min if name == "nickel" else max)(seller[name], buyer[name])
 
 
-def expected_for(lots):
+def expected_for(lots, limit):
     """Returns the lines that give masses, and the amounts before the total."""
     mass_lines = []
+    left_out = []
     total_wet = total_dry = 0
     weighted = dict.fromkeys(terms, 0)
     for number, (wet_kg, *results) in enumerate(lots):
         used = {name: figure_used(name, *results) for name in terms}
         wet = Fraction(wet_kg, 1000)
         dry = rounded(wet * (1 - used["moisture"] / 100), 3)
+        mass_lines.append(f"Lot {number}: {masses(wet, dry)}")
+        if limit is not None and used["nickel"] < limit:
+            left_out.append(wet)
+            continue
+
         total_wet += wet
         total_dry += dry
         for name in terms:
             weighted[name] += dry * used[name]
-        mass_lines.append(f"Lot {number}: {masses(wet, dry)}")
+
+    mass_lines.append(f"Cargo: {masses(total_wet, total_dry)}")
+    if left_out:
+        mass_lines.append(f"Left out: {shown(sum(left_out), 3)} t wet")
 
     nickel = contract["nickel"]
     grades = {name: rounded(weighted[name] / total_dry, 5) for name in terms}
@@ -85,7 +94,7 @@ def expected_for(lots):
     amounts += [adjustment(rate, grades["nickel"], total_dry) for rate in nickel["bonuses"]]
     for impurity in contract["impurities"]:
         amounts.append(-adjustment(impurity["penalty"], grades[impurity["name"]], total_dry))
-    return mass_lines + [f"Cargo: {masses(total_wet, total_dry)}"], amounts
+    return mass_lines, amounts
 
 
 def lot_papers(number, wet_kg, seller, buyer, umpire):
@@ -98,7 +107,7 @@ def lot_papers(number, wet_kg, seller, buyer, umpire):
     }
 
 
-def check(options, lots, payments, amounts_after):
+def check(options, lots, payments, amounts_after, limit=None):
     """Runs the command. `amounts_after` gives the amounts that should follow a total."""
     papers = {
         "barge": "Large",
@@ -111,12 +120,16 @@ def check(options, lots, payments, amounts_after):
     with tempfile.TemporaryDirectory() as work:
         cargo = Path(work) / "cargo.json"
         cargo.write_text(json.dumps(papers))
-        command = [os.environ["PROGRAM"], *options, CONTRACT, cargo]
+        limited = Path(work) / "contract.json"
+        nickel = {**contract["nickel"], "reject_below": limit}
+        limited.write_text(json.dumps({**contract, "nickel": nickel}, default=float))
+        command = [os.environ["PROGRAM"], *options, CONTRACT if limit is None else limited, cargo]
         ran = subprocess.run(command, check=True, capture_output=True, text=True)
 
     lines = ran.stdout.splitlines()
-    mass_lines, amounts = expected_for(lots)
-    assert [line for line in lines if line.startswith(("Lot ", "Cargo: "))] == mass_lines
+    mass_lines, amounts = expected_for(lots, limit)
+    starts = ("Lot ", "Cargo: ", "Left out: ")
+    assert [line for line in lines if line.startswith(starts)] == mass_lines
     printed = [line.split()[-1] for line in lines[lines.index("Price in US dollars") + 1 :]]
     total = sum(amounts)
     expected = [shown(amount, 2) for amount in amounts + [total] + amounts_after(total)]
@@ -149,3 +162,8 @@ unsettled = [
     for wet_kg, seller, buyer, umpire in lots
 ]
 check(["--provisional"], unsettled, payments, advance_and_due)
+
+# About half of the lots are below this limit.
+limit = Fraction(typical_ppm["nickel"], 10_000)
+check([], lots, payments, lambda total: credits + [total - paid], limit)
+check(["--provisional"], unsettled, payments, advance_and_due, limit)

@@ -48,6 +48,17 @@ fn bill_twice(lot: Lot, provisional_share: Share?) -> Text {
     + "{first.advance} {final.paid} {final.balance}"
 }
 
+// Says which lots each kind of invoice leaves out, and what they weigh.
+fn left_out(lots: List<Lot>) -> Text {
+  var contract = Contract { ..json.decode_strict<Contract>(terms), impurities: [] }
+  contract.nickel.reject_below = 1.5
+  cargo = Cargo { barge: "B", lots }
+  final = Invoice.issue(contract, cargo) catch Mistake.below_limit(limit) { return "below {limit}" }
+  first = ProvisionalInvoice.issue(contract, cargo)
+  "{final.lots.map(lot => lot.is_left_out)} {final.left_out_kg} "
+    + "{first.lots.map(lot => lot.is_left_out)} {first.left_out_kg}"
+}
+
 fn main() {
   seller = Certificate { laboratory: "Mine Lab", number: "1", nickel: 1.8, moisture: 30 }
   buyer = Certificate { ..seller, laboratory: "Smelter Lab" }
@@ -69,6 +80,15 @@ fn main() {
   Console.print(outcome([lot, heavy]))
   Console.print(bill_twice(lot, 90))
   Console.print(bill_twice(lot, none))
+
+  poor = Lot {
+    name: "B",
+    wet_kg: 2000,
+    seller: Certificate { ..seller, number: "2", nickel: 1.2 },
+    buyer: Certificate { ..buyer, number: "2", nickel: 1.2 },
+  }
+  Console.print(left_out([lot, poor]))
+  Console.print(left_out([poor]))
 }
 STET
 cp "$library/examples/contract.json" src/
@@ -87,6 +107,8 @@ lot A: the buyer's nickel result, 18%, is outside the contract's range of 1% to 
 a weight or an amount is too large to work out
 PROVISIONAL INVOICE 2 1.80000 35012.25 35012.25 3890.25
 the contract has no provisional_share, so it allows no provisional invoice
+[false, true] 2000 [false, true] 2000
+below 1.5000
 TEXT
 
 # Checks that a function of a provisional invoice, p, and a final one, f, doesn't compile.
