@@ -65,7 +65,7 @@ $ tmp/nickel-invoice examples/contract.json examples/umpired.json | tail -n 5
 1. Each lot's nickel, moisture and impurities are settled one by one. If the parties' results differ
    by no more than the contract's `tolerance`, they're averaged. Otherwise the umpire's is used.
 2. The settled moisture splits the lot's `wet_kg` into dry ore and water.
-3. The cargo's grades are the lots' grades, weighted by dry mass.
+3. The cargo's grades are the accepted lots' grades, weighted by dry mass.
 4. The contained nickel is the dry mass times the nickel grade. The buyer pays the `payable` share
    of `usd_per_tonne` for it.
 5. Each bonus adds, and each penalty takes off, `usd_per_dry_tonne` for every `step` by which the
@@ -74,6 +74,34 @@ $ tmp/nickel-invoice examples/contract.json examples/umpired.json | tail -n 5
 Results and `payable` are percentages, and tolerances and steps are percentage points, all with up
 to four places. Moisture is a share of the wet mass, and other results are shares of the dry mass.
 The files in examples/ show every field. [NOTES.md](NOTES.md) has the finer rules.
+
+## Lots that are too poor in nickel
+
+The contract's nickel terms may have `"reject_below"`, a percentage from 0 to 100. A lot is rejected
+if its settled nickel, unrounded, is below that, and a lot exactly at the limit is accepted. The
+limit goes by each lot, and not by the cargo's grade. With no limit, every lot is accepted.
+
+The barge is priced as if a rejected lot had never been loaded, and payments are credited against
+the total that's left. The lot keeps its place on the invoice, and ends with a line that says why.
+In [poor.json](examples/poor.json), lot B has 1.2% nickel:
+
+```console
+$ tmp/nickel-invoice examples/contract-with-limit.json examples/poor.json | grep -E 'Lot|Rejected|Cargo|Left|Total'
+Lot A: 4,120.350 t wet = 2,750.334 t dry + 1,370.016 t water
+Lot B: 3,385.720 t wet = 2,187.175 t dry + 1,198.545 t water
+  Rejected: nickel is below 1.5%
+Cargo: 4,120.350 t wet = 2,750.334 t dry + 1,370.016 t water
+Left out: 3,385.720 t wet
+  Total             owed by the buyer                           159,353.67
+```
+
+A provisional invoice goes by the nickel figure that it uses. If that's a stand-in, the line begins
+"Left out for now", and the final invoice may yet accept the lot. If leaving lots out leaves no dry
+ore, either invoice is refused with exit code 2, and the refusal gives the limit.
+
+A rejected lot's papers are checked like any other's, and a dispute over any of its results still
+blocks the final invoice. A figure below the contract's *range* is a mistake, and not a rejection,
+so start the nickel range low enough for any ore that could really be loaded.
 
 ## Provisional invoices and payments
 
@@ -141,6 +169,10 @@ An `Invoice` holds each lot's certificates, results and settled figures, and the
 been `paid` and the `balance`. `invoice_text` writes it out, and `disputes_text` writes the
 disputes.
 
+On either kind of invoice, each lot has `is_left_out`. The `blend` is of the accepted lots, and
+`left_out_kg` is the wet mass of the others. If that leaves no dry ore, the `Mistake` is
+`below_limit`.
+
 `ProvisionalInvoice.issue` takes the same papers, and fails with `NoProvisionalShare`, a `Mistake`
 or `TooLarge`. Its result is a type of its own, which can't be used as an `Invoice`. It has a
 `Figure` for each result, which is either settled or a stand-in, and has the `advance`, `due_now`
@@ -159,10 +191,11 @@ For every contract and cargo given to `Invoice.issue` or `ProvisionalInvoice.iss
   papers always fail with a `Mistake`, and the mistake that's named is really there.
 - Sound papers fail with `AwaitingUmpire` just when a gap beyond the tolerance lacks an umpire's
   result. It lists every such gap once, with its own lot, figures and tolerance, and nothing else.
-- Sound papers with no such gap get an invoice, unless they have no dry ore, or their weight or one
-  of the invoice's amounts doesn't fit in 64 bits. Everything fits for a cargo of up to 500,000 t,
-  with metal at up to $1,000,000 a tonne, up to 100 bonuses and 100 penalties of up to $1,000 a
-  step, and up to $1 trillion of payments and refunds.
+- Sound papers with no such gap get an invoice, unless their accepted lots have no dry ore, or those
+  lots' weight or one of the invoice's amounts doesn't fit in 64 bits. Everything fits for a cargo
+  of up to 500,000 t, with metal at up to $1,000,000 a tonne, up to 100 bonuses and 100 penalties of
+  up to $1,000 a step, and up to $1 trillion of payments and refunds.
+- A refusal for having no dry ore holds the contract's limit just when a lot is below it.
 - It doesn't panic.
 
 **What the final invoice holds**
@@ -172,7 +205,9 @@ For every contract and cargo given to `Invoice.issue` or `ProvisionalInvoice.iss
 - Each settled figure is the exact average or the umpire's figure, as the tolerance decides, from
   that lot's own certificates. It would be the same if the parties' results were swapped. It's
   inside the contract's range. So no stand-in is ever used.
-- The cargo's nickel and impurity grades are weighted by dry mass.
+- A lot is left out just when its settled nickel is below the contract's limit. The cargo's wet mass
+  is the accepted lots', and with what's left out it comes to all that was weighed.
+- The cargo's nickel and impurity grades are the accepted lots', weighted by dry mass.
 - Each bonus and each penalty in the contract has one line, with its own analyte, rate and grade.
 - The contained nickel, its value, each bonus and each penalty follow the steps above, correctly
   rounded, and the total is their exact balance. A grade that isn't above a threshold is charged
@@ -183,11 +218,13 @@ For every contract and cargo given to `Invoice.issue` or `ProvisionalInvoice.iss
 **The provisional invoice**
 
 - It fails with `NoProvisionalShare` just when the contract has no share. Otherwise it's issued for
-  all papers that are sound apart from the buyer's missing results, unless its figures leave no dry
-  ore or are too large, as above. Other papers fail with a `Mistake` that's really there.
+  all papers that are sound apart from the buyer's missing results, unless its figures leave no
+  accepted dry ore or are too large, as above. Other papers fail with a `Mistake` that's really
+  there.
 - It has one entry for each lot given. Each figure is the one in the table above, from that lot's
   own certificates, is held as that kind of figure, and is inside the contract's range.
-- Its masses, grades and amounts follow from those figures by the final invoice's rules.
+- Which lots it leaves out, and its masses, grades and amounts, follow from those figures by the
+  final invoice's rules.
 - It credits the same payments, each once. The advance and what's due now are as described above,
   and paying what's due never takes what's been paid above the total, or above zero if the total is
   negative.
@@ -196,7 +233,9 @@ For every contract and cargo given to `Invoice.issue` or `ProvisionalInvoice.iss
 **Between invoices**
 
 - If the same papers get both invoices, the provisional one has no stand-in, and has the final one's
-  figures, masses, grades and total.
+  figures, masses, grades and total, and leaves out the same lots.
+- An invoice has the same cargo masses, grades and total as one of its kind for just its accepted
+  lots, under the same contract with no limit.
 - Two invoices of one kind have the same total if their papers differ only in the share and the
   payments.
 
@@ -224,8 +263,8 @@ that builds such a value itself panics there, before it asks for an invoice.
 
 - The text. Every line of both invoices and of the list of disputes is compared with a plain model,
   on generated cargoes of up to four lots and four payments, under generated contracts with up to
-  three bonuses and three impurities. The columns' layout, and that a name can't forge a line, are
-  checked by examples.
+  three bonuses and three impurities, and with nickel limits at and around each lot's figure. The
+  columns' layout, and that a name can't forge a line, are checked by examples.
 - The count of unsettled results.
 - Which names read the same, and which are blank. Generated names are typed again with other spaces,
   dashes, quotes, letter forms and invisible characters. Cargoes whose laboratories and numbers
@@ -236,4 +275,4 @@ that builds such a value itself panics there, before it asks for an invoice.
 - Reading the JSON, the wording of refusals, and the exit codes.
 
 Totals are also compared with a model on longer generated cargoes, and with one in exact fractions
-on a cargo of 20,000 lots and 20,000 payments.
+on a cargo of 20,000 lots and 20,000 payments, with and without a nickel limit.
