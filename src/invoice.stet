@@ -226,7 +226,6 @@ pub fn Invoice.issue(contract: Contract, cargo: Cargo) -> Invoice
   prove ores.sum(ore => ore.mass.wet_kg) == weighed_kg(cargo)
   blend = blend_accepted(ores, contract)
   left_out_kg = weigh_left_out(ores)
-  prove any i in 0..ores.size { ores[i].mass.dry_kg > 0 }
   prove every i, lot in cargo.lots { has_dry_ore(lot, contract) == (ores[i].mass.dry_kg > 0) }
   proof amounts_show_too_large(contract, cargo, lots, blend)
   proof a_shipload_fits(blend, contract)

@@ -108,7 +108,6 @@ pub proof fn final_invoice_ignores_lots_left_out(
 
     ores = kept.map(lot => lot.ore())
     accepts_settled_lots(whole.lots)
-    prove alone.lots.map(lot => lot.ore()) == ores
     prove accepted(ores) == ores
     has_one_blend(whole.blend, alone.blend, ores, contract.impurities.size)
   }
@@ -140,7 +139,6 @@ pub proof fn provisional_invoice_ignores_lots_left_out(
 
     ores = kept.map(lot => lot.ore())
     accepts_provisional_lots(whole.lots)
-    prove alone.lots.map(lot => lot.ore()) == ores
     prove accepted(ores) == ores
     has_one_blend(whole.blend, alone.blend, ores, contract.impurities.size)
   }

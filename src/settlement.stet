@@ -173,7 +173,6 @@ fn settle_lot(contract: Contract, lot: Lot, edit disputes: List<Dispute>) -> Set
   spec earlier = disputes
   var impurities = List<Settled>()
   for at, terms in contract.impurities {
-    invariant every i in 0..at { lot.has_both_results(:impurity(contract.impurities[i].name)) }
     invariant disputes == earlier + impurity_disputes(lot, contract.impurities[..at])
     invariant if impurities.size == at {
       every i in 0..at {
