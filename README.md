@@ -139,8 +139,8 @@ stand for both the seller and the buyer, isn't accepted.
 **An umpire may not be a laboratory that either party used** on any lot of the cargo. The contract
 may also list the agreed laboratories as `"umpires"`. Every umpire's certificate must then come from
 one of them, even if its figures aren't needed. Being listed never excuses a party's laboratory.
-Without a list, a party's laboratory isn't caught under a second name, such as "PT Kendari Assay"
-for "Kendari Assay".
+But a party's laboratory isn't recognized under a second name, such as "PT Kendari Assay" for
+"Kendari Assay". A list catches that only if the name on the umpire's certificate isn't listed.
 
 **A figure has to be inside the contract's range for it.** Beside each tolerance, the contract may
 have a range, such as `"range": {"from": 0.5, "to": 3}`, which includes both ends. A seller's,
@@ -189,14 +189,18 @@ For every contract and cargo given to `Invoice.issue` or `ProvisionalInvoice.iss
   no umpire is a laboratory that a party used on any lot or that the contract's list leaves out,
   both parties report all that the contract calls for, and no figure is outside its range. Unsound
   papers always fail with a `Mistake`, and the mistake that's named is really there.
-- Sound papers fail with `AwaitingUmpire` just when a gap beyond the tolerance lacks an umpire's
-  result. It lists every such gap once, with its own lot, figures and tolerance, and nothing else.
-- Sound papers with no such gap get an invoice, unless their accepted lots have no dry ore, or those
-  lots' weight or one of the invoice's amounts doesn't fit in 64 bits. Everything fits for a cargo
-  of up to 500,000 t, with metal at up to $1,000,000 a tonne, up to 100 bonuses and 100 penalties of
-  up to $1,000 a step, and up to $1 trillion of payments and refunds.
-- A refusal for having no dry ore holds the contract's limit just when a lot is below it.
-- It doesn't panic.
+- A *dispute* is a gap beyond the tolerance with no umpire's result. Sound papers fail with
+  `AwaitingUmpire` just when they have one. It lists every dispute once, with its own lot, figures
+  and tolerance, and nothing else.
+- Sound papers with no dispute get an invoice, unless their accepted lots have no dry ore or the
+  cargo is too large.
+- With no dry ore to bill, the `Mistake` gives the contract's nickel limit if a lot is below it.
+  Otherwise it's `no_dry_ore`.
+- *Too large* means that the accepted lots' weight or one of the invoice's amounts doesn't fit in 64
+  bits. That never happens with up to 500,000 t of ore, metal at up to $1,000,000 a tonne, up to 100
+  bonuses and 100 penalties of up to $1,000 a dry tonne for each step, and up to $1 trillion of
+  payments and refunds.
+- Issuing it doesn't panic.
 
 **What the final invoice holds**
 
@@ -222,20 +226,20 @@ For every contract and cargo given to `Invoice.issue` or `ProvisionalInvoice.iss
   accepted dry ore or are too large, as above. Other papers fail with a `Mistake` that's really
   there.
 - It has one entry for each lot given. Each figure is the one in the table above, from that lot's
-  own certificates, is held as that kind of figure, and is inside the contract's range.
+  own certificates, and is inside the contract's range. Its `Figure` says which row applies.
 - Which lots it leaves out, and its masses, grades and amounts, follow from those figures by the
   final invoice's rules.
-- It credits the same payments, each once. The advance and what's due now are as described above,
-  and paying what's due never takes what's been paid above the total, or above zero if the total is
-  negative.
+- It credits each of the cargo's payments once. The advance and what's due now are as described
+  above. It never asks for an amount that would take what's been paid above the total, counting a
+  negative total as zero.
 - Issuing it doesn't panic.
 
 **Between invoices**
 
 - If the same papers get both invoices, the provisional one has no stand-in, and has the final one's
   figures, masses, grades and total, and leaves out the same lots.
-- An invoice has the same cargo masses, grades and total as one of its kind for just its accepted
-  lots, under the same contract with no limit.
+- Deleting the left-out lots from the papers, and the limit from the contract, doesn't change the
+  cargo's masses, grades or total on either kind of invoice.
 - Two invoices of one kind have the same total if their papers differ only in the share and the
   payments.
 
@@ -243,12 +247,14 @@ For every contract and cargo given to `Invoice.issue` or `ProvisionalInvoice.iss
 
 - They start from a `Contract` and a `Cargo`, and end at the invoice or the failure. They say
   nothing about what's read from JSON or what's printed.
-- Lots, laboratories, certificates and payments go by name, so a payment that's entered again under
-  a new reference is credited again. That two identical names are the same is proved. Which other
-  spellings count as the same, and which don't, is up to src/names.stet, which is only tested. A
-  second name for a laboratory, or a look-alike letter from another alphabet, reads as a different
-  name. A list of umpires shuts those out as umpires, but a copied certificate whose laboratory or
-  number is changed isn't caught.
+- Lots, laboratories, certificates and payments go by name. It's proved that identical names count
+  as the same. Which other spellings do is only tested, and [NOTES.md](NOTES.md) lists them.
+- Any other spelling is a new name, such as "TT 1" for "TT-1", or one with a look-alike letter from
+  another alphabet. A payment or a certificate that's entered again under a new name counts again.
+  A party's laboratory can umpire under a second name, unless the contract has a list of umpires
+  that leaves that name out.
+- An impurity counts as reported only if it's spelled exactly as in the contract. A figure for "FE"
+  isn't used for "Fe", or held to its range.
 - They rely on the claims of Stet's own libraries.
 
 ## What's checked as the program runs
