@@ -2,15 +2,12 @@
 
 ## Open questions about the spec
 
-- Should a rejected lot's moisture or impurities still need an umpire? The ticket for `reject_below`
-  says that they no longer matter to the bill, but SPEC.md and rule 1 let any open dispute block the
-  final invoice. The rule is kept, so they do, although the umpire's figure can't change the total.
-  Likewise a rejected lot's papers have to be complete and sound (rules 7, 10 and 11).
+None.
 
 ## Rules that must always hold
 
 1. There's no final invoice while any result differs by more than the contract's tolerance and has
-   no umpire's result.
+   no umpire's result, even on a rejected lot.
 2. Results within the tolerance are averaged, and wider gaps take the umpire's figure. Nothing else
    settles a result. A provisional invoice uses a stand-in for one that isn't settled, marks it, and
    never calls it settled.
@@ -38,6 +35,11 @@
     and never takes what's been paid above the advance.
 16. A lot is left out just when its nickel figure is below the contract's limit.
 17. The cargo's weights, grades and total are what the accepted lots alone would give.
+18. A rejected lot's papers have to be complete and sound, like any other's.
+19. No payment, lot or certificate counts twice, and no party's laboratory umpires, just because it's
+    retyped with spaces, punctuation or symbols that count for nothing.
+20. No invoice is issued under a contract with a repeated bonus, or with a limit or threshold that
+    its own range rules out.
 
 ## Other rules
 
@@ -68,17 +70,21 @@
 - The seller has to report nickel, moisture and every impurity in the contract, and for a final
   invoice so does the buyer. A lot with no buyer's certificate is then refused for its missing
   nickel result. Other impurities on a certificate are ignored, and have no range.
-- Lot and laboratory names are compared without regard to case, surrounding spaces, the kind or
-  number of spaces between words, invisible characters, the kind of dash or quote, or forms such as
-  full-width letters and subscripts. Laboratories' names are also compared without any spaces,
-  punctuation or symbols, so "PT. Mine Lab" is "PT MineLab".
-- Certificates' numbers are compared as lots' names are. The refusal of a repeated certificate names
-  it and both places.
-- A name, a certificate's number or a payment's reference is blank, and is refused, if it has only
-  spaces and invisible characters.
+- The command counts a dollar amount's digits after the point as they're written, in quotes too, and
+  up to any exponent. So `"200.000"` and `2.000e5` are refused, and `2.00e5` isn't.
+- The refusal of a limit or a threshold gives the term, its figure, the result and the range. That
+  of a repeated bonus gives its amount, step and threshold. A bonus of 0.00 can't be repeated either.
+- Lots' and laboratories' names, certificates' numbers and payments' references are compared without
+  regard to case, invisible characters, forms such as full-width letters and subscripts, spaces,
+  punctuation or symbols. A run of the last three between two digits is one break, except in a
+  laboratory's name: "Lab 1-1" is "Lab 11".
+- The refusal of a repeated certificate names it and both places.
+- A name, a number or a reference is blank, and is refused, if it has no letter or digit. That goes
+  for the barge, and for the contract's reference, umpires and impurities too.
 - A certificate has to spell an impurity exactly as the contract does. Neither may have two
-  impurities whose names read the same. Those are compared as lots' names are, except that case
-  counts, since Co isn't CO.
+  impurities whose names read the same. Those are compared without regard to surrounding spaces, the
+  kind or number of spaces between words, invisible characters, the kind of dash or quote, or forms
+  such as full-width letters and subscripts. Punctuation counts, and so does case, since Co isn't CO.
 - A buyer's figure under another spelling, such as "FE", counts as not reported. A provisional
   invoice then uses the seller's, marked "seller, buyer awaited", and a final one is refused.
 - A contract can't list an impurity whose name reads as "nickel" or "moisture", in any case, since
