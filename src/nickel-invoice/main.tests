@@ -6,6 +6,8 @@ import ../samples { buyer_of, payment }
 const example_contract: Str = embed "../../examples/contract.json"
 const example_disputed: Str = embed "../../examples/disputed.json"
 const example_settled: Str = embed "../../examples/settled.json"
+const example_limited: Str = embed "../../examples/contract-with-limit.json"
+const example_umpired: Str = embed "../../examples/umpired.json"
 
 fn with_tool(scene: fn()) {
   scenarios.run(
@@ -38,6 +40,11 @@ fn loaded_cargo() -> Cargo {
 }
 
 fn example_terms() -> Contract { json.decode_strict<Contract>(example_contract) }
+
+fn limited_terms() -> Contract { json.decode_strict<Contract>(example_limited) }
+
+// The settled cargo, with two payments.
+fn paid_cargo() -> Cargo { json.decode_strict<Cargo>(example_umpired) }
 
 fn umpired_by(laboratory: Str) -> Cargo {
   json.decode_strict<Cargo>(example_settled.replace("Jakarta Referee Lab", laboratory))
@@ -133,6 +140,18 @@ fn left_out_in(ran: CommandResult) -> List<Text> {
 fn expect_lines(ran: CommandResult, lines: List<Text>) {
   expect (ran.exit_code, ran.stderr) == (0, "")
   expect lines_of(ran).filter(line => lines.has(line)) == lines
+}
+
+// Checks that both kinds of invoice are refused for this reason.
+fn expect_refused(cargo: Cargo, contract: Contract, reason: Str) {
+  expect run_on(cargo, contract) == refusal(reason)
+  expect run_provisional(cargo, contract) == refusal(reason)
+}
+
+// Checks the total on both kinds of invoice, for a cargo with payments.
+fn expect_total(cargo: Cargo, contract: Contract, total: Str) {
+  expect_lines(run_on(cargo, contract), ["Total {total}"])
+  expect_provisional(run_provisional(cargo, contract), ["Total {total}"])
 }
 
 test "a dispute exits with 1, and the umpire's result unblocks the invoice" with scenarios {
@@ -626,6 +645,36 @@ test "a null limit is no limit" with scenarios {
     expect run_with_terms(`"payable"`, `"reject_below": null, "payable"`)
       == run_command("contract settled")
   })
+}
+
+test "a symbol in a laboratory's name doesn't let its certificate stand twice" with scenarios {
+  (own, retyped) = each(
+    ("Kendari Assay", "Kendari Assay®"),
+    ("Kendari Assay", "Kendari Assay™"),
+    ("Kendari Assay", "Kendari Assay℠"),
+    ("Ma'ruf Lab", "Ma\u{b4}ruf Lab"),
+  )
+
+  var cargo = paid_cargo()
+  cargo.lots[1].umpire = none
+  cargo.lots[1].seller.laboratory = own
+  cargo.lots[1].buyer = Certificate { ..cargo.lots[1].seller, laboratory: retyped }
+  reason = "certificate KA-1102 from {retyped} is used twice: "
+    + "as the seller's for lot B, and as the buyer's for lot B"
+  with_tool(() => expect_refused(cargo, limited_terms(), reason))
+}
+
+test "a symbol in its name doesn't let a party's laboratory umpire" with scenarios {
+  var cargo = paid_cargo()
+  buyer_of(edit cargo.lots[1]).laboratory = "Jakarta Referee Lab™"
+  reason =
+    "lot B: the umpire is the buyer's own laboratory, Jakarta Referee Lab, " + "which tested lot B"
+  with_tool(() => expect_refused(cargo, limited_terms(), reason))
+}
+
+test "a symbol in its name doesn't bar an agreed umpire" with scenarios {
+  cargo = json.decode_strict<Cargo>(example_umpired.replace("Referee Lab", "Referee Lab™"))
+  with_tool(() => expect_total(cargo, limited_terms(), "289,859.07"))
 }
 
 test "a cargo with no lots is refused" with scenarios {
