@@ -78,6 +78,9 @@ None.
   regard to case, invisible characters, forms such as full-width letters and subscripts, spaces,
   punctuation or symbols. A run of the last three between two digits is one break, except in a
   laboratory's name: "Lab 1-1" is "Lab 11".
+- A symbol that shows one letter, such as Ⓐ, ⒜ or a Chinese radical, is that letter. Any other, such
+  as № or ℃, counts for nothing, so "№ 5" is "5" and not "No 5". So do the apostrophes that Unicode
+  counts as letters, such as ʼ (U+02BC), and an accent that's on no letter.
 - The refusal of a repeated certificate names it and both places.
 - A name, a number or a reference is blank, and is refused, if it has no letter or digit. That goes
   for the barge, and for the contract's reference, umpires and impurities too.

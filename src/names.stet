@@ -19,13 +19,28 @@ fn plain_spelling(name: Str) -> Text {
 pub fn name_key(name: Str) -> Text { unicode.name_key(plain_spelling(name)) }
 
 // "PT. Mine Lab" and "PT MineLab" are one firm, though lots "1-11" and "11-1" aren't one lot.
-pub fn laboratory_key(name: Str) -> Text {
-  var key = ""
-  for c in name_key(name).chars {
-    if c != ' ' and not unicode.is_punctuation_or_symbol(c) { key.push_char(c) }
+pub fn laboratory_key(name: Str) -> Text { unicode.nfc(parts_that_count(name).join("")) }
+
+// What's between the name's spaces, punctuation and symbols, in its plain spelling and one case.
+fn parts_that_count(name: Str) -> List<Text> {
+  // Symbols have to go first, since the plain spelling of ™ is "TM".
+  var spaced = ""
+  for c in name.chars {
+    spaced.push_char(if is_sign(c) { ' ' } else { c })
   }
 
-  key
+  // The plain spelling can bring new ones, since that of ⑴ is "(1)".
+  var parts = List<Text>(), part = ""
+  for c in name_key(spaced).chars {
+    if c == ' ' or is_sign(c) {
+      if not part.is_empty() { parts.push(replace(edit part, "")) }
+    } else if not (part.is_empty() and is_accent(c)) {
+      part.push_char(c)
+    }
+  }
+
+  if not part.is_empty() { parts.push(part) }
+  parts
 }
 
 // Case counts here, since Co isn't CO.
@@ -51,6 +66,25 @@ fn is_gap(c: Char) -> Bool { c.is_space() or c is '\u{2800}' | '\u{3164}' | '\u{
 
 fn is_visible(c: Char) -> Bool {
   not is_gap(c) and not unicode.is_default_ignorable(c) and not c.is_unsafe_to_print()
+}
+
+// A punctuation mark or a symbol, as a reader sees it.
+fn is_sign(c: Char) -> Bool {
+  // These are apostrophes, primes and accents, though they're letters to Unicode.
+  if c is '\u{2b9}'..='\u{2bf}' | '\u{2c6}'..='\u{2cf}' | '\u{2ee}' { return true }
+  unicode.is_punctuation_or_symbol(c) and not shows_one_letter(c)
+}
+
+// Ⓐ and ⒜ are symbols to Unicode, and so are the radicals that a PDF gives for Chinese characters.
+fn shows_one_letter(c: Char) -> Bool {
+  unicode.nfkc("{c}").char_list() is [letter] | ['(', letter, ')'] and unicode.is_letter(letter)
+}
+
+// With no letter to stand on, an accent looks like a symbol such as ´, and counts for nothing. This
+// leaves out the marks of one script, such as Thai vowels.
+fn is_accent(c: Char) -> Bool {
+  unicode.category(c) is :nonspacing_mark | :spacing_mark | :enclosing_mark
+    and unicode.script(c) is :inherited | :common
 }
 
 fn plain_punctuation(c: Char) -> Char {
