@@ -4,7 +4,7 @@ part certificates, ranges, umpires
 import json { Json }
 import ./assay { Results }
 import ./contract { Analyte, Contract, Range }
-import ./names { are_distinct_impurities, laboratory_key, name_key }
+import ./names { are_distinct_impurities, label_key, laboratory_key }
 import ./payments { Payment }
 import ./units { Kilograms, Name, Percent, short }
 
@@ -147,8 +147,8 @@ internal fn Lot.certificate_in(self, role: Role) -> read Certificate? {
 // laboratory.
 internal spec fn Cargo.is_in_order(self) -> Bool {
   not @lots.is_empty()
-    and @lots.all_distinct(lot => name_key(lot.name))
-    and @payments.all_distinct(payment => name_key(payment.reference))
+    and @lots.all_distinct(lot => label_key(lot.name))
+    and @payments.all_distinct(payment => label_key(payment.reference))
     and @uses_each_certificate_once()
     and @has_independent_umpires()
 }
@@ -158,9 +158,9 @@ internal spec fn Cargo.is_out_of_order_by(self, mistake: Mistake) -> Bool {
   match mistake {
     :no_lots => @lots.is_empty()
     :repeated_lot(name) => any at, lot in @lots {
-      lot.name == name and any i in 0..at { name_key(@lots[i].name) == name_key(lot.name) }
+      lot.name == name and any i in 0..at { label_key(@lots[i].name) == label_key(lot.name) }
     }
-    :repeated_payment(first, again) => name_key(first) == name_key(again)
+    :repeated_payment(first, again) => label_key(first) == label_key(again)
       and any at, payment in @payments {
         payment.reference == again and any i in 0..at { @payments[i].reference == first }
       }
@@ -189,30 +189,30 @@ fn Cargo.check(self) {
 }
 
 fn Cargo.check_lot_names(self) {
-  claim succeeds == @lots.all_distinct(lot => name_key(lot.name))
+  claim succeeds == @lots.all_distinct(lot => label_key(lot.name))
   claim if fails Mistake(mistake) { @is_out_of_order_by(mistake) }
 
   var seen = Set<Text>()
   for at, lot in @lots {
     invariant every key: Text {
-      seen.has(key) == any i in 0..at { name_key(@lots[i].name) == key }
+      seen.has(key) == any i in 0..at { label_key(@lots[i].name) == key }
     }
 
-    if not seen.add(name_key(lot.name)) { fail Mistake.repeated_lot(lot.name) }
+    if not seen.add(label_key(lot.name)) { fail Mistake.repeated_lot(lot.name) }
   }
 }
 
 fn Cargo.check_references(self) {
-  claim succeeds == @payments.all_distinct(payment => name_key(payment.reference))
+  claim succeeds == @payments.all_distinct(payment => label_key(payment.reference))
   claim if fails Mistake(mistake) { @is_out_of_order_by(mistake) }
 
   var spellings = Map<Text, Text>()
   for at, payment in @payments {
     invariant every key, spelling in spellings {
-      key == name_key(spelling) and any i in 0..at { @payments[i].reference == spelling }
+      key == label_key(spelling) and any i in 0..at { @payments[i].reference == spelling }
     }
 
-    key = name_key(payment.reference)
+    key = label_key(payment.reference)
     if spellings.get(key) is some(first) { fail Mistake.repeated_payment(first, payment.reference) }
     spellings[key] = payment.reference
   }

@@ -1,5 +1,7 @@
 import unicode
-import ./retyped { Strokes, letters_and_digits, plain_name, read_the_same, retyped_name }
+import ./retyped {
+  Strokes, are_one_label, letters_and_digits, plain_name, read_the_same, retyped_name,
+}
 import ./samples { agreed_lot, buyer_of, cargo_of, certificate, payment, refund }
 
 test "each result comes from its own certificate" {
@@ -80,8 +82,14 @@ test "punctuation or full-width letters don't make a third laboratory" {
 }
 
 test "names that read differently are different lots" {
-  names: List<Name> = ["1 11", "11 1", "111", "1-11", "A", "\u{c4}", "\u{7532}", "\u{4e59}"]
+  names: List<Name> = ["1 11", "11 1", "111", "1-1-1", "A", "\u{c4}", "\u{7532}", "\u{4e59}"]
   expect cargo_of(names.map(name => agreed_lot(name, 1000))).check() succeeds
+}
+
+test "any run of spaces, punctuation and symbols between two digits is one break" {
+  expect are_one_lot("1-11", each("1 11", "1/11", "1 - 11", "1™11", "(1)11.", "⑴11"))
+  expect not are_one_lot("1-11", each("11-1", "111", "1\u{200b}11"))
+  expect not are_one_lot("\u{661}-\u{661}", "\u{661}\u{661}")
 }
 
 fn is_refused(lots: List<Lot>) -> Bool {
@@ -100,7 +108,7 @@ fn are_one_lot(one: Name, other: Name) -> Bool {
 test "two lots are one just when their names read the same" (one: Strokes, other: Strokes) {
   expect are_one_lot(plain_name(one), retyped_name(one))
   expect are_one_lot(unicode.lower(retyped_name(one)), retyped_name(one))
-  expect are_one_lot(retyped_name(one), retyped_name(other)) == read_the_same(one, other)
+  expect are_one_lot(retyped_name(one), retyped_name(other)) == are_one_label(one, other)
 }
 
 // One is the buyer's and the other the seller's, and their amounts differ.
@@ -119,7 +127,7 @@ test "two payments are one just when their references read the same" (
   other: Strokes,
 ) {
   expect are_one_payment(unicode.lower(plain_name(one)), retyped_name(one))
-  expect are_one_payment(retyped_name(one), retyped_name(other)) == read_the_same(one, other)
+  expect are_one_payment(retyped_name(one), retyped_name(other)) == are_one_label(one, other)
 }
 
 fn is_own_umpire(party: Party, own: Name, umpire: Name) -> Bool {

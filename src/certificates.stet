@@ -8,7 +8,7 @@ type CertificateKey = (Text, Text)
 spec fn Lot.key_in(self, role: Role) -> CertificateKey? {
   opaque
   certificate = @certificate_in(role) else return none
-  (laboratory_key(certificate.laboratory), name_key(certificate.number))
+  (laboratory_key(certificate.laboratory), label_key(certificate.number))
 }
 
 internal spec fn Cargo.uses_each_certificate_once(self) -> Bool {
@@ -22,7 +22,7 @@ internal spec fn Cargo.uses_each_certificate_once(self) -> Bool {
 // Whether this mistake names a certificate, and two different places where it stands.
 spec fn Cargo.repeats_certificate_by(self, mistake: Mistake) -> Bool {
   :repeated_certificate(laboratory, number, first, again) = mistake else return false
-  key = (laboratory_key(laboratory), name_key(number))
+  key = (laboratory_key(laboratory), label_key(number))
   first != again
     and (any lot in @lots { lot.holds(key, first) })
     and any lot in @lots { lot.holds(key, again) }
@@ -57,7 +57,7 @@ fn Cargo.check_certificates(self) {
 
 fn Lot.record_certificate(self, role: Role, edit places: Map<CertificateKey, Place>) {
   certificate = @certificate_in(role) else return
-  key = (laboratory_key(certificate.laboratory), name_key(certificate.number))
+  key = (laboratory_key(certificate.laboratory), label_key(certificate.number))
   place = Place { lot: @name, role }
   prove @holds(key, place)
   if places.get(key) is some(first) {

@@ -59,3 +59,7 @@ test "no impurity reads as nickel or moisture" (ending: Strokes) {
   label = each("nickel", "Nickel", "MOISTURE", "\u{ff4d}oisture")
   expect can_list([label + retyped_name(ending).trim_prefix("X")]) != read_the_same(ending, [])
 }
+
+test "punctuation and symbols still make a new impurity" {
+  expect can_list(["Fe.", "Fe+", "Fe™", "nickel.", "moist-ure"])
+}

@@ -5,11 +5,7 @@ import unicode
 // The name without its invisible characters, with one space between words, and with the ordinary
 // forms of its letters, digits, dashes and quotes.
 fn plain_spelling(name: Str) -> Text {
-  var shown = ""
-  for c in name.chars {
-    if is_gap(c) { shown.push(' ') } else if is_visible(c) { shown.push_char(c) }
-  }
-
+  shown = visible_text(name, is_space: is_gap)
   var plain = ""
   for c in unicode.nfkc(shown).chars { plain.push_char(plain_punctuation(c)) }
   unicode.words(plain).join(" ")
@@ -18,29 +14,47 @@ fn plain_spelling(name: Str) -> Text {
 // Two names have the same key if their plain spellings differ only in case.
 pub fn name_key(name: Str) -> Text { unicode.name_key(plain_spelling(name)) }
 
-// "PT. Mine Lab" and "PT MineLab" are one firm, though lots "1-11" and "11-1" aren't one lot.
-pub fn laboratory_key(name: Str) -> Text { unicode.nfc(parts_that_count(name).join("")) }
+// The key of a lot's name, a certificate's number or a payment's reference. Spaces, punctuation and
+// symbols count only between two digits, as one break. So "TT-1" is "TT1", and "1-11" is "1/11".
+pub fn label_key(name: Str) -> Text { key_without_signs(name, between_digits: " ") }
 
-// What's between the name's spaces, punctuation and symbols, in its plain spelling and one case.
-fn parts_that_count(name: Str) -> List<Text> {
-  // Symbols have to go first, since the plain spelling of ™ is "TM".
-  var spaced = ""
-  for c in name.chars {
-    spaced.push_char(if is_sign(c) { ' ' } else { c })
-  }
+// "PT. Mine Lab" and "PT MineLab" are one firm, and so are "Lab 1-1" and "Lab 11".
+pub fn laboratory_key(name: Str) -> Text { key_without_signs(name, between_digits: "") }
 
-  // The plain spelling can bring new ones, since that of ⑴ is "(1)".
-  var parts = List<Text>(), part = ""
-  for c in name_key(spaced).chars {
-    if c == ' ' or is_sign(c) {
-      if not part.is_empty() { parts.push(replace(edit part, "")) }
-    } else if not (part.is_empty() and is_accent(c)) {
-      part.push_char(c)
+fn key_without_signs(name: Str, between_digits: Str) -> Text {
+  var key = "", ends_in_digit = false, follows_gap = true
+  for c in signs_as_spaces(name).chars {
+    if c == ' ' or (follows_gap and is_accent(c)) {
+      follows_gap = true
+      continue
     }
+
+    if follows_gap and ends_in_digit and is_digit(c) { key.add(between_digits) }
+    key.push_char(c)
+    ends_in_digit = is_digit(c)
+    follows_gap = false
   }
 
-  if not part.is_empty() { parts.push(part) }
-  parts
+  // What stood on either side of a gap may now make one character.
+  unicode.nfc(key)
+}
+
+// The name in one case and the ordinary forms of its letters, with a space for each gap or sign.
+fn signs_as_spaces(name: Str) -> Text {
+  spaced = visible_text(name, is_space: c => is_gap(c) or is_sign(c))
+  if spaced.is_ascii() { return spaced.lower_ascii() }  // This is only for speed.
+
+  // Signs go before NFKC, which makes ™ into "TM", and again after it, since it makes ⑴ into "(1)".
+  unicode.name_key(visible_text(unicode.nfkc(spaced), is_space: c => c == ' ' or is_sign(c)))
+}
+
+fn visible_text(name: Str, is_space: fn(Char) -> Bool) -> Text {
+  var shown = ""
+  for c in name.chars {
+    if is_space(c) { shown.push(' ') } else if is_visible(c) { shown.push_char(c) }
+  }
+
+  shown
 }
 
 // Case counts here, since Co isn't CO.
@@ -68,6 +82,11 @@ fn is_visible(c: Char) -> Bool {
   not is_gap(c) and not unicode.is_default_ignorable(c) and not c.is_unsafe_to_print()
 }
 
+// This includes numerals that aren't decimal digits to Unicode, such as ❶ and 〇.
+fn is_digit(c: Char) -> Bool {
+  unicode.category(c) is :decimal_number | :letter_number | :other_number
+}
+
 // A punctuation mark or a symbol, as a reader sees it.
 fn is_sign(c: Char) -> Bool {
   // These are apostrophes, primes and accents, though they're letters to Unicode.
@@ -77,6 +96,7 @@ fn is_sign(c: Char) -> Bool {
 
 // Ⓐ and ⒜ are symbols to Unicode, and so are the radicals that a PDF gives for Chinese characters.
 fn shows_one_letter(c: Char) -> Bool {
+  if Int(c) < 0x80 { return false }  // This is only for speed.
   unicode.nfkc("{c}").char_list() is [letter] | ['(', letter, ')'] and unicode.is_letter(letter)
 }
 

@@ -41,6 +41,12 @@ test "nor does an apostrophe or an accent that Unicode counts as a letter or a m
   expect laboratory_key("Ma{sign}ruf Lab") == laboratory_key("Ma'ruf Lab")
 }
 
+test "in a label, every space, punctuation mark or symbol counts only between digits" {
+  for c in signs() {
+    expect (c, label_key("{c}T{c}T{c}1{c}{c}11{c}")) == (c, label_key("TT1-11"))
+  }
+}
+
 test "a space inside a syllable doesn't make a new laboratory" {
   (start, end) = each(("\u{915}", "\u{93f}"), ("\u{e17}", "\u{e33}"), ("\u{3131}", "\u{314f}"))
   expect laboratory_key("{start} {end}") == laboratory_key("{start}{end}")

@@ -11,6 +11,8 @@ pub table Sign | plain: Str | others: Str {
   dot          | "."        | "\u{ff0e}"
   apostrophe   | "'"        | "\u{2018},\u{2019},\u{ff07}"
   quote        | "\""       | "\u{201c},\u{201d}"
+  slash        | "/"        | "\u{ff0f}"
+  trademark    | "\u{2122}" | "\u{2122}\u{fe0f}"
 }
 
 // Characters that show nothing, and take up no room.
@@ -47,4 +49,15 @@ pub fn read_the_same(one: [Stroke], other: [Stroke]) -> Bool {
 
 pub fn letters_and_digits(strokes: [Stroke]) -> List<Sign> {
   strokes.map(stroke => stroke.sign).filter(sign => sign is :a | :e_acute | :jin | :one | :two)
+}
+
+// Whether two names have the same letters and digits, with breaks between the same digits.
+pub fn are_one_label(one: [Stroke], other: [Stroke]) -> Bool {
+  letters_and_digits(one) == letters_and_digits(other) and numbers_in(one) == numbers_in(other)
+}
+
+// Each unbroken run of digits.
+fn numbers_in(strokes: [Stroke]) -> List<Text> {
+  digits = strokes.map(stroke => if stroke.sign is :one | :two { stroke.sign.plain } else { " " })
+  digits.join("").words().map(number => "{number}")
 }

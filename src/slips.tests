@@ -10,7 +10,7 @@ import ./units { Name }
 // Each row is one laboratory or one number, in two spellings.
 table Laboratory | plain: Str         | retyped: Str {
   kendari        | "Kendari Assay"    | "KENDARI-ASSAY."
-  smelter        | "Smelter Lab"      | "smelterlab"
+  smelter        | "Smelter Lab"      | "smelterlab\u{2122}"
   pomalaa        | "Pomalaa Lab"      | "\u{ff30}omalaa  Lab"
   pt_kendari     | "PT Kendari Assay" | "PT. Kendari Assay"
   makassar       | "Makassar Lab"     | "Makassar Lab "
@@ -18,11 +18,11 @@ table Laboratory | plain: Str         | retyped: Str {
 }
 
 table Number  | plain: Str | retyped: Str {
-  hyphenated  | "K-12"     | "k\u{2011}12"
-  joined      | "K12"      | "\u{ff2b}12"
-  spaced      | "K 12"     | " K  12"
-  first_line  | "K-1/1"    | "k-1/1"
-  second_line | "K-1/2"    | "K-1/\u{ff12}"
+  joined      | "K-12"     | "\u{ff2b}12"
+  broken      | "K 1 2"    | " k\u{2011}1  2"
+  longer      | "K-112"    | "K\u{2122} 112."
+  first_line  | "K-1/12"   | "k-1 - 12"
+  second_line | "K-11/2"   | "K-11/\u{ff12}"
 }
 
 data DrawnCertificate { laboratory: Laboratory, number: Number, is_retyped: Bool }

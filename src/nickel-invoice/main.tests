@@ -677,6 +677,51 @@ test "a symbol in its name doesn't bar an agreed umpire" with scenarios {
   with_tool(() => expect_total(cargo, limited_terms(), "289,859.07"))
 }
 
+test "a payment that's entered again with other punctuation is refused" with scenarios {
+  again = each("TT 1", "TT1", "TT - 1", "tt/1", "TT-1.")
+  var cargo = paid_cargo()
+  cargo.payments.push(payment(again, 200_000))
+  reason = "payment TT-1 is listed twice, the second time as '{again}'"
+  with_tool(() => expect_refused(cargo, limited_terms(), reason))
+}
+
+test "a break between digits tells references apart, whatever its kind" with scenarios {
+  var cargo = paid_cargo()
+  cargo.payments += [payment("TT-1-11", 100), payment("TT-11-1", 100), payment("TT-111", 100)]
+  repeated = Cargo { ..cargo, payments: cargo.payments + [payment("TT 1 / 11", 100)] }
+  reason = "payment TT-1-11 is listed twice, the second time as 'TT 1 / 11'"
+  with_tool(() => {
+    expect total_of(run_on(cargo, limited_terms())) == "18,186.19"
+    expect_refused(repeated, limited_terms(), reason)
+  })
+}
+
+test "punctuation or a symbol doesn't make a new lot" with scenarios {
+  again = each("A.", "«A»", "A™")
+  var cargo = paid_cargo()
+  cargo.lots[1].name = again
+  with_tool(() => expect_refused(cargo, limited_terms(), "lot {again} is listed twice"))
+}
+
+test "other punctuation doesn't make a new certificate" with scenarios {
+  var cargo = paid_cargo()
+  cargo.lots.push(Lot { ..cargo.lots[0], name: "C" })
+  cargo.lots[2].seller.number = "KA 1101"
+  buyer_of(edit cargo.lots[2]).number = "SL 7731"
+  reason = "certificate KA 1101 from Kendari Assay is used twice: "
+    + "as the seller's for lot A, and as the seller's for lot C"
+  with_tool(() => expect_refused(cargo, limited_terms(), reason))
+}
+
+test "a break between digits, or another Chinese character, makes a new name" with scenarios {
+  var numbered = paid_cargo(), named = paid_cargo()
+  numbered.lots[0].seller.number = "KA-1101/2"
+  numbered.lots[1].seller.number = "KA-11012"
+  named.lots[0].name = "甲"
+  named.lots[1].name = "乙"
+  with_tool(() => expect_total(each(numbered, named), limited_terms(), "289,859.07"))
+}
+
 test "a cargo with no lots is refused" with scenarios {
   with_tool(() => {
     write_file("cargo", `{"barge": "BG 1", "lots": []}`)
