@@ -73,7 +73,10 @@ pub fn are_distinct_impurities(names: [Text]) -> Bool {
   true
 }
 
-pub fn shows_something(name: Str) -> Bool { name.chars.any(is_visible) }
+pub fn has_letter_or_digit(name: Str) -> Bool {
+  name.bytes.any(b => b.is_letter() or b.is_digit())
+    or signs_as_spaces(name).chars.any(c => unicode.is_letter(c) or is_digit(c))
+}
 
 // The blank braille cell and the Hangul fillers aren't spaces to Unicode, but they print as spaces.
 fn is_gap(c: Char) -> Bool { c.is_space() or c is '\u{2800}' | '\u{3164}' | '\u{ffa0}' }

@@ -1,7 +1,7 @@
 // The quantities that contracts, certificates and invoices are written in. All of them are exact.
-import ./names { shows_something }
+import ./names { has_letter_or_digit }
 
-pub type Name = Text where shows_something(it), "can't be blank"
+pub type Name = Text where has_letter_or_digit(it), "can't be blank"
 
 pub type FourPlaces = Decimal(4)
 pub type FivePlaces = Decimal(5)

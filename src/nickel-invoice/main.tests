@@ -142,10 +142,23 @@ fn expect_lines(ran: CommandResult, lines: List<Text>) {
   expect lines_of(ran).filter(line => lines.has(line)) == lines
 }
 
+// Writes the contract with a limit and the umpired cargo, with one piece of their text replaced.
+fn write_changed(from: Str, to: Str) {
+  expect example_limited.contains(from) or example_umpired.contains(from)
+  write_file("terms", example_limited.replace(from, to))
+  write_file("cargo", example_umpired.replace(from, to))
+}
+
 // Checks that both kinds of invoice are refused for this reason.
+fn expect_files_refused(reason: Str) {
+  expect run_command("terms cargo") == refusal(reason)
+  expect run_command("--provisional terms cargo") == refusal(reason)
+}
+
 fn expect_refused(cargo: Cargo, contract: Contract, reason: Str) {
-  expect run_on(cargo, contract) == refusal(reason)
-  expect run_provisional(cargo, contract) == refusal(reason)
+  write_file("terms", json.encode(contract))
+  write_file("cargo", json.encode(cargo))
+  expect_files_refused(reason)
 }
 
 // Checks the total on both kinds of invoice, for a cargo with payments.
@@ -720,6 +733,34 @@ test "a break between digits, or another Chinese character, makes a new name" wi
   named.lots[0].name = "甲"
   named.lots[1].name = "乙"
   with_tool(() => expect_total(each(numbered, named), limited_terms(), "289,859.07"))
+}
+
+test "any name, number or reference with no letter or digit is blank" with scenarios {
+  (name, file, path) = each(
+    ("NI-2027-014", "terms", "reference"),
+    ("Fe", "terms", "impurities[0].name"),
+    ("Makassar Lab", "terms", "umpires[1]"),
+    ("BG Sinar Laut 3001", "cargo", "barge"),
+    ("B", "cargo", "lots[1].name"),
+    ("Smelter Lab", "cargo", "lots[0].buyer.laboratory"),
+    ("JR-0420", "cargo", "lots[1].umpire.number"),
+    ("TT-2", "cargo", "payments[1].reference"),
+  )
+
+  with_tool(() => {
+    write_changed(json.quote(name), each(`"-"`, `"™"`))
+    expect_files_refused("{file}: \"{path}\": can't be blank")
+  })
+}
+
+test "a blank umpire can't match a blank name on the contract's list" with scenarios {
+  with_tool(() => {
+    write_file("terms", example_limited)
+    write_file("cargo", example_umpired.replace("Jakarta Referee Lab", "?"))
+    expect_files_refused(`cargo: "lots[1].umpire.laboratory": can't be blank`)
+    write_file("terms", example_limited.replace(`"Jakarta Referee Lab", "Makassar Lab"`, `"-"`))
+    expect_files_refused(`terms: "umpires[0]": can't be blank`)
+  })
 }
 
 test "a cargo with no lots is refused" with scenarios {
