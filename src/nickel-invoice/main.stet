@@ -9,6 +9,7 @@ import nickel_invoice {
   AwaitingUmpire, Cargo, Contract, Invoice, Mistake, NoProvisionalShare, ProvisionalInvoice,
   TooLarge, disputes_text, invoice_text, provisional_text,
 }
+import ./amounts { TooManyPlaces, check_cargo_amounts, check_contract_amounts }
 
 must only panic explicitly
 
@@ -29,14 +30,23 @@ Options is cli.Cli { contract as "CONTRACT", cargo as "CARGO" }
 type BadFile { message: Text }
 
 // Reading is strict, since a misspelled "bonuses" or "impurities" would silently change the price.
-fn read_json<T: Json + Owned>(file: cli.File) -> T {
+fn read_json<T: Json + Owned>(
+  file: cli.File,
+  check_amounts: fn([u8]) fails json.Error | TooManyPlaces,
+) -> T {
   contents = io.read(file.path()) catch e { fail BadFile { message: e.unquoted() } }
-  json.decode_strict<T>(contents) catch e { fail BadFile { message: "{file.path()}: {e}" } }
+  {
+    papers = json.decode_strict<T>(contents)
+    check_amounts(contents)
+    papers
+  } catch e {
+    fail BadFile { message: "{file.path()}: {e}" }
+  }
 }
 
 fn invoice_from_files(options: Options) -> Text {
-  contract = read_json<Contract>(options.contract)
-  cargo = read_json<Cargo>(options.cargo)
+  contract = read_json<Contract>(options.contract, check_contract_amounts)
+  cargo = read_json<Cargo>(options.cargo, check_cargo_amounts)
   if options.provisional {
     return provisional_text(ProvisionalInvoice.issue(contract, cargo))
   }

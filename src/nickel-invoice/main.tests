@@ -763,6 +763,47 @@ test "a blank umpire can't match a blank name on the contract's list" with scena
   })
 }
 
+test "a dollar amount with more than two digits after the point is refused" with scenarios {
+  (amount, file, path) = each(
+    ("200000.00", "cargo", "payments[0].usd"),
+    ("71372.88", "cargo", "payments[1].usd"),
+    ("16250.00", "terms", "nickel.usd_per_tonne"),
+    ("3.00", "terms", "nickel.bonuses[0].usd_per_dry_tonne"),
+    ("0.50", "terms", "impurities[0].penalty.usd_per_dry_tonne"),
+    ("0.20", "terms", "impurities[1].penalty.usd_per_dry_tonne"),
+  )
+
+  plain = ["200.000", "200000.000", "16.250", "3.000", "0.500", "1.0000"]
+  unusual = [`"200.000"`, `"200\u002e000"`, "2.000e5"]
+  with_tool(() => {
+    for typed in plain[..] + unusual {
+      write_changed(amount, typed)
+      expect_files_refused("{file}: \"{path}\": must have at most 2 digits after the point")
+    }
+  })
+}
+
+test "an amount may have fewer digits after the point, and a percentage more" with scenarios {
+  (from, to, balance) = each(
+    ("200000.00", "200000", "18,486.19"),
+    ("200000.00", "200000.0", "18,486.19"),
+    ("200000.00", "2e5", "18,486.19"),
+    ("200000.00", "2.00E+05", "18,486.19"),
+    ("200000.00", `"200000.00"`, "18,486.19"),
+    ("200000.00", "200.00", "218,286.19"),
+    ("1.86", "1.860", "18,486.19"),
+    ("1.80", "1.800000", "18,486.19"),
+    ("TT-1", "200.000", "18,486.19"),
+    (`"P": 0.006`, `"P": 0.006, "usd": 0.001`, "18,486.19"),
+  )
+
+  with_tool(() => {
+    write_changed(from, to)
+    ran = run_command("terms cargo")
+    expect_lines(ran, ["Total 289,859.07", "Balance owed by the buyer {balance}"])
+  })
+}
+
 test "a cargo with no lots is refused" with scenarios {
   with_tool(() => {
     write_file("cargo", `{"barge": "BG 1", "lots": []}`)
