@@ -52,6 +52,7 @@ pub type Mistake = cargo.Mistake
 pub type Party = cargo.Party
 pub type Role = cargo.Role
 pub type Place = cargo.Place
+pub type Term = cargo.Term
 pub type NoProvisionalShare = provisional.NoProvisionalShare
 pub type TooLarge = units.TooLarge
 

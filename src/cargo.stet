@@ -1,5 +1,5 @@
 // A barge's lots, with their weights and the laboratories' certificates.
-part certificates, ranges, umpires
+part certificates, ranges, terms, umpires
 
 import json { Json }
 import ./assay { Results }
@@ -43,7 +43,14 @@ pub type Role = seller | buyer | umpire
 // Where a certificate stands in a cargo.
 pub data Place { lot: Text, role: Role }
 
-// A mistake in a cargo's papers, or a lack of any ore to bill.
+// A percentage in the contract that a result is compared with.
+pub table Term | label: Str {
+  limit        | "nickel limit"
+  bonus        | "bonus threshold"
+  penalty      | "penalty threshold"
+}
+
+// A mistake in the contract or a cargo's papers, or a lack of any ore to bill.
 pub type Mistake =
   | no_lots
   | no_dry_ore
@@ -55,6 +62,7 @@ pub type Mistake =
   | out_of_range(place: Place, analyte: Analyte, figure: Percent, range: Range)
   | umpire_not_independent(lot: Text, laboratory: Text, party: Party, tested_lot: Text)
   | umpire_not_agreed(lot: Text, laboratory: Text)
+  | term_out_of_range(term: Term, analyte: Analyte, figure: Percent, range: Range)
 
 pub Mistake is Shown {
   fn text(self) -> Text {
@@ -80,6 +88,9 @@ pub Mistake is Shown {
           + "which tested lot {tested_lot}"
       :umpire_not_agreed(lot, laboratory) =>
         "lot {lot}: the umpire, {laboratory}, isn't one of the contract's umpires"
+      :term_out_of_range(term, analyte, figure, range) =>
+        "the {term.label}, {short(figure)}, is outside the contract's {analyte} range "
+          + "of {short(range.from)} to {short(range.to)}"
     }
   }
 }
@@ -175,6 +186,7 @@ internal fn Cargo.check_under(self, contract: Contract) {
   @check()
   @check_agreed_umpires(contract)
   @check_ranges(contract)
+  check_terms_in_ranges(contract)
 }
 
 fn Cargo.check(self) {

@@ -50,7 +50,8 @@ pub data ImpurityTerms {
   range: Range? = none,
 }
 
-// The figures that a laboratory may report. Both ends are inside it.
+// The figures that a laboratory may report, and that a limit or a threshold other than 0 may have.
+// Both ends are inside it.
 pub data Range { from: Percent, to: Percent } where from <= to, "from can't be above to"
 
 // The invoice labels each result by its name alone, so an impurity can't take the other two labels.

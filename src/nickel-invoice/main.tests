@@ -286,8 +286,11 @@ test "an umpire's figure is held to the range, and not to the parties' results" 
 }
 
 test "both ends are inside a range" with scenarios {
+  var exact = with_nickel_range(1.81, 1.94)
+  exact.nickel.bonuses = []  // That range rules out the bonus above 1.8%.
   with_tool(() => {
-    expect total_of(run_on(settled_cargo(), with_nickel_range(1.81, 1.94))) == "289,859.07"
+    expect total_of(run_on(settled_cargo(), exact)) == "280,897.49"
+    expect total_of(run_on(settled_cargo(), with_nickel_range(1.8, 1.94))) == "289,859.07"
     expect run_on(settled_cargo(), with_nickel_range(1.8101, 1.94)) == refusal(
       "lot B: the buyer's nickel result, 1.81%, is outside the contract's range of 1.8101% to 1.94%"
     )
@@ -802,6 +805,47 @@ test "an amount may have fewer digits after the point, and a percentage more" wi
     ran = run_command("terms cargo")
     expect_lines(ran, ["Total 289,859.07", "Balance owed by the buyer {balance}"])
   })
+}
+
+test "a nickel limit outside nickel's range is refused, before any dispute" with scenarios {
+  limit: Percent = each(0.015, 0.4999, 15)
+  var cargo = paid_cargo()
+  if each(false, true) { cargo.lots[1].umpire = none }
+  reason = "the nickel limit, {limit.text().without_trailing_zeros()}%, "
+    + "is outside the contract's nickel range of 0.5% to 3%"
+  with_tool(() => expect_refused(cargo, with_limit(limit), reason))
+}
+
+test "a threshold outside its result's range is refused" with scenarios {
+  (from, to, term, range) = each(
+    ("1.80", "0.018", "bonus", "nickel range of 0.5% to 3%"),
+    ("1.80", "3.0001", "bonus", "nickel range of 0.5% to 3%"),
+    ("18", "0.18", "penalty", "Fe range of 5% to 50%"),
+  )
+
+  with_tool(() => {
+    write_changed(`"above": ` + from, `"above": ` + to)
+    expect_files_refused("the {term} threshold, {to}%, is outside the contract's {range}")
+  })
+}
+
+test "a limit or a threshold may be 0, or at either end of its range" with scenarios {
+  (from, to, total) = each(
+    (`"reject_below": 1.5`, `"reject_below": 0.5`, "289,859.07"),
+    (`"reject_below": 1.5`, `"reject_below": 0`, "289,859.07"),
+    (`"above": 1.80`, `"above": 3`, "280,897.49"),
+    (`"above": 18`, `"above": 0`, "245,421.49"),
+  )
+
+  contract = json.decode_strict<Contract>(example_limited.replace(from, to))
+  with_tool(() => expect_total(paid_cargo(), contract, total))
+}
+
+test "with no range, any threshold is priced" with scenarios {
+  var contract = limited_terms()
+  contract.nickel.range = none
+  contract.nickel.bonuses[0].above = 0.018
+  with_tool(() => expect_total(paid_cargo(), contract, "553,818.30"))
 }
 
 test "a cargo with no lots is refused" with scenarios {
