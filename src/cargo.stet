@@ -3,7 +3,7 @@ part certificates, ranges, terms, umpires
 
 import json { Json }
 import ./assay { Results }
-import ./contract { Analyte, Contract, Range }
+import ./contract { Analyte, Contract, Range, Rate }
 import ./names { are_distinct_impurities, label_key, laboratory_key }
 import ./payments { Payment }
 import ./units { Kilograms, Name, Percent, short }
@@ -63,6 +63,7 @@ pub type Mistake =
   | umpire_not_independent(lot: Text, laboratory: Text, party: Party, tested_lot: Text)
   | umpire_not_agreed(lot: Text, laboratory: Text)
   | term_out_of_range(term: Term, analyte: Analyte, figure: Percent, range: Range)
+  | repeated_bonus(rate: Rate)
 
 pub Mistake is Shown {
   fn text(self) -> Text {
@@ -91,6 +92,8 @@ pub Mistake is Shown {
       :term_out_of_range(term, analyte, figure, range) =>
         "the {term.label}, {short(figure)}, is outside the contract's {analyte} range "
           + "of {short(range.from)} to {short(range.to)}"
+      :repeated_bonus(rate) => "a bonus is listed twice: {rate.usd_per_dry_tonne} per dry t "
+        + "for each {short(rate.step)} above {short(rate.above)}"
     }
   }
 }
@@ -187,6 +190,7 @@ internal fn Cargo.check_under(self, contract: Contract) {
   @check_agreed_umpires(contract)
   @check_ranges(contract)
   check_terms_in_ranges(contract)
+  check_bonuses(contract)
 }
 
 fn Cargo.check(self) {

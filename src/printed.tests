@@ -69,6 +69,15 @@ fn parties_cells(terms: DrawnContract, lot: DrawnLot, analyte: Int) -> Text {
   "{analytes[analyte]} {fixed(results.seller, 4)} {if lot.buyer_has(analyte) { buyer } else { "-" }}"
 }
 
+// The refusal of the first bonus that repeats an earlier one, which comes before any dispute.
+fn model_repeated_bonus(terms: DrawnContract) -> Text? {
+  for at, rate in terms.bonuses {
+    if terms.bonuses[..at].has(rate) { return "a bonus is listed twice: {rate_cells(rate)}" }
+  }
+
+  none
+}
+
 fn model_disputes(terms: DrawnContract, lots: [DrawnLot]) -> List<Text> {
   var rows = List<Text>()
   for at, lot in lots {
@@ -94,7 +103,9 @@ test "the printed disputes match a plain model" (
     "Lot Result Seller % Buyer % Gap Tolerance",
   ]
 
-  if rows.is_empty() {
+  if model_repeated_bonus(terms) is some(refusal) {
+    expect printed(terms, lots, payments) == [refusal]
+  } else if rows.is_empty() {
     expect printed(terms, lots, payments)[0] != heading[0]
   } else {
     expect printed(terms, lots, payments) == heading + rows
@@ -259,6 +270,8 @@ fn model_invoice(
   payments: [DrawnPayment],
   limit: Ppm? = none,
 ) -> List<Text> {
+  if model_repeated_bonus(terms) is some(refusal) { return [refusal] }
+
   billed = lots.filter(lot => model_rejection(terms, lot, limit) is none)
   wet = billed.sum(lot => Int(lot.wet_kg))
   dry = billed.sum(lot => dry_kg(terms, lot))

@@ -3,7 +3,7 @@ part disputes
 
 import ./assay { Results, Settled, follows_rule, parties_agree }
 import ./blend { Ore }
-import ./cargo { Cargo, Lot, Mistake, has_term_out_of_range_by, has_terms_in_ranges }
+import ./cargo { Cargo, Lot, Mistake, has_unsound_terms_by, has_sound_terms }
 import ./contract { Analyte, Contract, ImpurityTerms }
 import ./mass { Mass }
 import ./rejection { is_below_limit, is_too_poor }
@@ -107,7 +107,7 @@ pub spec fn is_rejected(lot: Lot, contract: Contract) -> Bool {
 // Nothing is wrong with the papers, though some results may be waiting for an umpire.
 pub spec fn are_sound(contract: Contract, cargo: Cargo) -> Bool {
   cargo.is_in_order()
-    and has_terms_in_ranges(contract)
+    and has_sound_terms(contract)
     and cargo.has_agreed_umpires(contract)
     and every lot in cargo.lots { lot.is_complete(contract) and lot.is_in_ranges(contract) }
 }
@@ -115,7 +115,7 @@ pub spec fn are_sound(contract: Contract, cargo: Cargo) -> Bool {
 // Whether the papers really have this mistake, in the lot and the certificate that it names.
 pub spec fn is_mistake_in(mistake: Mistake, contract: Contract, cargo: Cargo) -> Bool {
   cargo.is_out_of_order_by(mistake)
-    or has_term_out_of_range_by(mistake, contract)
+    or has_unsound_terms_by(mistake, contract)
     or cargo.lacks_agreement_by(mistake, contract)
     or (any lot in cargo.lots { lot.is_out_of_range_by(mistake, contract) })
     or any lot in cargo.lots { lot.is_incomplete_by(mistake, contract) }

@@ -1,7 +1,7 @@
 // Finds a figure for every result of a provisional invoice, whether or not it's settled.
 import ./assay { Results, Settled }
 import ./blend { Ore }
-import ./cargo { Cargo, Lot, Mistake, Party, has_terms_in_ranges }
+import ./cargo { Cargo, Lot, Mistake, Party, has_sound_terms }
 import ./contract { Analyte, Contract }
 import ./mass { Mass }
 import ./rejection { is_below_limit, is_too_poor }
@@ -105,7 +105,7 @@ spec fn has_sellers_results(lot: Lot, contract: Contract) -> Bool {
 // Nothing is wrong with the papers, though the buyer's results and the umpire's may be missing.
 pub spec fn are_sound_so_far(contract: Contract, cargo: Cargo) -> Bool {
   cargo.is_in_order()
-    and has_terms_in_ranges(contract)
+    and has_sound_terms(contract)
     and cargo.has_agreed_umpires(contract)
     and every lot in cargo.lots {
       has_sellers_results(lot, contract) and lot.is_in_ranges(contract)

@@ -1,13 +1,22 @@
 // Looks for slips in the contract's own terms.
 part of cargo
 
+internal spec fn has_sound_terms(contract: Contract) -> Bool {
+  has_terms_in_ranges(contract) and has_distinct_bonuses(contract)
+}
+
+// Whether the contract's terms really have this mistake.
+internal spec fn has_unsound_terms_by(mistake: Mistake, contract: Contract) -> Bool {
+  has_term_out_of_range_by(mistake, contract) or repeats_bonus_by(mistake, contract)
+}
+
 // A limit or a threshold may be 0 under any range.
 spec fn is_ruled_out(figure: Percent?, range: Range?) -> Bool {
   figure != 0 and is_outside(figure, range)
 }
 
 // The nickel limit and every threshold are 0, or inside any range for their result.
-internal spec fn has_terms_in_ranges(contract: Contract) -> Bool {
+spec fn has_terms_in_ranges(contract: Contract) -> Bool {
   nickel = contract.nickel
   not is_ruled_out(nickel.reject_below, nickel.range)
     and (every bonus in nickel.bonuses { not is_ruled_out(bonus.above, nickel.range) })
@@ -15,7 +24,7 @@ internal spec fn has_terms_in_ranges(contract: Contract) -> Bool {
 }
 
 // Whether this mistake names one of the contract's terms, and the range that rules it out.
-internal spec fn has_term_out_of_range_by(mistake: Mistake, contract: Contract) -> Bool {
+spec fn has_term_out_of_range_by(mistake: Mistake, contract: Contract) -> Bool {
   :term_out_of_range(term, analyte, figure, range) = mistake else return false
   contract.gives_range(analyte, range) and is_ruled_out(figure, range) and match term {
     :limit => analyte == :nickel and contract.nickel.reject_below == figure
@@ -42,5 +51,28 @@ fn check_term(term: Term, analyte: Analyte, figure: Percent, range: Range?) {
   allowed = range else return
   if figure != 0 and not (allowed.from <= figure <= allowed.to) {
     fail Mistake.term_out_of_range(term, analyte, figure, allowed)
+  }
+}
+
+// Any two bonuses differ in their threshold, their step or their amount.
+spec fn has_distinct_bonuses(contract: Contract) -> Bool {
+  contract.nickel.bonuses.all_distinct(bonus => (bonus.above, bonus.step, bonus.usd_per_dry_tonne))
+}
+
+// Whether this mistake names a bonus that the contract lists twice.
+spec fn repeats_bonus_by(mistake: Mistake, contract: Contract) -> Bool {
+  bonuses = contract.nickel.bonuses
+  mistake is :repeated_bonus(rate) and any at, bonus in bonuses {
+    bonus == rate and any i in 0..at { bonuses[i] == rate }
+  }
+}
+
+fn check_bonuses(contract: Contract) {
+  claim succeeds == has_distinct_bonuses(contract)
+  claim if fails Mistake(mistake) { repeats_bonus_by(mistake, contract) }
+
+  var seen = Set<Rate>()
+  for bonus in contract.nickel.bonuses {
+    if not seen.add(bonus) { fail Mistake.repeated_bonus(bonus) }
   }
 }

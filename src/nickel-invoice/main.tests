@@ -1,5 +1,5 @@
 // These tests run the real main on a simulated machine.
-import nickel_invoice { Certificate, Lot, Percent, Range, Usd }
+import nickel_invoice { Certificate, Lot, Percent, Range, Rate, Usd }
 import server/scenarios { CommandResult, run_command, start_command, write_file }
 import ../samples { buyer_of, payment }
 
@@ -846,6 +846,27 @@ test "with no range, any threshold is priced" with scenarios {
   contract.nickel.range = none
   contract.nickel.bonuses[0].above = 0.018
   with_tool(() => expect_total(paid_cargo(), contract, "553,818.30"))
+}
+
+test "a repeated bonus is refused, wherever it stands and before any dispute" with scenarios {
+  again = `{"above": 1.8, "step": 0.1, "usd_per_dry_tonne": 3}`
+  added = each(again, again.replace("3", "1") + ", " + again)
+  contract = json.decode_strict<Contract>(example_limited.replace("3.00 }", "3.00 }, " + added))
+  reason = "a bonus is listed twice: 3.00 per dry t for each 0.1% above 1.8%"
+  with_tool(() => expect_refused(each(paid_cargo(), disputed_cargo()), contract, reason))
+}
+
+test "bonuses that differ in their amount, step or threshold add up" with scenarios {
+  var contract = limited_terms()
+  first = contract.nickel.bonuses[0]
+  (second, total) = each(
+    (Rate { ..first, usd_per_dry_tonne: 1 }, "292,846.26"),
+    (Rate { ..first, step: 0.3 }, "292,846.26"),
+    (Rate { ..first, above: 2 }, "289,859.07"),
+  )
+
+  contract.nickel.bonuses.push(second)
+  with_tool(() => expect_total(paid_cargo(), contract, total))
 }
 
 test "a cargo with no lots is refused" with scenarios {
