@@ -174,13 +174,18 @@ internal spec fn Cargo.is_out_of_order_by(self, mistake: Mistake) -> Bool {
     :repeated_lot(name) => any at, lot in @lots {
       lot.name == name and any i in 0..at { label_key(@lots[i].name) == label_key(lot.name) }
     }
-    :repeated_payment(first, again) => label_key(first) == label_key(again)
-      and any at, payment in @payments {
-        payment.reference == again and any i in 0..at { @payments[i].reference == first }
-      }
+    :repeated_payment(_, _) => @repeats_payment_by(mistake)
     :repeated_certificate(_, _, _, _) => @repeats_certificate_by(mistake)
     :umpire_not_independent(_, _, _, _) => @lacks_independence_by(mistake)
     else => false
+  }
+}
+
+// Whether this mistake names two of the cargo's payments, whose references read the same.
+spec fn Cargo.repeats_payment_by(self, mistake: Mistake) -> Bool {
+  :repeated_payment(first, again) = mistake else return false
+  label_key(first) == label_key(again) and any at, payment in @payments {
+    payment.reference == again and any i in 0..at { @payments[i].reference == first }
   }
 }
 
@@ -220,7 +225,7 @@ fn Cargo.check_lot_names(self) {
 
 fn Cargo.check_references(self) {
   claim succeeds == @payments.all_distinct(payment => label_key(payment.reference))
-  claim if fails Mistake(mistake) { @is_out_of_order_by(mistake) }
+  claim if fails Mistake(mistake) { @repeats_payment_by(mistake) }
 
   var spellings = Map<Text, Text>()
   for at, payment in @payments {

@@ -1,6 +1,6 @@
 // The library's entry point: `Invoice.issue(contract, cargo)`.
 import ./blend { Blend, is_blend_of }
-import ./cargo { Cargo, Lot, Mistake }
+import ./cargo { Cargo, Lot, Mistake, has_sound_terms }
 import ./contract { Contract, Range }
 import ./payments { Payment, balance_of, net_paid, paid_cents }
 import ./pricing {
@@ -216,6 +216,10 @@ pub fn Invoice.issue(contract: Contract, cargo: Cargo) -> Invoice
   claim if succeeds {
     result.pricing.total.units == total_cents(result.blend, contract)
   }
+
+  // No bonus is paid twice, and no limit or threshold is one that its own range rules out.
+  claim if succeeds { has_sound_terms(contract) }
+  claim if succeeds { result.pricing.bonuses.all_distinct(line => line.rate) }
 
   // The buyer never pays for more metal than there is ore.
   claim if succeeds { result.pricing.nickel_kg <= result.blend.mass.dry_kg }

@@ -1,6 +1,6 @@
 // Bills a share of a cargo's value before all of its results are settled.
 import ./blend { Blend, is_blend_of }
-import ./cargo { Cargo, Mistake }
+import ./cargo { Cargo, Mistake, has_sound_terms }
 import ./contract { Contract, Share }
 import ./invoice { is_within, weighed_kg }
 import ./payments { Payment, advance_cents, advance_on, due_of, net_paid, paid_cents }
@@ -157,6 +157,10 @@ pub fn ProvisionalInvoice.issue(contract: Contract, cargo: Cargo) -> Provisional
         }
     }
   }
+
+  // No bonus is paid twice, and no limit or threshold is one that its own range rules out.
+  claim if succeeds { has_sound_terms(contract) }
+  claim if succeeds { result.pricing.bonuses.all_distinct(line => line.rate) }
 
   // The buyer is never asked to be out of pocket by more than the cargo seems to be worth.
   claim if succeeds and result.due_now > 0 {

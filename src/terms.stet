@@ -71,8 +71,13 @@ fn check_bonuses(contract: Contract) {
   claim succeeds == has_distinct_bonuses(contract)
   claim if fails Mistake(mistake) { repeats_bonus_by(mistake, contract) }
 
+  bonuses = contract.nickel.bonuses
   var seen = Set<Rate>()
-  for bonus in contract.nickel.bonuses {
+  for at, bonus in bonuses {
+    invariant every rate: Rate {
+      seen.has(rate) == any i in 0..at { bonuses[i] == rate }
+    }
+
     if not seen.add(bonus) { fail Mistake.repeated_bonus(bonus) }
   }
 }
