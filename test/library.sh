@@ -14,7 +14,7 @@ cat > src/main.stet <<'STET'
 import json
 import mine/nickel_invoice {
   AwaitingUmpire, Cargo, Certificate, Contract, Invoice, Lot, Mistake, NoProvisionalShare, Payment,
-  ProvisionalInvoice, Range, Share, TooLarge, disputes_text, invoice_text, provisional_text,
+  ProvisionalInvoice, Range, Share, Term, TooLarge, disputes_text, invoice_text, provisional_text,
 }
 
 const terms: Str = embed "contract.json"
@@ -59,6 +59,27 @@ fn left_out(lots: List<Lot>) -> Text {
     + "{first.lots.map(lot => lot.is_left_out)} {first.left_out_kg}"
 }
 
+fn slip_text(mistake: Mistake) -> Text {
+  match mistake {
+    :term_out_of_range(Term.bonus, analyte, figure, range) => "{analyte} {figure} < {range.from}"
+    :repeated_bonus(rate) => "{rate.usd_per_dry_tonne} twice"
+    else => mistake.text()
+  }
+}
+
+// Adds a copy of the bonus with this threshold, and gives each invoice's total or its refusal.
+fn with_second_bonus(lot: Lot, above: nickel_invoice.Percent) -> Text {
+  var contract = Contract { ..json.decode_strict<Contract>(terms), impurities: [] }
+  contract.nickel.bonuses.push(nickel_invoice.Rate { ..contract.nickel.bonuses[0], above })
+  cargo = Cargo { barge: "B", lots: [lot] }
+  final = ("{Invoice.issue(contract, cargo).pricing.total}") catch Mistake(m) { slip_text(m) }
+  first = ("{ProvisionalInvoice.issue(contract, cargo).pricing.total}") catch Mistake(m) {
+    slip_text(m)
+  }
+
+  "{final}, {first}"
+}
+
 fn main() {
   seller = Certificate { laboratory: "Mine Lab", number: "1", nickel: 1.8, moisture: 30 }
   buyer = Certificate { ..seller, laboratory: "Smelter Lab" }
@@ -89,6 +110,9 @@ fn main() {
   }
   Console.print(left_out([lot, poor]))
   Console.print(left_out([poor]))
+  Console.print(with_second_bonus(lot, 2))
+  Console.print(with_second_bonus(lot, 1.8))
+  Console.print(with_second_bonus(lot, 0.018))
 }
 STET
 cp "$library/examples/contract.json" src/
@@ -109,6 +133,9 @@ PROVISIONAL INVOICE 2 1.80000 35012.25 35012.25 3890.25
 the contract has no provisional_share, so it allows no provisional invoice
 [false, true] 2000 [false, true] 2000
 below 1.5000
+38902.50, 38902.50
+3.00 twice, 3.00 twice
+nickel 0.0180 < 0.5000, nickel 0.0180 < 0.5000
 TEXT
 
 # Checks that a function of a provisional invoice, p, and a final one, f, doesn't compile.
