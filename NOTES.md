@@ -74,16 +74,12 @@ None.
   up to any exponent. So `"200.000"` and `2.000e5` are refused, and `2.00e5` isn't.
 - The refusal of a limit or a threshold gives the term, its figure, the result and the range. That
   of a repeated bonus gives its amount, step and threshold. A bonus of 0.00 can't be repeated either.
-- Lots' and laboratories' names, certificates' numbers and payments' references are compared without
-  regard to case, invisible characters, forms such as full-width letters and subscripts, spaces,
-  punctuation or symbols. A run of the last three between two digits is one break, except in a
-  laboratory's name: "Lab 1-1" is "Lab 11".
-- A symbol that shows one letter, such as Ⓐ, ⒜ or a Chinese radical, is that letter. Any other, such
-  as № or ℃, counts for nothing, so "№ 5" is "5" and not "No 5". So do the apostrophes that Unicode
-  counts as letters, such as ʼ (U+02BC), and an accent that's on no letter.
+- In a lot's or a laboratory's name, a certificate's number or a payment's reference, a symbol that
+  shows one letter, such as Ⓐ, ⒜ or a Chinese radical, is that letter, and ₂ is 2. Any other symbol,
+  such as № or ℃, counts for nothing, so "№ 5" is "5" and not "No 5". So do the apostrophes that
+  Unicode counts as letters, such as ʼ (U+02BC), and an accent that's on no letter.
 - The refusal of a repeated certificate names it and both places.
-- A name, a number or a reference is blank, and is refused, if it has no letter or digit. That goes
-  for the barge, and for the contract's reference, umpires and impurities too.
+- The barge's name, and the contract's reference, umpires and impurities, need a letter or digit too.
 - A certificate has to spell an impurity exactly as the contract does. Neither may have two
   impurities whose names read the same. Those are compared without regard to surrounding spaces, the
   kind or number of spaces between words, invisible characters, the kind of dash or quote, or forms

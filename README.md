@@ -128,8 +128,16 @@ owed by the seller if it's negative. With no payments, the final invoice ends at
 A mistake is reported before any dispute, and the command exits with 2. Of several, one is named.
 The same mistakes bar both kinds of invoice, except that only a final one needs the buyer's results.
 
-**A payment's reference may stand only once in a cargo,** whoever paid. "TT-1" and " tt-1" are one
-reference.
+**A payment's reference may stand only once in a cargo,** whoever paid. The same goes for a lot's
+name.
+
+**Spaces, punctuation and symbols count for nothing** when payments' references, lots' names and
+certificates' numbers are compared, except that any run of them between two digits counts as one
+break. So "TT-1" is "TT1", and "1-11" is "1/11", but isn't "11-1" or "111". In a laboratory's name
+they never count, so "Kendari Assay™" is "Kendari Assay". Case, invisible characters and forms such
+as full-width letters don't count either. Any other spelling is still a new name, such as "TT-01"
+for "TT-1". Names are printed as they were typed. A name, a number or a reference with no letter or
+digit, such as "-", is blank, and is refused.
 
 **A certificate may stand only once in a cargo,** in any role. It's known by its laboratory and its
 number, so two laboratories may use one number, and both parties may use one laboratory. Enter a
@@ -146,6 +154,20 @@ But a party's laboratory isn't recognized under a second name, such as "PT Kenda
 have a range, such as `"range": {"from": 0.5, "to": 3}`, which includes both ends. A seller's,
 buyer's or umpire's figure outside it is refused, whether or not it would be used. A range never
 changes a figure. With no range, 0 to 100 is allowed, so a slipped decimal point can be priced.
+
+**The nickel limit, and each bonus's or penalty's threshold, has to be 0 or inside its result's
+range,** ends included. That catches a percentage that's typed as a fraction, such as 0.015 for 1.5.
+It doesn't catch a slip where there's no range, or in a tolerance, a step or a share (`payable` or
+`provisional_share`), or one that's still inside the range.
+
+**A bonus may stand only once in a contract.** Two with equal thresholds, steps and amounts are a
+repeat, wherever they are in the list. Bonuses that differ in any of the three add up.
+
+**A dollar amount may have at most two digits after the point,** even if they're zeros, so that
+`200.000` isn't taken for 200.00. That covers payments, the metal's price, bonuses and penalties,
+and the refusal names the field. Only the command makes this check. The library's callers don't get
+it, since the library sees an amount's value and not how it was written. If they read `200.000` from
+JSON, they get 200.00.
 
 ## Using the library
 
@@ -171,7 +193,7 @@ disputes.
 
 On either kind of invoice, each lot has `is_left_out`. The `blend` is of the accepted lots, and
 `left_out_kg` is the wet mass of the others. If that leaves no dry ore, the `Mistake` is
-`below_limit`.
+`below_limit`. A slip in the contract's terms is `term_out_of_range` or `repeated_bonus`.
 
 `ProvisionalInvoice.issue` takes the same papers, and fails with `NoProvisionalShare`, a `Mistake`
 or `TooLarge`. Its result is a type of its own, which can't be used as an `Invoice`. It has a
@@ -187,8 +209,9 @@ For every contract and cargo given to `Invoice.issue` or `ProvisionalInvoice.iss
 
 - Papers are *sound* if there are lots, no lot, certificate or payment's reference is listed twice,
   no umpire is a laboratory that a party used on any lot or that the contract's list leaves out,
-  both parties report all that the contract calls for, and no figure is outside its range. Unsound
-  papers always fail with a `Mistake`, and the mistake that's named is really there.
+  both parties report all that the contract calls for, no figure is outside its range, no bonus is
+  listed twice, and the nickel limit and every threshold are 0 or inside any range for their result.
+  Unsound papers always fail with a `Mistake`, and the mistake that's named is really there.
 - A *dispute* is a gap beyond the tolerance with no umpire's result. Sound papers fail with
   `AwaitingUmpire` just when they have one. It lists every dispute once, with its own lot, figures
   and tolerance, and nothing else.
@@ -248,8 +271,9 @@ For every contract and cargo given to `Invoice.issue` or `ProvisionalInvoice.iss
 - They start from a `Contract` and a `Cargo`, and end at the invoice or the failure. They say
   nothing about what's read from JSON or what's printed.
 - Lots, laboratories, certificates and payments go by name. It's proved that identical names count
-  as the same. Which other spellings do is only tested, and [NOTES.md](NOTES.md) lists them.
-- Any other spelling is a new name, such as "TT 1" for "TT-1", or one with a look-alike letter from
+  as the same. Which other spellings do, such as "TT 1" for "TT-1", is only tested, and
+  [NOTES.md](NOTES.md) lists them.
+- Any other spelling is a new name, such as "TT-01" for "TT-1", or one with a look-alike letter from
   another alphabet. A payment or a certificate that's entered again under a new name counts again.
   A party's laboratory can umpire under a second name, unless the contract has a list of umpires
   that leaves that name out.
@@ -273,12 +297,15 @@ that builds such a value itself panics there, before it asks for an invoice.
   columns' layout, and that a name can't forge a line, are checked by examples.
 - The count of unsettled results.
 - Which names read the same, and which are blank. Generated names are typed again with other spaces,
-  dashes, quotes, letter forms and invisible characters. Cargoes whose laboratories and numbers
-  clash, in two spellings of each, are compared with a plain model of their mistakes.
+  dashes, quotes, letter forms and invisible characters. Unicode's spaces, punctuation marks and
+  symbols are all tried, apart from symbols that show one letter, such as Ⓐ, of which a few are.
+  Cargoes whose laboratories and numbers clash, in two spellings of each, are compared with a plain
+  model of their mistakes.
 - That another project can add the library, and handle each of its results, and that it can't use a
   provisional invoice as a final one.
 - The order of the disputes, which is lot by lot.
-- Reading the JSON, the wording of refusals, and the exit codes.
+- Reading the JSON, with its check of an amount's digits, the wording of refusals, and the exit
+  codes.
 
 Totals are also compared with a model on longer generated cargoes, and with one in exact fractions
 on a cargo of 20,000 lots and 20,000 payments, with and without a nickel limit.
