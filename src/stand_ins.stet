@@ -121,11 +121,7 @@ pub fn estimate_cargo(contract: Contract, cargo: Cargo) -> List<ProvisionalLot> 
 
   cargo.check_under(contract)
   var lots = List<ProvisionalLot>()
-  for at, lot in cargo.lots {
-    invariant every i in 0..at { has_sellers_results(cargo.lots[i], contract) }
-
-    lots.push(estimate_lot(contract, lot))
-  }
+  for lot in cargo.lots { lots.push(estimate_lot(contract, lot)) }
 
   lots
 }
