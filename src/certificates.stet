@@ -5,10 +5,14 @@ part of cargo
 type CertificateKey = (Text, Text)
 
 // This is opaque because the proofs only compare keys, and get lost in how they're made.
-spec fn Lot.key_in(self, role: Role) -> CertificateKey? {
+spec fn key_of(laboratory: Text, number: Text) -> CertificateKey {
   opaque
+  (laboratory_key(laboratory), label_key(number))
+}
+
+spec fn Lot.key_in(self, role: Role) -> CertificateKey? {
   certificate = @certificate_in(role) else return none
-  (laboratory_key(certificate.laboratory), label_key(certificate.number))
+  key_of(certificate.laboratory, certificate.number)
 }
 
 internal spec fn Cargo.uses_each_certificate_once(self) -> Bool {
@@ -22,7 +26,7 @@ internal spec fn Cargo.uses_each_certificate_once(self) -> Bool {
 // Whether this mistake names a certificate, and two different places where it stands.
 spec fn Cargo.repeats_certificate_by(self, mistake: Mistake) -> Bool {
   :repeated_certificate(laboratory, number, first, again) = mistake else return false
-  key = (laboratory_key(laboratory), label_key(number))
+  key = key_of(laboratory, number)
   first != again
     and (any lot in @lots { lot.holds(key, first) })
     and any lot in @lots { lot.holds(key, again) }
