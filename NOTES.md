@@ -6,40 +6,33 @@ None.
 
 ## Rules that must always hold
 
-1. There's no final invoice while any result differs by more than the contract's tolerance and has
-   no umpire's result, even on a rejected lot.
-2. Results within the tolerance are averaged, and wider gaps take the umpire's figure. Nothing else
-   settles a result. A provisional invoice uses a stand-in for one that isn't settled, marks it, and
-   never calls it settled.
+1. Results within the tolerance are averaged, wider gaps take the umpire's figure, and nothing else
+   settles a result. While a wider gap has no umpire's figure, even on a rejected lot, there's no
+   final invoice. Every such dispute is listed once, with its own lot and figures, and nothing else
+   is.
+2. Cargo grades are weighted by dry mass.
 3. For every lot, dry mass plus water equals the weighed mass to the kilogram.
-4. Cargo grades are weighted by dry mass.
-5. Every lot is on the invoice exactly once, and is billed unless it's left out. The invoice
-   identifies each result that it used.
-6. The total is the metal's value plus the bonuses less the penalties, to the cent.
-7. No invoice rests on an umpire that either party used, on any lot of the cargo, or that the
-   contract's list leaves out.
-8. A blocked final invoice lists every open dispute, once, with its own lot and figures, and nothing else.
-9. Sound papers with no open dispute get a final invoice, unless their accepted lots have no dry ore
+4. Every lot is on the invoice exactly once, with each result that was used. It's left out just when
+   its nickel figure is below the contract's limit, and the cargo's weights, grades and total are
+   what the accepted lots alone would give.
+5. To the cent, the total is the metal's value plus the bonuses less the penalties, and is also
+   what's been paid plus the final balance. Every payment is credited exactly once, and neither a
+   payment nor the provisional share changes a total.
+6. No lot, payment or certificate counts twice, and no invoice rests on an umpire that either party
+   used on any lot, or that the contract's list leaves out. Retyping a name with spaces, punctuation
+   or symbols that count for nothing doesn't get around this.
+7. No invoice is issued under a contract with a repeated bonus, or from papers with a result, a
+   limit or a threshold that the contract's range rules out. That goes for every reported figure,
+   used or not, and a range never changes one. Every lot's papers have to be complete and sound,
+   billed or not.
+8. Sound papers with no open dispute get a final invoice, unless their accepted lots have no dry ore
    or they're too large. If the contract has a provisional share, they get a provisional one on the
    same terms, even with disputes open or the buyer's results missing.
-10. No invoice is issued from papers with a figure outside the contract's range for it, whoever
-    reported it and whether or not it would be used. A range never changes a figure.
-11. No invoice rests on a certificate that's used twice, in any lot or role.
-12. Every payment is credited exactly once, and what's been paid plus the final balance is the
-    total, to the cent.
-13. No stand-in figure ever reaches a final invoice, and neither the share nor any payment changes a
-    total.
-14. Once every result is settled, the provisional invoice has the same masses, grades and total as
-    the final one.
-15. A provisional invoice can't be passed off as a final one. What it asks for is never below zero,
-    and never takes what's been paid above the advance.
-16. A lot is left out just when its nickel figure is below the contract's limit.
-17. The cargo's weights, grades and total are what the accepted lots alone would give.
-18. A rejected lot's papers have to be complete and sound, like any other's.
-19. No payment, lot or certificate counts twice, and no party's laboratory umpires, just because it's
-    retyped with spaces, punctuation or symbols that count for nothing.
-20. No invoice is issued under a contract with a repeated bonus, or with a limit or threshold that
-    its own range rules out.
+9. A provisional invoice can't be passed off as a final one. Its stand-ins are marked, are never
+   called settled, and never reach a final invoice. Once every result is settled, it has the final
+   one's masses, grades and total.
+10. What a provisional invoice asks for is never below zero, and never takes what's been paid above
+    the advance.
 
 ## Other rules
 
@@ -69,7 +62,9 @@ None.
 - A lot has at most one umpire's certificate, which only has to report what's in dispute.
 - The seller has to report nickel, moisture and every impurity in the contract, and for a final
   invoice so does the buyer. A lot with no buyer's certificate is then refused for its missing
-  nickel result. Other impurities on a certificate are ignored, and have no range.
+  nickel result.
+- An impurity that the contract doesn't list isn't settled, shown or priced, and has no range. Its
+  figure still has to be from 0 to 100 with at most four places, or the cargo is refused.
 - The command counts a dollar amount's digits after the point as they're written, in quotes too, and
   up to any exponent. So `"200.000"` and `2.000e5` are refused, and `2.00e5` isn't.
 - The refusal of a limit or a threshold gives the term, its figure, the result and the range. That
@@ -88,7 +83,6 @@ None.
   invoice then uses the seller's, marked "seller, buyer awaited", and a final one is refused.
 - A contract can't list an impurity whose name reads as "nickel" or "moisture", in any case, since
   two results on the invoice would then have the same label.
-- A mistake in a lot's papers is reported before any dispute.
 - A cargo with no lots, or no dry ore, is refused. So is one whose accepted weight in kilograms, or
   any amount in cents, doesn't fit in a signed 64-bit number. That includes what's been paid, the
   balance and what's due now, but not the weight that's left out. Nor does it include a running sum
