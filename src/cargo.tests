@@ -2,7 +2,7 @@ import unicode
 import ./retyped {
   Strokes, are_one_label, letters_and_digits, plain_name, read_the_same, retyped_name,
 }
-import ./samples { agreed_lot, buyer_of, cargo_of, certificate, payment, refund }
+import ./samples { agreed_lot, buyer_of, cargo_of, certificate, changed, payment, refund }
 
 test "each result comes from its own certificate" {
   lot = Lot {
@@ -151,7 +151,7 @@ test "an umpire is a party's own laboratory just when their letters and digits m
 // Whether a cargo can be read, if its certificates have a figure under each of these names.
 fn can_report(names: [Text]) -> Bool {
   figures = names.map(name => "{json.encode(name)}: 1").join(",")
-  source = json.encode(cargo_of([agreed_lot("A", 1000)])).replace(`"Fe":18.0000`, figures)
+  source = changed(json.encode(cargo_of([agreed_lot("A", 1000)])), `"Fe":18.0000`, figures)
   _ = json.decode_strict<Cargo>(source) catch _ { return false }
   true
 }

@@ -1,10 +1,10 @@
 import unicode
 import ./retyped { Strokes, plain_name, read_the_same, retyped_name }
-import ./samples { sample_contract }
+import ./samples { changed, sample_contract }
 
 // Reads the sample contract, with one piece of its JSON replaced.
 fn read_changed(from: Str, to: Str) -> Contract {
-  json.decode_strict<Contract>(json.encode(sample_contract()).replace(from, to))
+  json.decode_strict<Contract>(changed(json.encode(sample_contract()), from, to))
 }
 
 test "an impurity can't be listed twice" {

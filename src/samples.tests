@@ -1,4 +1,5 @@
 // Papers that several modules' tests share.
+import json
 import ./cargo { Cargo, Certificate, Lot }
 import ./contract { Contract, ImpurityTerms, MoistureTerms, NickelTerms, Rate }
 import ./payments { Payment, PaymentAmount }
@@ -65,4 +66,30 @@ pub fn payment(reference: Name, usd: PaymentAmount) -> Payment { Payment { refer
 
 pub fn refund(reference: Name, usd: PaymentAmount) -> Payment {
   Payment { reference, usd, by: :seller }
+}
+
+// A contract or a cargo, either as a value or as the text of its file.
+pub trait Paper { file_text(self) -> Text }
+
+pub Contract is Paper {
+  fn file_text(self) -> Text { json.encode(self) }
+}
+
+pub Cargo is Paper {
+  fn file_text(self) -> Text { json.encode(self) }
+}
+
+pub Text is Paper {
+  fn file_text(self) -> Text { self }
+}
+
+pub Str is Paper {
+  fn file_text(self) -> Text { self }
+}
+
+// Replaces a piece of a paper's text. The piece has to be there, or the test would try the paper
+// unchanged.
+pub fn changed(paper: Str, from: Str, to: Str) -> Text {
+  expect paper.contains(from)
+  paper.replace(from, to)
 }
