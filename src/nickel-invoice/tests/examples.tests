@@ -4,10 +4,13 @@ import nickel_invoice { Cargo, Contract, Percent }
 import ../../samples { changed }
 
 pub const contract_json: Str = embed "../../../examples/contract.json"
+pub const limited_json: Str = embed "../../../examples/contract-with-limit.json"
+pub const loading_json: Str = embed "../../../examples/loading.json"
 pub const disputed_json: Str = embed "../../../examples/disputed.json"
 pub const settled_json: Str = embed "../../../examples/settled.json"
-pub const limited_json: Str = embed "../../../examples/contract-with-limit.json"
 pub const umpired_json: Str = embed "../../../examples/umpired.json"
+pub const invoice_txt: Str = embed "../../../examples/invoice.txt"
+pub const provisional_txt: Str = embed "../../../examples/provisional.txt"
 
 pub fn example_contract() -> Contract { json.decode_strict<Contract>(contract_json) }
 
@@ -30,11 +33,7 @@ pub fn with_limit(limit: Percent) -> Contract {
 }
 
 // The cargo at loading, when only the seller has reported.
-pub fn loaded_cargo() -> Cargo {
-  var cargo = disputed_cargo()
-  for edit lot in cargo.lots { lot.buyer = none }
-  cargo
-}
+pub fn loaded_cargo() -> Cargo { json.decode_strict<Cargo>(loading_json) }
 
 pub fn disputed_cargo() -> Cargo { json.decode_strict<Cargo>(disputed_json) }
 

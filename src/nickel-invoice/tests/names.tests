@@ -4,7 +4,9 @@ import nickel_invoice { Cargo, Certificate, Lot }
 import server/scenarios
 import ../../samples { buyer_of, changed, payment }
 import ../main { with_tool }
-import ./command { ending_of, expect_both_refused, expect_both_totals, refusal, run_final }
+import ./command {
+  ending_of, expect_both_refused, expect_both_totals, refusal, run_final, total_of,
+}
 import ./examples {
   contract_json, limited_contract, limited_json, paid_cargo, settled_json, umpired_json,
 }
@@ -14,6 +16,25 @@ test "punctuation or a symbol doesn't make a new lot" with scenarios {
   var cargo = paid_cargo()
   cargo.lots[1].name = again
   with_tool(() => expect_both_refused(limited_contract(), cargo, "lot {again} is listed twice"))
+}
+
+fn run_with_lots(first: Str, second: Str) -> scenarios.CommandResult {
+  cargo = changed(changed(settled_json, `"A"`, json.quote(first)), `"B"`, json.quote(second))
+  run_final(contract_json, cargo)
+}
+
+test "a letter's case or a number sign doesn't make a new lot" with scenarios {
+  (first, again) = each(("I", "i"), ("№ 5", "#5"))
+  with_tool(() => {
+    expect run_with_lots(first, again) == refusal("lot {again} is listed twice")
+  })
+}
+
+test "a dotless i, or letters in place of a number sign, make a new lot" with scenarios {
+  (first, second) = each(("I", "\u{131}"), ("№ 5", "No 5"))
+  with_tool(() => {
+    expect total_of(run_with_lots(first, second)) == "289,859.07"
+  })
 }
 
 test "other punctuation doesn't make a new certificate" with scenarios {

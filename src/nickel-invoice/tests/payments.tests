@@ -1,9 +1,11 @@
 // Payments, and what's left to pay.
 import server/scenarios { CommandResult }
-import ../../samples { changed, payment }
+import ../../samples { changed, payment, refund }
 import ../main { with_tool }
-import ./command { ending_of, refusal, run_final, run_provisional }
-import ./examples { contract_json, disputed_cargo, example_contract, open_contract, settled_json }
+import ./command { ending_of, expect_provisional, refusal, run_final, run_provisional }
+import ./examples {
+  contract_json, disputed_cargo, example_contract, loaded_cargo, open_contract, settled_json,
+}
 
 // Runs the command on the settled example, with these members in its list of payments.
 fn run_paid(payments: Str) -> CommandResult {
@@ -36,6 +38,19 @@ test "the final invoice credits each payment, and says who owes the balance" wit
       "Paid so far the buyer's less the seller's 289,859.07",
       "Balance nothing owed 0.00",
     ]
+  })
+}
+
+test "a refund adds to what's due on a provisional invoice" with scenarios {
+  var cargo = loaded_cargo()
+  cargo.payments = [refund("RF-1", 1000)]
+  with_tool(() => {
+    expect_provisional(run_provisional(contract_json, cargo), [
+      "Advance 90% share 271,372.88",
+      "Payment RF-1 from the seller 1,000.00",
+      "Paid so far the buyer's less the seller's -1,000.00",
+      "Due now 272,372.88",
+    ])
   })
 }
 

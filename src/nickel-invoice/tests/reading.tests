@@ -1,11 +1,13 @@
-// Files that are malformed or damaged.
+// Reading the files: bad figures, nulls and damage.
 import json
 import nickel_invoice { Cargo, Invoice, invoice_text }
-import server/scenarios
+import server/scenarios { CommandResult }
 import ../../samples { changed }
 import ../main { with_tool }
-import ./command { refusal, run_final }
-import ./examples { contract_json, example_contract, settled_json }
+import ./command { refusal, run_final, run_provisional }
+import ./examples {
+  contract_json, example_contract, invoice_txt, loading_json, provisional_txt, settled_json,
+}
 
 test "a file that can't be read is refused, with where and why" with scenarios {
   (from, to, problem) = each(
@@ -21,6 +23,25 @@ test "a file that can't be read is refused, with where and why" with scenarios {
   cargo = changed(settled_json, from, to)
   with_tool(() => {
     expect run_final(contract_json, cargo) == refusal("cargo: {problem}")
+  })
+}
+
+test "a null list of umpires, share or range is the same as none" with scenarios {
+  var contract = changed(contract_json, `["Jakarta Referee Lab", "Makassar Lab"]`, "null")
+  contract = changed(contract, ": 90", ": null")
+  contract = changed(contract, `{ "from": 0.5, "to": 3 }`, "null")
+  with_tool(() => {
+    expect run_final(contract, settled_json) == CommandResult { exit_code: 0, stdout: invoice_txt }
+    expect run_provisional(contract, settled_json)
+      == refusal("the contract has no provisional_share, so it allows no provisional invoice")
+  })
+}
+
+test "a null buyer's certificate is the same as none" with scenarios {
+  cargo = changed(loading_json, `"seller":`, `"buyer": null, "seller":`)
+  with_tool(() => {
+    expect run_provisional(contract_json, cargo)
+      == CommandResult { exit_code: 0, stdout: provisional_txt }
   })
 }
 
