@@ -7,6 +7,7 @@ import ./src/cargo
 import ./src/contract
 import ./src/invoice
 import ./src/mass
+import ./src/mistakes
 import ./src/payments
 import ./src/pricing
 import ./src/provisional
@@ -48,11 +49,11 @@ pub type Figure = stand_ins.Figure
 // Why there may be no invoice.
 pub type AwaitingUmpire = settlement.AwaitingUmpire
 pub type Dispute = settlement.Dispute
-pub type Mistake = cargo.Mistake
+pub type Mistake = mistakes.Mistake
 pub type Party = cargo.Party
 pub type Role = cargo.Role
-pub type Place = cargo.Place
-pub type Term = cargo.Term
+pub type Place = mistakes.Place
+pub type Term = mistakes.Term
 pub type NoProvisionalShare = provisional.NoProvisionalShare
 pub type TooLarge = units.TooLarge
 

@@ -1,6 +1,6 @@
 // Combines the lots into figures for the whole cargo.
-import ./cargo { Mistake }
 import ./mass { Mass }
+import ./mistakes { Mistake }
 import ./units { FivePlaces, Grade, TooLarge, fits, is_rounded, whole_grade }
 
 // One lot's mass and grades, wherever they came from. The impurities are in the contract's order.

@@ -1,7 +1,8 @@
 // The library's entry point: `Invoice.issue(contract, cargo)`.
 import ./blend { Blend, is_blend_of }
-import ./cargo { Cargo, Lot, Mistake, has_sound_terms }
+import ./cargo { Cargo, Lot, has_sound_terms }
 import ./contract { Contract, Range }
+import ./mistakes { Mistake }
 import ./payments { Payment, balance_of, net_paid, paid_cents }
 import ./pricing {
   Pricing, a_shipload_fits, amounts_fit, are_plausible, has_plausible_terms, is_pricing_of,

@@ -5,10 +5,10 @@ import ./drawn {
   drawn_cargo, lot_name, payment_reference,
 }
 import ./invoice { Invoice }
+import ./mistakes { Mistake }
 import ./provisional { ProvisionalInvoice }
 import ./report
 import ./settlement { AwaitingUmpire }
-import ./cargo
 import ./units
 
 // The lines that aren't empty, with one space between words, so that a column's width is ignored.
@@ -25,7 +25,7 @@ fn printed(
   invoice = Invoice.issue(terms.papers(limit), drawn_cargo(terms, lots, payments)) catch e {
     return match e {
       AwaitingUmpire { disputes } => plain_lines(report.disputes_text(disputes))
-      cargo.Mistake(mistake) => [mistake.text()]
+      Mistake(mistake) => [mistake.text()]
       units.TooLarge(problem) => [problem.text()]
     }
   }
@@ -40,7 +40,7 @@ fn printed_provisionally(
   limit: Ppm? = none,
 ) -> List<Text> {
   papers = drawn_cargo(terms, lots, payments)
-  invoice = ProvisionalInvoice.issue(terms.papers(limit), papers) catch cargo.Mistake(mistake) {
+  invoice = ProvisionalInvoice.issue(terms.papers(limit), papers) catch Mistake(mistake) {
     return [mistake.text()]
   }
 

@@ -1,8 +1,9 @@
 // Bills a share of a cargo's value before all of its results are settled.
 import ./blend { Blend, is_blend_of }
-import ./cargo { Cargo, Mistake, has_sound_terms }
+import ./cargo { Cargo, has_sound_terms }
 import ./contract { Contract, Share }
 import ./invoice { is_within, weighed_kg }
+import ./mistakes { Mistake }
 import ./payments { Payment, advance_cents, advance_on, due_of, net_paid, paid_cents }
 import ./pricing {
   Pricing, a_shipload_fits, amounts_fit, are_plausible, has_plausible_terms, is_pricing_of,

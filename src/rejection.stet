@@ -1,7 +1,7 @@
 // Leaves out the lots that are too poor in nickel.
 import ./blend { Blend, Ore, is_blend_of }
-import ./cargo { Mistake }
 import ./contract { Contract }
+import ./mistakes { Mistake }
 import ./units { Grade, TooLarge, fits, to_grade }
 
 // The figure is in a Grade's units, which are a tenth of a Percent's.

@@ -3,9 +3,10 @@ part disputes
 
 import ./assay { Results, Settled, follows_rule, parties_agree }
 import ./blend { Ore }
-import ./cargo { Cargo, Lot, Mistake, has_unsound_terms_by, has_sound_terms }
+import ./cargo { Cargo, Lot, has_unsound_terms_by, has_sound_terms }
 import ./contract { Analyte, Contract, ImpurityTerms }
 import ./mass { Mass }
+import ./mistakes { Mistake }
 import ./rejection { is_below_limit, is_too_poor }
 import ./units { Percent, is_rounded }
 

@@ -1,4 +1,5 @@
-import ./cargo { Certificate, Mistake }
+import ./cargo { Certificate }
+import ./mistakes { Mistake }
 import ./samples { agreed_lot, buyer_of, cargo_of, certificate, sample_contract }
 
 // The parties disagree on all three results.

@@ -1,8 +1,9 @@
 // Draws papers whose laboratories and numbers often clash. A plain model lists all their mistakes:
 // there has to be an invoice if there are none, and otherwise a refusal that names one of them.
-import ./cargo { Cargo, Certificate, Lot, Mistake }
+import ./cargo { Cargo, Certificate, Lot }
 import ./contract { Contract }
 import ./invoice { Invoice }
+import ./mistakes { Mistake }
 import ./provisional { ProvisionalInvoice }
 import ./samples { cargo_of, certificate, sample_contract }
 import ./units { Name }
