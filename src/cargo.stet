@@ -1,12 +1,13 @@
 // A barge's lots, with their weights and the laboratories' certificates.
-part certificates, ranges, terms, umpires
+part certificates, ranges, umpires
 
 import json { Json }
 import ./assay { Results }
-import ./contract { Analyte, Contract, Range, Rate }
-import ./mistakes { Mistake, Place, Term }
+import ./contract { Analyte, Contract, Range, is_outside }
+import ./mistakes { Mistake, Place }
 import ./names { are_distinct_impurities, label_key, laboratory_key }
 import ./payments { Payment }
+import ./terms { check_terms }
 import ./units { Kilograms, Name, Percent }
 
 pub data Cargo { barge: Name, lots: List<Lot>, payments: List<Payment> = [] }
@@ -137,8 +138,7 @@ internal fn Cargo.check_under(self, contract: Contract) {
   @check()
   @check_agreed_umpires(contract)
   @check_ranges(contract)
-  check_terms_in_ranges(contract)
-  check_bonuses(contract)
+  check_terms(contract)
 }
 
 fn Cargo.check(self) {

@@ -54,6 +54,10 @@ pub data ImpurityTerms {
 // Both ends are inside it.
 pub data Range { from: Percent, to: Percent } where from <= to, "from can't be above to"
 
+internal spec fn is_outside(figure: Percent?, range: Range?) -> Bool {
+  figure is some(value) and range is some(allowed) and (value < allowed.from or value > allowed.to)
+}
+
 // The invoice labels each result by its name alone, so an impurity can't take the other two labels.
 pub type ImpurityName = Name where name_key(it) is not "nickel" | "moisture", "isn't an impurity"
 

@@ -1,6 +1,6 @@
 // The library's entry point: `Invoice.issue(contract, cargo)`.
 import ./blend { Blend, is_blend_of }
-import ./cargo { Cargo, Lot, has_sound_terms }
+import ./cargo { Cargo, Lot }
 import ./contract { Contract, Range }
 import ./mistakes { Mistake }
 import ./payments { Payment, balance_of, net_paid, paid_cents }
@@ -13,6 +13,7 @@ import ./settlement {
   AwaitingUmpire, SettledLot, are_all_open, are_sound, has_dry_ore, is_mistake_in, leaves_none_out,
   has_no_repeats, is_disputed, is_rejected, is_settlement_of, settle_cargo,
 }
+import ./terms { has_sound_terms }
 import ./units { Grade, Name, TooLarge, Usd, fits }
 
 must not panic

@@ -1,6 +1,6 @@
 // Bills a share of a cargo's value before all of its results are settled.
 import ./blend { Blend, is_blend_of }
-import ./cargo { Cargo, has_sound_terms }
+import ./cargo { Cargo }
 import ./contract { Contract, Share }
 import ./invoice { is_within, weighed_kg }
 import ./mistakes { Mistake }
@@ -14,6 +14,7 @@ import ./rejection {
 }
 import ./settlement { is_mistake_in }
 import ./stand_ins { ProvisionalLot, are_estimates_of, are_sound_so_far, estimate_cargo }
+import ./terms { has_sound_terms }
 import ./units { Amount, Name, TooLarge, Usd, fits }
 
 // This isn't an `Invoice`, so it can't be passed off as a final one. Only `issue` can make one, and

@@ -1,10 +1,6 @@
 // Holds every reported figure to the contract's range for it, to catch a slipped decimal point.
 part of cargo
 
-spec fn is_outside(figure: Percent?, range: Range?) -> Bool {
-  figure is some(value) and range is some(allowed) and (value < allowed.from or value > allowed.to)
-}
-
 spec fn Lot.is_in_range(self, analyte: Analyte, range: Range?) -> Bool {
   not is_outside(@seller.reported(analyte), range)
     and not is_outside(@buyer?.reported(analyte), range)

@@ -3,11 +3,12 @@ part disputes
 
 import ./assay { Results, Settled, follows_rule, parties_agree }
 import ./blend { Ore }
-import ./cargo { Cargo, Lot, has_unsound_terms_by, has_sound_terms }
+import ./cargo { Cargo, Lot }
 import ./contract { Analyte, Contract, ImpurityTerms }
 import ./mass { Mass }
 import ./mistakes { Mistake }
 import ./rejection { is_below_limit, is_too_poor }
+import ./terms { has_sound_terms, has_unsound_terms_by }
 import ./units { Percent, is_rounded }
 
 // A lot's papers, and what was settled from them. The impurities are in the contract's order.

@@ -1,12 +1,13 @@
 // Finds a figure for every result of a provisional invoice, whether or not it's settled.
 import ./assay { Results, Settled }
 import ./blend { Ore }
-import ./cargo { Cargo, Lot, Party, has_sound_terms }
+import ./cargo { Cargo, Lot, Party }
 import ./contract { Analyte, Contract }
 import ./mass { Mass }
 import ./mistakes { Mistake }
 import ./rejection { is_below_limit, is_too_poor }
 import ./settlement { awaits_umpire, is_mistake_in, is_settled_from }
+import ./terms { has_sound_terms }
 import ./units { Grade, Percent, is_rounded, to_grade }
 
 // A stand-in isn't a `Settled`, so a final invoice has no place for one.

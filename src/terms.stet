@@ -1,5 +1,7 @@
 // Looks for slips in the contract's own terms.
-part of cargo
+import ./contract { Analyte, Contract, Range, Rate, is_outside }
+import ./mistakes { Mistake, Term }
+import ./units { Percent }
 
 internal spec fn has_sound_terms(contract: Contract) -> Bool {
   has_terms_in_ranges(contract) and has_distinct_bonuses(contract)
@@ -8,6 +10,11 @@ internal spec fn has_sound_terms(contract: Contract) -> Bool {
 // Whether the contract's terms really have this mistake.
 internal spec fn has_unsound_terms_by(mistake: Mistake, contract: Contract) -> Bool {
   has_term_out_of_range_by(mistake, contract) or repeats_bonus_by(mistake, contract)
+}
+
+internal fn check_terms(contract: Contract) {
+  check_terms_in_ranges(contract)
+  check_bonuses(contract)
 }
 
 // A limit or a threshold may be 0 under any range.
@@ -40,14 +47,14 @@ fn check_terms_in_ranges(contract: Contract) {
   claim if fails Mistake(mistake) { has_term_out_of_range_by(mistake, contract) }
 
   nickel = contract.nickel
-  if nickel.reject_below is some(limit) { check_term(:limit, :nickel, limit, nickel.range) }
-  for bonus in nickel.bonuses { check_term(:bonus, :nickel, bonus.above, nickel.range) }
+  if nickel.reject_below is some(limit) { check_in_range(:limit, :nickel, limit, nickel.range) }
+  for bonus in nickel.bonuses { check_in_range(:bonus, :nickel, bonus.above, nickel.range) }
   for terms in contract.impurities {
-    check_term(:penalty, :impurity(terms.name), terms.penalty.above, terms.range)
+    check_in_range(:penalty, :impurity(terms.name), terms.penalty.above, terms.range)
   }
 }
 
-fn check_term(term: Term, analyte: Analyte, figure: Percent, range: Range?) {
+fn check_in_range(term: Term, analyte: Analyte, figure: Percent, range: Range?) {
   allowed = range else return
   if figure != 0 and not (allowed.from <= figure <= allowed.to) {
     fail Mistake.term_out_of_range(term, analyte, figure, allowed)
