@@ -1,5 +1,5 @@
 // A certificate may stand only once in a cargo, in any role.
-part of cargo
+part of checks
 
 // A certificate is known by its laboratory and its number.
 type CertificateKey = (Text, Text)
@@ -10,60 +10,60 @@ spec fn key_of(laboratory: Text, number: Text) -> CertificateKey {
   (laboratory_key(laboratory), label_key(number))
 }
 
-spec fn Lot.key_in(self, role: Role) -> CertificateKey? {
-  certificate = @certificate_in(role) else return none
+spec fn key_in(lot: Lot, role: Role) -> CertificateKey? {
+  certificate = lot.certificate_in(role) else return none
   key_of(certificate.laboratory, certificate.number)
 }
 
-internal spec fn Cargo.uses_each_certificate_once(self) -> Bool {
-  every i in 0..@lots.size, j in 0..@lots.size, role: Role, other_role: Role {
-    if @lots[i].key_in(role) is some(key) and @lots[j].key_in(other_role) == key {
+internal spec fn uses_each_certificate_once(cargo: Cargo) -> Bool {
+  every i in 0..cargo.lots.size, j in 0..cargo.lots.size, role: Role, other_role: Role {
+    if key_in(cargo.lots[i], role) is some(key) and key_in(cargo.lots[j], other_role) == key {
       i == j and role == other_role
     }
   }
 }
 
 // Whether this mistake names a certificate, and two different places where it stands.
-spec fn Cargo.repeats_certificate_by(self, mistake: Mistake) -> Bool {
+spec fn repeats_certificate_by(cargo: Cargo, mistake: Mistake) -> Bool {
   :repeated_certificate(laboratory, number, first, again) = mistake else return false
   key = key_of(laboratory, number)
   first != again
-    and (any lot in @lots { lot.holds(key, first) })
-    and any lot in @lots { lot.holds(key, again) }
+    and (any lot in cargo.lots { holds_certificate(lot, key, first) })
+    and any lot in cargo.lots { holds_certificate(lot, key, again) }
 }
 
-spec fn Lot.holds(self, key: CertificateKey, place: Place) -> Bool {
-  @name == place.lot and @key_in(place.role) == key
+spec fn holds_certificate(lot: Lot, key: CertificateKey, place: Place) -> Bool {
+  lot.name == place.lot and key_in(lot, place.role) == key
 }
 
-fn Cargo.check_certificates(self) {
-  proved require @lots.all_distinct(lot => lot.name)
-  claim succeeds == @uses_each_certificate_once()
-  claim if fails Mistake(mistake) { @repeats_certificate_by(mistake) }
+fn check_certificates(cargo: Cargo) {
+  proved require cargo.lots.all_distinct(lot => lot.name)
+  claim succeeds == uses_each_certificate_once(cargo)
+  claim if fails Mistake(mistake) { repeats_certificate_by(cargo, mistake) }
 
   var places = Map<CertificateKey, Place>()
-  for at, lot in @lots {
+  for at, lot in cargo.lots {
     invariant every key, place in places {
-      any i in 0..at { @lots[i].holds(key, place) }
+      any i in 0..at { holds_certificate(cargo.lots[i], key, place) }
     }
 
     invariant every i in 0..at, role: Role {
-      if @lots[i].key_in(role) is some(key) {
-        places.get(key) == Place { lot: @lots[i].name, role }
+      if key_in(cargo.lots[i], role) is some(key) {
+        places.get(key) == Place { lot: cargo.lots[i].name, role }
       }
     }
 
-    lot.record_certificate(:seller, edit places)
-    lot.record_certificate(:buyer, edit places)
-    lot.record_certificate(:umpire, edit places)
+    record_certificate(lot, :seller, edit places)
+    record_certificate(lot, :buyer, edit places)
+    record_certificate(lot, :umpire, edit places)
   }
 }
 
-fn Lot.record_certificate(self, role: Role, edit places: Map<CertificateKey, Place>) {
-  certificate = @certificate_in(role) else return
+fn record_certificate(lot: Lot, role: Role, edit places: Map<CertificateKey, Place>) {
+  certificate = lot.certificate_in(role) else return
   key = (laboratory_key(certificate.laboratory), label_key(certificate.number))
-  place = Place { lot: @name, role }
-  prove @holds(key, place)
+  place = Place { lot: lot.name, role }
+  prove holds_certificate(lot, key, place)
   if places.get(key) is some(first) {
     fail Mistake.repeated_certificate(certificate.laboratory, certificate.number, first, place)
   }

@@ -1,6 +1,10 @@
 // The library's entry point: `Invoice.issue(contract, cargo)`.
 import ./blend { Blend, is_blend_of }
 import ./cargo { Cargo, Lot }
+import ./checks {
+  are_sound, has_agreed_umpires, has_independent_umpires, is_in_order, is_in_ranges, is_mistake_in,
+  uses_each_certificate_once,
+}
 import ./contract { Contract, Range }
 import ./mistakes { Mistake }
 import ./payments { Payment, balance_of, net_paid, paid_cents }
@@ -10,8 +14,8 @@ import ./pricing {
 }
 import ./rejection { accepted, accepted_kg, blend_accepted, is_below_limit, weigh_left_out }
 import ./settlement {
-  AwaitingUmpire, SettledLot, are_all_open, are_sound, has_dry_ore, is_mistake_in, leaves_none_out,
-  has_no_repeats, is_disputed, is_rejected, is_settlement_of, settle_cargo,
+  AwaitingUmpire, SettledLot, are_all_open, has_dry_ore, leaves_none_out, has_no_repeats,
+  is_disputed, is_rejected, is_settlement_of, settle_cargo,
 }
 import ./terms { has_sound_terms }
 import ./units { Grade, Name, TooLarge, Usd, fits }
@@ -160,11 +164,11 @@ pub fn Invoice.issue(contract: Contract, cargo: Cargo) -> Invoice
   }
 
   // No lot is on the invoice twice.
-  claim if succeeds { cargo.is_in_order() }
+  claim if succeeds { is_in_order(cargo) }
   claim if succeeds { result.lots.all_distinct(settled => settled.lot.name) }
 
   // Neither party's laboratory is an umpire, on the lot that it tested or on any other.
-  claim if succeeds { cargo.has_independent_umpires() }
+  claim if succeeds { has_independent_umpires(cargo) }
   claim if succeeds {
     every settled in result.lots, tested in result.lots {
       settled.lot.umpire?.laboratory != tested.lot.seller.laboratory
@@ -173,14 +177,14 @@ pub fn Invoice.issue(contract: Contract, cargo: Cargo) -> Invoice
   }
 
   // Nor is a laboratory that the contract's list leaves out.
-  claim if succeeds { cargo.has_agreed_umpires(contract) }
+  claim if succeeds { has_agreed_umpires(cargo, contract) }
 
   // No certificate stands twice, in one lot or in two.
-  claim if succeeds { cargo.uses_each_certificate_once() }
+  claim if succeeds { uses_each_certificate_once(cargo) }
 
   // No figure in the papers is outside its range, so no lot is ever settled outside one.
   claim if succeeds {
-    every lot in cargo.lots { lot.is_in_ranges(contract) }
+    every lot in cargo.lots { is_in_ranges(lot, contract) }
   }
 
   claim if succeeds {

@@ -1,6 +1,7 @@
 // Bills a share of a cargo's value before all of its results are settled.
 import ./blend { Blend, is_blend_of }
 import ./cargo { Cargo }
+import ./checks { are_sound_so_far, is_mistake_in }
 import ./contract { Contract, Share }
 import ./invoice { is_within, weighed_kg }
 import ./mistakes { Mistake }
@@ -12,8 +13,7 @@ import ./pricing {
 import ./rejection {
   accepted, accepted_kg, blend_accepted, is_below_limit, lacks_ore_by, weigh_left_out,
 }
-import ./settlement { is_mistake_in }
-import ./stand_ins { ProvisionalLot, are_estimates_of, are_sound_so_far, estimate_cargo }
+import ./stand_ins { ProvisionalLot, are_estimates_of, estimate_cargo }
 import ./terms { has_sound_terms }
 import ./units { Amount, Name, TooLarge, Usd, fits }
 

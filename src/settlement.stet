@@ -4,11 +4,11 @@ part disputes
 import ./assay { Results, Settled, follows_rule, parties_agree }
 import ./blend { Ore }
 import ./cargo { Cargo, Lot }
+import ./checks { are_sound, check_papers, is_mistake_in }
 import ./contract { Analyte, Contract, ImpurityTerms }
 import ./mass { Mass }
 import ./mistakes { Mistake }
 import ./rejection { is_below_limit, is_too_poor }
-import ./terms { has_sound_terms, has_unsound_terms_by }
 import ./units { Percent, is_rounded }
 
 // A lot's papers, and what was settled from them. The impurities are in the contract's order.
@@ -106,23 +106,6 @@ pub spec fn is_rejected(lot: Lot, contract: Contract) -> Bool {
     and is_below_limit(nickel, contract)
 }
 
-// Nothing is wrong with the papers, though some results may be waiting for an umpire.
-pub spec fn are_sound(contract: Contract, cargo: Cargo) -> Bool {
-  cargo.is_in_order()
-    and has_sound_terms(contract)
-    and cargo.has_agreed_umpires(contract)
-    and every lot in cargo.lots { lot.is_complete(contract) and lot.is_in_ranges(contract) }
-}
-
-// Whether the papers really have this mistake, in the lot and the certificate that it names.
-pub spec fn is_mistake_in(mistake: Mistake, contract: Contract, cargo: Cargo) -> Bool {
-  cargo.is_out_of_order_by(mistake)
-    or has_unsound_terms_by(mistake, contract)
-    or cargo.lacks_agreement_by(mistake, contract)
-    or (any lot in cargo.lots { lot.is_out_of_range_by(mistake, contract) })
-    or any lot in cargo.lots { lot.is_incomplete_by(mistake, contract) }
-}
-
 // Fails with a Mistake in the papers, or else with every dispute, so that all the samples can go to
 // the umpire together.
 pub fn settle_cargo(contract: Contract, cargo: Cargo) -> List<SettledLot> {
@@ -140,7 +123,7 @@ pub fn settle_cargo(contract: Contract, cargo: Cargo) -> List<SettledLot> {
       and any lot in cargo.lots { is_disputed(lot, contract) }
   }
 
-  cargo.check_under(contract)
+  check_papers(contract, cargo)
   var lots = List<SettledLot>(), disputes = List<Dispute>()
   for at, lot in cargo.lots {
     invariant every i in 0..at { cargo.lots[i].is_complete(contract) }

@@ -2,12 +2,12 @@
 import ./assay { Results, Settled }
 import ./blend { Ore }
 import ./cargo { Cargo, Lot, Party }
+import ./checks { are_sound_so_far, check_papers, is_mistake_in }
 import ./contract { Analyte, Contract }
 import ./mass { Mass }
 import ./mistakes { Mistake }
 import ./rejection { is_below_limit, is_too_poor }
-import ./settlement { awaits_umpire, is_mistake_in, is_settled_from }
-import ./terms { has_sound_terms }
+import ./settlement { awaits_umpire, is_settled_from }
 import ./units { Grade, Percent, is_rounded, to_grade }
 
 // A stand-in isn't a `Settled`, so a final invoice has no place for one.
@@ -98,22 +98,6 @@ pub spec fn are_estimates_of(estimates: [ProvisionalLot], lots: [Lot], contract:
     and every i, lot in lots { is_estimate_of(estimates[i], lot, contract) }
 }
 
-spec fn has_sellers_results(lot: Lot, contract: Contract) -> Bool {
-  lot.seller.nickel is not none
-    and lot.seller.moisture is not none
-    and every terms in contract.impurities { lot.seller.impurities.has(terms.name) }
-}
-
-// Nothing is wrong with the papers, though the buyer's results and the umpire's may be missing.
-pub spec fn are_sound_so_far(contract: Contract, cargo: Cargo) -> Bool {
-  cargo.is_in_order()
-    and has_sound_terms(contract)
-    and cargo.has_agreed_umpires(contract)
-    and every lot in cargo.lots {
-      has_sellers_results(lot, contract) and lot.is_in_ranges(contract)
-    }
-}
-
 pub fn estimate_cargo(contract: Contract, cargo: Cargo) -> List<ProvisionalLot> {
   claim succeeds == are_sound_so_far(contract, cargo)
   claim if succeeds { are_estimates_of(result, cargo.lots, contract) }
@@ -121,7 +105,7 @@ pub fn estimate_cargo(contract: Contract, cargo: Cargo) -> List<ProvisionalLot> 
     is_mistake_in(mistake, contract, cargo) and mistake is not :missing_result(_, :buyer, _)
   }
 
-  cargo.check_under(contract)
+  check_papers(contract, cargo)
   var lots = List<ProvisionalLot>()
   for lot in cargo.lots { lots.push(estimate_lot(contract, lot)) }
 
@@ -129,7 +113,7 @@ pub fn estimate_cargo(contract: Contract, cargo: Cargo) -> List<ProvisionalLot> 
 }
 
 fn estimate_lot(contract: Contract, lot: Lot) -> ProvisionalLot {
-  claim succeeds == has_sellers_results(lot, contract)
+  claim succeeds == lot.has_sellers_results(contract)
   claim if succeeds { is_estimate_of(result, lot, contract) }
   claim if fails Mistake(mistake) {
     lot.is_incomplete_by(mistake, contract) and mistake is :missing_result(_, :seller, _)
