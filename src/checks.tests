@@ -1,5 +1,7 @@
 import unicode
-import ./retyped { Strokes, are_one_label, letters_and_digits, plain_name, retyped_name }
+import ./retyped {
+  Strokes, are_one_label, letters_and_digits, names_in_two_cases, plain_name, retyped_name,
+}
 import ./samples { agreed_lot, buyer_of, cargo_of, certificate, payment, refund }
 import ./units { Name }
 
@@ -121,4 +123,23 @@ test "an umpire is a party's own laboratory just when their letters and digits m
   expect is_own_umpire(party, unicode.lower(bare), retyped_name(one))
   expect is_own_umpire(party, retyped_name(one), retyped_name(other))
     == (letters_and_digits(one) == letters_and_digits(other))
+}
+
+// Each of two lots has a seller's certificate with this laboratory and number.
+fn are_one_certificate(one: (Name, Name), other: (Name, Name)) -> Bool {
+  is_refused([
+    Lot { ..agreed_lot("A", 1000), seller: certificate(one.0, 1.8, 30, 18, number: one.1) },
+    Lot { ..agreed_lot("B", 1000), seller: certificate(other.0, 1.8, 30, 18, number: other.1) },
+  ])
+}
+
+test "no letter's case makes a new lot, certificate, payment or laboratory" {
+  expect not are_one_certificate(("Lab", "1"), ("Lab", "2"))
+  for (one, other) in names_in_two_cases() {
+    expect are_one_lot(one, other)
+    expect are_one_certificate(("Lab", one), ("Lab", other))
+    expect are_one_certificate((one, "1"), (other, "1"))
+    expect are_one_payment(one, other)
+    expect is_own_umpire(:seller, one, other) and is_own_umpire(:buyer, one, other)
+  }
 }

@@ -1,6 +1,6 @@
 // The terms that the buyer and the seller have agreed.
 import json { Json }
-import ./names { are_distinct_impurities, name_key }
+import ./names { are_distinct_impurities, reads_as_nickel_or_moisture }
 import ./units { Amount, Name, Percent }
 
 // Something that the laboratories test for.
@@ -59,7 +59,7 @@ internal spec fn is_outside(figure: Percent?, range: Range?) -> Bool {
 }
 
 // The invoice labels each result by its name alone, so an impurity can't take the other two labels.
-pub type ImpurityName = Name where name_key(it) is not "nickel" | "moisture", "isn't an impurity"
+pub type ImpurityName = Name where not reads_as_nickel_or_moisture(it), "isn't an impurity"
 
 // So many dollars on each dry tonne, for each step by which the cargo's grade is above a threshold.
 // A part of a step counts pro rata.

@@ -11,8 +11,11 @@ fn plain_spelling(name: Str) -> Text {
   unicode.words(plain).join(" ")
 }
 
-// Two names have the same key if their plain spellings differ only in case.
-pub fn name_key(name: Str) -> Text { unicode.name_key(plain_spelling(name)) }
+pub fn reads_as_nickel_or_moisture(name: Str) -> Bool {
+  caseless_spelling(name) is "nickel" | "moisture"
+}
+
+fn caseless_spelling(name: Str) -> Text { unicode.name_key(plain_spelling(name)) }
 
 // The key of a lot's name, a certificate's number or a payment's reference. Spaces, punctuation and
 // symbols count only between two digits, as one break. So "TT-1" is "TT1", and "1-11" is "1/11".
@@ -74,6 +77,8 @@ pub fn are_distinct_impurities(names: [Text]) -> Bool {
 }
 
 pub fn has_letter_or_digit(name: Str) -> Bool {
+  // The first test is only for speed. Most names have an ASCII letter or digit, which the second
+  // would find too, but only after making a copy of the name.
   name.bytes.any(b => b.is_letter() or b.is_digit())
     or signs_as_spaces(name).chars.any(c => unicode.is_letter(c) or is_digit(c))
 }

@@ -1,10 +1,8 @@
-test "no letter's case makes a new name" {
-  for code in 0..0x2_0000 {
-    c = Char.of(u32(code)) else continue
-    for other in [unicode.upper_char(c), unicode.lower_char(c)] {
-      if other == c or not unicode.equals_no_case("{c}", "{other}") { continue }
-      expect name_key("X{c}") == name_key("X{other}")
-    }
+import ./retyped { names_in_two_cases }
+
+test "no letter's case changes a caseless spelling" {
+  for (one, other) in names_in_two_cases() {
+    expect caseless_spelling(one) == caseless_spelling(other)
   }
 }
 

@@ -1,4 +1,5 @@
 // Generated names, and other ways to type them that a reader would take for the same name.
+import unicode
 
 pub table Sign | plain: Str | others: Str {
   a            | "A"        | "\u{ff21},\u{1d400}"
@@ -60,4 +61,18 @@ pub fn are_one_label(one: [Stroke], other: [Stroke]) -> Bool {
 fn numbers_in(strokes: [Stroke]) -> List<Text> {
   digits = strokes.map(stroke => if stroke.sign is :one | :two { stroke.sign.plain } else { " " })
   digits.join("").words().map(number => "{number}")
+}
+
+// For each letter that has another case, two names that differ only in that.
+pub fn names_in_two_cases() -> List<(Text, Text)> {
+  var pairs = List<(Text, Text)>()
+  for code in 0..0x2_0000 {
+    c = Char.of(u32(code)) else continue
+    for other in [unicode.upper_char(c), unicode.lower_char(c)] {
+      if other == c or not unicode.equals_no_case("{c}", "{other}") { continue }
+      pairs.push(("X{c}", "X{other}"))
+    }
+  }
+
+  pairs
 }
