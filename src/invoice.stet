@@ -14,8 +14,8 @@ import ./pricing {
 }
 import ./rejection { accepted, accepted_kg, blend_accepted, is_below_limit, weigh_left_out }
 import ./settlement {
-  AwaitingUmpire, SettledLot, are_all_open, has_dry_ore, leaves_none_out, has_no_repeats,
-  is_disputed, is_rejected, is_settlement_of, settle_cargo,
+  AwaitingUmpire, SettledLot, are_all_open, has_dry_ore, has_no_repeats, is_disputed,
+  is_settlement_of, leaves_none_out, settle_cargo, settles_below_limit,
 }
 import ./terms { has_sound_terms }
 import ./units { Grade, Name, TooLarge, Usd, fits }
@@ -52,7 +52,7 @@ spec fn is_ready(contract: Contract, cargo: Cargo) -> Bool {
   are_sound(contract, cargo)
     and (every lot in cargo.lots { not is_disputed(lot, contract) })
     and any lot in cargo.lots {
-      has_dry_ore(lot, contract) and not is_rejected(lot, contract)
+      has_dry_ore(lot, contract) and not settles_below_limit(lot, contract)
     }
 }
 
@@ -118,14 +118,14 @@ pub fn Invoice.issue(contract: Contract, cargo: Cargo) -> Invoice
       every lot in cargo.lots {
         not is_disputed(lot, contract)
           and not has_dry_ore(lot, contract)
-          and not is_rejected(lot, contract)
+          and not settles_below_limit(lot, contract)
       }
     } else if mistake is :below_limit(limit) {
       contract.nickel.reject_below == limit
-        and (any lot in cargo.lots { is_rejected(lot, contract) })
+        and (any lot in cargo.lots { settles_below_limit(lot, contract) })
         and every lot in cargo.lots {
           not is_disputed(lot, contract)
-            and (is_rejected(lot, contract) or not has_dry_ore(lot, contract))
+            and (settles_below_limit(lot, contract) or not has_dry_ore(lot, contract))
         }
     } else {
       not are_sound(contract, cargo) and is_mistake_in(mistake, contract, cargo)
@@ -206,7 +206,9 @@ pub fn Invoice.issue(contract: Contract, cargo: Cargo) -> Invoice
 
   // A lot is left out just when its settled nickel is below the limit, and then isn't in the blend.
   claim if succeeds {
-    every i, lot in cargo.lots { result.lots[i].is_left_out == is_rejected(lot, contract) }
+    every i, lot in cargo.lots {
+      result.lots[i].is_left_out == settles_below_limit(lot, contract)
+    }
   }
 
   claim if succeeds {

@@ -6,7 +6,7 @@ import ./invoice { Invoice }
 import ./provisional { ProvisionalInvoice }
 import ./rejection { accepted }
 import ./settlement { SettledLot, is_settlement_of }
-import ./stand_ins { ProvisionalLot, is_estimate_of }
+import ./stand_ins { ProvisionalLot, is_provisional_lot_of }
 
 // Once every result is settled, the provisional invoice has the final one's figures, masses, grades
 // and total.
@@ -73,7 +73,7 @@ pub proof fn provisional_total_ignores_share_and_payments(
   if ProvisionalInvoice.issue(contract, cargo) returns one
       and ProvisionalInvoice.issue(other_contract, other_cargo) returns other {
     prove every i, lot in cargo.lots { one.lots[i].ore() == other.lots[i].ore() } by {
-      has_one_estimate(one.lots[i], other.lots[i], lot, contract)
+      has_one_provisional_lot(one.lots[i], other.lots[i], lot, contract)
     }
 
     ores = one.lots.map(lot => lot.ore())
@@ -131,10 +131,10 @@ pub proof fn provisional_invoice_ignores_lots_left_out(
       and ProvisionalInvoice.issue(unlimited, smaller) returns alone
       and has_just_accepted_so_far(smaller, whole.lots) {
     kept = whole.lots.filter(lot => not lot.is_left_out)
-    prove every lot in whole.lots { is_estimate_of(lot, lot.lot, contract) }
+    prove every lot in whole.lots { is_provisional_lot_of(lot, lot.lot, contract) }
     prove every i, lot in smaller.lots { kept[i].ore() == alone.lots[i].ore() } by {
-      prove is_estimate_of(kept[i], lot, unlimited)
-      has_one_estimate(kept[i], alone.lots[i], lot, unlimited)
+      prove is_provisional_lot_of(kept[i], lot, unlimited)
+      has_one_provisional_lot(kept[i], alone.lots[i], lot, unlimited)
     }
 
     ores = kept.map(lot => lot.ore())
@@ -165,25 +165,26 @@ spec fn differ_only_in_share(one: Contract, other: Contract) -> Bool {
     and one.umpires == other.umpires
 }
 
-spec fn is_same_lot(estimate: ProvisionalLot, settled: SettledLot) -> Bool {
-  estimate.mass == settled.mass
-    and estimate.is_left_out == settled.is_left_out
-    and estimate.nickel == :settled(settled.nickel)
-    and estimate.moisture == :settled(settled.moisture)
-    and estimate.impurities.size == settled.impurities.size
-    and every i, impurity in settled.impurities { estimate.impurities[i] == :settled(impurity) }
+spec fn is_same_lot(provisional: ProvisionalLot, settled: SettledLot) -> Bool {
+  provisional.mass == settled.mass
+    and provisional.is_left_out == settled.is_left_out
+    and provisional.nickel == :settled(settled.nickel)
+    and provisional.moisture == :settled(settled.moisture)
+    and provisional.impurities.size == settled.impurities.size
+    and every i, impurity in settled.impurities { provisional.impurities[i] == :settled(impurity) }
 }
 
 // The rest is for the proof. It shows that the rules leave no choice at any stage.
 
 proof fn settled_lot_needs_no_stand_in(
-  estimate: ProvisionalLot,
+  provisional: ProvisionalLot,
   settled: SettledLot,
   lot: Lot,
   contract: Contract,
 ) {
-  require is_estimate_of(estimate, lot, contract) and is_settlement_of(settled, lot, contract)
-  claim is_same_lot(estimate, settled)
+  require is_provisional_lot_of(provisional, lot, contract)
+    and is_settlement_of(settled, lot, contract)
+  claim is_same_lot(provisional, settled)
 }
 
 proof fn has_one_settlement(one: SettledLot, other: SettledLot, lot: Lot, contract: Contract) {
@@ -191,13 +192,13 @@ proof fn has_one_settlement(one: SettledLot, other: SettledLot, lot: Lot, contra
   claim one.ore() == other.ore()
 }
 
-proof fn has_one_estimate(
+proof fn has_one_provisional_lot(
   one: ProvisionalLot,
   other: ProvisionalLot,
   lot: Lot,
   contract: Contract,
 ) {
-  require is_estimate_of(one, lot, contract) and is_estimate_of(other, lot, contract)
+  require is_provisional_lot_of(one, lot, contract) and is_provisional_lot_of(other, lot, contract)
   claim one.ore() == other.ore()
 }
 

@@ -13,7 +13,7 @@ import ./pricing {
 import ./rejection {
   accepted, accepted_kg, blend_accepted, is_below_limit, lacks_ore_by, weigh_left_out,
 }
-import ./stand_ins { ProvisionalLot, are_estimates_of, estimate_cargo }
+import ./stand_ins { ProvisionalLot, are_provisional_lots_of, provisional_lots }
 import ./terms { has_sound_terms }
 import ./units { Amount, Name, TooLarge, Usd, fits }
 
@@ -59,11 +59,11 @@ spec fn is_too_large(contract: Contract, cargo: Cargo) -> Bool {
   paid = paid_cents(cargo.payments)
   not fits(paid)
     or (any lots: List<ProvisionalLot> {
-      are_estimates_of(lots, cargo.lots, contract)
+      are_provisional_lots_of(lots, cargo.lots, contract)
         and not fits(accepted_kg(lots.map(lot => lot.ore())))
     })
     or any lots: List<ProvisionalLot>, blend: Blend {
-      are_estimates_of(lots, cargo.lots, contract)
+      are_provisional_lots_of(lots, cargo.lots, contract)
         and is_blend_of(blend, accepted(lots.map(lot => lot.ore())), contract.impurities.size)
         and not (amounts_fit(blend, contract)
           and fits(advance_cents(total_cents(blend, contract), share) - paid))
@@ -78,7 +78,8 @@ proof fn amounts_show_too_large(
   blend: Blend,
   share: Share,
 ) {
-  require contract.provisional_share == share and are_estimates_of(lots, cargo.lots, contract)
+  require contract.provisional_share == share
+    and are_provisional_lots_of(lots, cargo.lots, contract)
   require is_blend_of(blend, accepted(lots.map(lot => lot.ore())), contract.impurities.size)
 
   spec due = advance_cents(total_cents(blend, contract), share) - paid_cents(cargo.payments)
@@ -87,7 +88,7 @@ proof fn amounts_show_too_large(
 
 spec fn has_nothing_to_bill(mistake: Mistake, contract: Contract, cargo: Cargo) -> Bool {
   any lots: List<ProvisionalLot> {
-    are_estimates_of(lots, cargo.lots, contract)
+    are_provisional_lots_of(lots, cargo.lots, contract)
       and lacks_ore_by(mistake, lots.map(lot => lot.ore()), contract)
   }
 }
@@ -130,7 +131,7 @@ pub fn ProvisionalInvoice.issue(contract: Contract, cargo: Cargo) -> Provisional
 
   // Each lot is listed once, with figures from its own certificates. The accepted ones are priced
   // as on a final invoice.
-  claim if succeeds { are_estimates_of(result.lots, cargo.lots, contract) }
+  claim if succeeds { are_provisional_lots_of(result.lots, cargo.lots, contract) }
   claim if succeeds {
     is_blend_of(result.blend, accepted(result.lots.map(lot => lot.ore())), contract.impurities.size)
   }
@@ -170,7 +171,7 @@ pub fn ProvisionalInvoice.issue(contract: Contract, cargo: Cargo) -> Provisional
   }
 
   share = contract.provisional_share else fail NoProvisionalShare {}
-  lots = estimate_cargo(contract, cargo)
+  lots = provisional_lots(contract, cargo)
   ores = lots.map(lot => lot.ore())
   prove every i, lot in lots { ores[i].mass == lot.mass }
   prove ores.sum(ore => ore.mass.wet_kg) == weighed_kg(cargo)

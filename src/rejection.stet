@@ -1,15 +1,17 @@
-// Leaves out the lots that are too poor in nickel.
+// Leaves out the lots whose nickel is below the contract's limit.
 import ./blend { Blend, Ore, is_blend_of }
 import ./contract { Contract }
 import ./mistakes { Mistake }
 import ./units { Grade, TooLarge, fits, to_grade }
 
-// The figure is in a Grade's units, which are a tenth of a Percent's.
+// The rule, which sets each lot's `is_left_out`. The figure is in a Grade's units, which are a
+// tenth of a Percent's.
 pub spec fn is_below_limit(nickel: Int, contract: Contract) -> Bool {
   contract.nickel.reject_below is some(limit) and nickel < 10 * limit.units
 }
 
-internal fn is_too_poor(nickel: Grade, contract: Contract) -> Bool {
+// The same rule, as the program runs it.
+internal fn is_grade_below_limit(nickel: Grade, contract: Contract) -> Bool {
   claim result == is_below_limit(nickel.units, contract)
 
   limit = contract.nickel.reject_below else return false

@@ -75,23 +75,23 @@ fn settled_lot_text(settled: SettledLot, contract: Contract) -> Text {
   if settled.is_left_out { text + rejection_text(contract, is_for_now: false) } else { text }
 }
 
-fn provisional_lot_text(estimate: ProvisionalLot, contract: Contract) -> Text {
-  proved require estimate.impurities.size == contract.impurities.size
-  proved require if estimate.is_left_out { contract.nickel.reject_below is not none }
+fn provisional_lot_text(provisional: ProvisionalLot, contract: Contract) -> Text {
+  proved require provisional.impurities.size == contract.impurities.size
+  proved require if provisional.is_left_out { contract.nickel.reject_below is not none }
 
   // The column may hold stand-ins, so its heading can't call them settled.
   var results: List<List<Text>> = [
     result_headings("Figure %"),
-    figure_row(:nickel, estimate.nickel, contract.nickel.tolerance),
-    figure_row(:moisture, estimate.moisture, contract.moisture.tolerance),
+    figure_row(:nickel, provisional.nickel, contract.nickel.tolerance),
+    figure_row(:moisture, provisional.moisture, contract.moisture.tolerance),
   ]
   for i, terms in contract.impurities {
-    results.push(figure_row(:impurity(terms.name), estimate.impurities[i], terms.tolerance))
+    results.push(figure_row(:impurity(terms.name), provisional.impurities[i], terms.tolerance))
   }
 
-  text = lot_text(estimate.lot, estimate.mass, results)
-  if not estimate.is_left_out { return text }
-  text + rejection_text(contract, is_for_now: estimate.nickel.is_stand_in())
+  text = lot_text(provisional.lot, provisional.mass, results)
+  if not provisional.is_left_out { return text }
+  text + rejection_text(contract, is_for_now: provisional.nickel.is_stand_in())
 }
 
 fn lot_text(lot: Lot, mass: Mass, results: [List<Text>]) -> Text {

@@ -8,7 +8,7 @@ import ./checks { are_sound, check_papers, is_mistake_in }
 import ./contract { Analyte, Contract, ImpurityTerms }
 import ./mass { Mass }
 import ./mistakes { Mistake }
-import ./rejection { is_below_limit, is_too_poor }
+import ./rejection { is_below_limit, is_grade_below_limit }
 import ./units { Percent, is_rounded }
 
 // A lot's papers, and what was settled from them. The impurities are in the contract's order.
@@ -101,7 +101,8 @@ pub spec fn has_dry_ore(lot: Lot, contract: Contract) -> Bool {
     and 2 * lot.wet_kg * (10_000_000 - moisture) >= 10_000_000
 }
 
-pub spec fn is_rejected(lot: Lot, contract: Contract) -> Bool {
+// Whether a final invoice would leave the lot out, going by its certificates alone.
+pub spec fn settles_below_limit(lot: Lot, contract: Contract) -> Bool {
   settled_figure(lot, :nickel, contract.nickel.tolerance) is some(nickel)
     and is_below_limit(nickel, contract)
 }
@@ -180,7 +181,7 @@ fn settle_lot(contract: Contract, lot: Lot, edit disputes: List<Dispute>) -> Set
 
   if impurities.size < contract.impurities.size { return none }
   mass = Mass.split(lot.wet_kg, try moisture?.value)
-  is_left_out = is_too_poor(try nickel?.value, contract)
+  is_left_out = is_grade_below_limit(try nickel?.value, contract)
   SettledLot { lot, mass, nickel: try nickel, moisture: try moisture, impurities, is_left_out }
 }
 

@@ -6,7 +6,7 @@ import ./checks { are_sound_so_far, check_papers, is_mistake_in }
 import ./contract { Analyte, Contract }
 import ./mass { Mass }
 import ./mistakes { Mistake }
-import ./rejection { is_below_limit, is_too_poor }
+import ./rejection { is_below_limit, is_grade_below_limit }
 import ./settlement { awaits_umpire, is_settled_from }
 import ./units { Grade, Percent, is_rounded, to_grade }
 
@@ -23,7 +23,7 @@ pub data ProvisionalLot {
   nickel: Figure,
   moisture: Figure,
   impurities: List<Figure>,
-  is_left_out: Bool,  // only for now, if its nickel is a stand-in
+  is_left_out: Bool,  // its nickel is below the limit, though only for now if that's a stand-in
 }
 
 pub fn Figure.value(self) -> Grade {
@@ -76,45 +76,53 @@ spec fn is_figure_from(figure: Figure, lot: Lot, analyte: Analyte, tolerance: Pe
   }
 }
 
-pub spec fn is_estimate_of(estimate: ProvisionalLot, lot: Lot, contract: Contract) -> Bool {
-  identical(estimate.lot, lot)
-    and is_figure_from(estimate.nickel, lot, :nickel, contract.nickel.tolerance)
-    and is_figure_from(estimate.moisture, lot, :moisture, contract.moisture.tolerance)
-    and estimate.is_left_out == is_below_limit(estimate.nickel.value().units, contract)
-    and estimate.mass.wet_kg == lot.wet_kg
+pub spec fn is_provisional_lot_of(
+  provisional: ProvisionalLot,
+  lot: Lot,
+  contract: Contract,
+) -> Bool {
+  identical(provisional.lot, lot)
+    and is_figure_from(provisional.nickel, lot, :nickel, contract.nickel.tolerance)
+    and is_figure_from(provisional.moisture, lot, :moisture, contract.moisture.tolerance)
+    and provisional.is_left_out == is_below_limit(provisional.nickel.value().units, contract)
+    and provisional.mass.wet_kg == lot.wet_kg
     and is_rounded(
-      estimate.mass.dry_kg,
-      lot.wet_kg * (10_000_000 - estimate.moisture.value().units),
+      provisional.mass.dry_kg,
+      lot.wet_kg * (10_000_000 - provisional.moisture.value().units),
       10_000_000,
     )
-    and estimate.impurities.size == contract.impurities.size
+    and provisional.impurities.size == contract.impurities.size
     and every i, terms in contract.impurities {
-      is_figure_from(estimate.impurities[i], lot, :impurity(terms.name), terms.tolerance)
+      is_figure_from(provisional.impurities[i], lot, :impurity(terms.name), terms.tolerance)
     }
 }
 
-pub spec fn are_estimates_of(estimates: [ProvisionalLot], lots: [Lot], contract: Contract) -> Bool {
-  estimates.size == lots.size
-    and every i, lot in lots { is_estimate_of(estimates[i], lot, contract) }
+pub spec fn are_provisional_lots_of(
+  provisional: [ProvisionalLot],
+  lots: [Lot],
+  contract: Contract,
+) -> Bool {
+  provisional.size == lots.size
+    and every i, lot in lots { is_provisional_lot_of(provisional[i], lot, contract) }
 }
 
-pub fn estimate_cargo(contract: Contract, cargo: Cargo) -> List<ProvisionalLot> {
+pub fn provisional_lots(contract: Contract, cargo: Cargo) -> List<ProvisionalLot> {
   claim succeeds == are_sound_so_far(contract, cargo)
-  claim if succeeds { are_estimates_of(result, cargo.lots, contract) }
+  claim if succeeds { are_provisional_lots_of(result, cargo.lots, contract) }
   claim if fails Mistake(mistake) {
     is_mistake_in(mistake, contract, cargo) and mistake is not :missing_result(_, :buyer, _)
   }
 
   check_papers(contract, cargo)
   var lots = List<ProvisionalLot>()
-  for lot in cargo.lots { lots.push(estimate_lot(contract, lot)) }
+  for lot in cargo.lots { lots.push(provisional_lot(contract, lot)) }
 
   lots
 }
 
-fn estimate_lot(contract: Contract, lot: Lot) -> ProvisionalLot {
+fn provisional_lot(contract: Contract, lot: Lot) -> ProvisionalLot {
   claim succeeds == lot.has_sellers_results(contract)
-  claim if succeeds { is_estimate_of(result, lot, contract) }
+  claim if succeeds { is_provisional_lot_of(result, lot, contract) }
   claim if fails Mistake(mistake) {
     lot.is_incomplete_by(mistake, contract) and mistake is :missing_result(_, :seller, _)
   }
@@ -127,7 +135,7 @@ fn estimate_lot(contract: Contract, lot: Lot) -> ProvisionalLot {
   }
 
   mass = Mass.split(lot.wet_kg, moisture.value())
-  is_left_out = is_too_poor(nickel.value(), contract)
+  is_left_out = is_grade_below_limit(nickel.value(), contract)
   ProvisionalLot { lot, mass, nickel, moisture, impurities, is_left_out }
 }
 

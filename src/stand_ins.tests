@@ -1,12 +1,14 @@
 import ./cargo { Certificate }
 import ./samples { agreed_lot, buyer_of, cargo_of, certificate, sample_contract }
 
-fn estimate(lot: Lot) -> ProvisionalLot { estimate_cargo(sample_contract(), cargo_of([lot]))[0] }
+fn provisional_of(lot: Lot) -> ProvisionalLot {
+  provisional_lots(sample_contract(), cargo_of([lot]))[0]
+}
 
 // Whether each of the lot's figures is a stand-in, and its value.
 fn figures(lot: Lot) -> List<(Bool, Grade)> {
-  estimated = estimate(lot)
-  ([estimated.nickel, estimated.moisture] + estimated.impurities).map(
+  provisional = provisional_of(lot)
+  ([provisional.nickel, provisional.moisture] + provisional.impurities).map(
     figure => (figure.is_stand_in(), figure.value())
   )
 }
@@ -15,8 +17,8 @@ test "the seller's figures stand in until the buyer reports, even beside an umpi
   var lot = Lot { ..agreed_lot("A", 1000, nickel: 1.9, moisture: 30, iron: 17), buyer: none }
   if each(false, true) { lot.umpire = certificate("Third Lab", 1.5, 40, 25) }
   expect figures(lot) == [(true, 1.9), (true, 30), (true, 17)]
-  expect estimate(lot).nickel == :buyer_awaited(1.9, lot.umpire?.nickel)
-  expect estimate(lot).mass.dry_kg == 700
+  expect provisional_of(lot).nickel == :buyer_awaited(1.9, lot.umpire?.nickel)
+  expect provisional_of(lot).mass.dry_kg == 700
 }
 
 test "in a dispute, the poorer result stands in, whoever reported it" {
@@ -25,8 +27,8 @@ test "in a dispute, the poorer result stands in, whoever reported it" {
   (seller, buyer, used) = each((rich, poor, Party.buyer), (poor, rich, Party.seller))
   lot = Lot { name: "A", wet_kg: 1000, seller, buyer }
   expect figures(lot) == [(true, 1.7), (true, 34), (true, 19)]
-  expect estimate(lot).moisture is :in_dispute(_, party) and party == used
-  expect estimate(lot).mass.dry_kg == 660
+  expect provisional_of(lot).moisture is :in_dispute(_, party) and party == used
+  expect provisional_of(lot).mass.dry_kg == 660
 }
 
 test "each result is taken on its own" {
@@ -43,5 +45,5 @@ test "nothing stands in for the seller's result" {
   lot.seller.moisture = none
   lot.umpire = certificate("Third Lab", 1.8, 30, 18)
   if each(false, true) { buyer_of(edit lot).moisture = none }
-  expect estimate(lot) fails Mistake.missing_result("A", :seller, :moisture)
+  expect provisional_of(lot) fails Mistake.missing_result("A", :seller, :moisture)
 }
