@@ -1,4 +1,5 @@
-// Settles a barge of nickel ore's laboratory results, and prices it. Start at `Invoice.issue`.
+// Settles a barge of nickel ore's laboratory results, and prices it. Start at `Invoice.issue` for a
+// final invoice, or `ProvisionalInvoice.issue` for a provisional one.
 pub module
 
 import ./src/assay

@@ -39,6 +39,8 @@ pub type Party = seller | buyer
 // Whose certificate it is.
 pub type Role = seller | buyer | umpire
 
+internal spec fn weighed_kg(cargo: Cargo) -> Int { cargo.lots.sum(lot => lot.wet_kg) }
+
 internal fn Certificate.reported(self, analyte: Analyte) -> Percent? {
   // The settlement claims read certificates through this function, so a slip here would fool them.
   claim if analyte == :nickel { result == @nickel }

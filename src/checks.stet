@@ -49,7 +49,7 @@ internal fn check_papers(contract: Contract, cargo: Cargo) {
 
 // There are lots, each lot, payment and certificate is listed once, and each umpire is a third
 // laboratory.
-internal spec fn is_in_order(cargo: Cargo) -> Bool {
+spec fn is_in_order(cargo: Cargo) -> Bool {
   not cargo.lots.is_empty()
     and cargo.lots.all_distinct(lot => label_key(lot.name))
     and cargo.payments.all_distinct(payment => label_key(payment.reference))

@@ -1,7 +1,7 @@
 // The terms that the buyer and the seller have agreed.
 import json { Json }
 import ./names { are_distinct_impurities, reads_as_nickel_or_moisture }
-import ./units { Amount, Name, Percent }
+import ./units { Amount, Grade, Name, Percent }
 
 // Something that the laboratories test for.
 pub type Analyte = nickel | moisture | impurity(Name)
@@ -56,6 +56,12 @@ pub data Range { from: Percent, to: Percent } where from <= to, "from can't be a
 
 internal spec fn is_outside(figure: Percent?, range: Range?) -> Bool {
   figure is some(value) and range is some(allowed) and (value < allowed.from or value > allowed.to)
+}
+
+// A Grade's unit is a tenth of a Percent's.
+internal spec fn is_within(grade: Grade, range: Range?) -> Bool {
+  allowed = range else return true
+  10 * allowed.from.units <= grade.units <= 10 * allowed.to.units
 }
 
 // The invoice labels each result by its name alone, so an impurity can't take the other two labels.

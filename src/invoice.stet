@@ -1,11 +1,11 @@
-// The library's entry point: `Invoice.issue(contract, cargo)`.
+// Issues a cargo's final invoice, once all of its results are settled.
 import ./blend { Blend, is_blend_of }
-import ./cargo { Cargo, Lot }
+import ./cargo { Cargo, Lot, weighed_kg }
 import ./checks {
-  are_sound, has_agreed_umpires, has_independent_umpires, is_in_order, is_in_ranges, is_mistake_in,
+  are_sound, has_agreed_umpires, has_independent_umpires, is_in_ranges, is_mistake_in,
   uses_each_certificate_once,
 }
-import ./contract { Contract, Range }
+import ./contract { Contract, is_within }
 import ./mistakes { Mistake }
 import ./payments { Payment, balance_of, net_paid, paid_cents }
 import ./pricing {
@@ -18,7 +18,7 @@ import ./settlement {
   is_settlement_of, leaves_none_out, settle_cargo, settles_below_limit,
 }
 import ./terms { has_sound_terms }
-import ./units { Grade, Name, TooLarge, Usd, fits }
+import ./units { Name, TooLarge, Usd, fits }
 
 must not panic
 
@@ -56,8 +56,6 @@ spec fn is_ready(contract: Contract, cargo: Cargo) -> Bool {
     }
 }
 
-internal spec fn weighed_kg(cargo: Cargo) -> Int { cargo.lots.sum(lot => lot.wet_kg) }
-
 spec fn are_settlements_of(settled: [SettledLot], lots: [Lot], contract: Contract) -> Bool {
   settled.size == lots.size and every i, lot in lots { is_settlement_of(settled[i], lot, contract) }
 }
@@ -91,25 +89,125 @@ proof fn amounts_show_too_large(
   claim (amounts_fit(blend, contract) and fits(balance)) or is_too_large(contract, cargo)
 }
 
-// A Grade's unit is a tenth of a Percent's.
-internal spec fn is_within(grade: Grade, range: Range?) -> Bool {
-  allowed = range else return true
-  10 * allowed.from.units <= grade.units <= 10 * allowed.to.units
-}
-
 pub fn Invoice.issue(contract: Contract, cargo: Cargo) -> Invoice
     fails Mistake | AwaitingUmpire | TooLarge {
-  // A cargo that's ready gets an invoice unless it's too large, which no real one is.
-  claim if is_ready(contract, cargo) { succeeds or fails TooLarge(_) }
+  // The claims are grouped by the rules in NOTES.md, and the first three are the brief's.
+  //
+  // A claim marked "Cross-check" follows from the others, and is here on purpose. The code and a
+  // spec function could lose a condition together and still agree. A cross-check states the
+  // condition without the function that it names, so it would then fail.
+
+  // Rule 1. An open dispute blocks the invoice. Cross-check of `is_ready`.
+  claim if any lot in cargo.lots { is_disputed(lot, contract) } { fails }
+
+  // Sound papers are then sent to the umpire, who is never asked for without a dispute.
+  claim if are_sound(contract, cargo) and any lot in cargo.lots { is_disputed(lot, contract) } {
+    fails AwaitingUmpire(_)
+  }
+
+  claim if fails AwaitingUmpire(_) {
+    any lot in cargo.lots { is_disputed(lot, contract) }
+  }
+
+  // The list has every open dispute, once, with its own lot and figures, and nothing else.
+  claim if fails AwaitingUmpire(waiting) {
+    are_all_open(waiting.disputes, cargo.lots, contract)
+      and leaves_none_out(waiting.disputes, cargo.lots, contract)
+      and has_no_repeats(waiting.disputes)
+  }
+
+  // Rule 2. The cargo's grades are the accepted lots', weighted by dry mass.
+  claim if succeeds {
+    is_blend_of(result.blend, accepted(result.lots.map(lot => lot.ore())), contract.impurities.size)
+  }
+
+  // Rule 3. Dry mass plus water is the weighed mass. Cross-check of `is_settlement_of`.
+  claim if succeeds {
+    every i, lot in cargo.lots {
+      result.lots[i].mass.dry_kg + result.lots[i].mass.water_kg == lot.wet_kg
+    }
+  }
+
+  // Rule 4. Each lot is listed once, and is settled from its own certificates. The text takes its
+  // heading, prices and tolerances from the invoice's contract and barge.
+  claim if succeeds { are_settlements_of(result.lots, cargo.lots, contract) }
+  claim if succeeds { result.contract == contract and result.barge == cargo.barge }
+
+  // A lot is left out just when its nickel settles below the limit. Cross-check of
+  // `is_settlement_of`.
+  claim if succeeds {
+    every i, lot in cargo.lots {
+      result.lots[i].is_left_out == settles_below_limit(lot, contract)
+    }
+  }
+
+  // Every kilogram that was weighed is either billed or reported as left out.
+  claim if succeeds {
+    result.blend.mass.wet_kg + result.left_out_kg == weighed_kg(cargo)
+  }
+
+  // Rule 5. Each amount follows from the blend, and the total is their balance.
+  claim if succeeds { is_pricing_of(result.pricing, result.blend, contract) }
+
+  // Cross-checks of `is_pricing_of`: the total is the one number that proved.stet compares, and the
+  // buyer never pays for more metal than there is ore.
+  claim if succeeds {
+    result.pricing.total.units == total_cents(result.blend, contract)
+  }
+
+  claim if succeeds { result.pricing.nickel_kg <= result.blend.mass.dry_kg }
+
+  // The payments are the cargo's, in their order. The claims on `Invoice` credit each once.
+  claim if succeeds { result.payments == cargo.payments }
+
+  // Rule 6. No lot, payment or certificate counts twice, and each umpire is a third laboratory that
+  // the contract allows. Cross-checks of `are_sound`.
+  claim if succeeds { result.lots.all_distinct(settled => settled.lot.name) }
+  claim if succeeds { result.payments.all_distinct(payment => payment.reference) }
+  claim if succeeds { uses_each_certificate_once(cargo) }
+  claim if succeeds { has_independent_umpires(cargo) }
+  claim if succeeds { has_agreed_umpires(cargo, contract) }
+
+  // Cross-check of `has_independent_umpires`, by the names as they're printed.
+  claim if succeeds {
+    every settled in result.lots, tested in result.lots {
+      settled.lot.umpire?.laboratory != tested.lot.seller.laboratory
+        and settled.lot.umpire?.laboratory != tested.lot.buyer?.laboratory
+    }
+  }
+
+  // Rule 7. No figure or term is one that its range rules out, and no bonus is listed twice.
+  // Cross-checks of `are_sound`.
+  claim if succeeds { has_sound_terms(contract) }
+  claim if succeeds {
+    every lot in cargo.lots { is_in_ranges(lot, contract) }
+  }
+
+  // Cross-check of `has_sound_terms`: no bonus is paid twice.
+  claim if succeeds { result.pricing.bonuses.all_distinct(line => line.rate) }
+
+  // Cross-check of `is_in_ranges`: no lot is settled outside a range.
+  claim if succeeds {
+    every settled in result.lots {
+      is_within(settled.nickel.value, contract.nickel.range)
+        and is_within(settled.moisture.value, contract.moisture.range)
+        and every i, terms in contract.impurities {
+          is_within(settled.impurities[i].value, terms.range)
+        }
+    }
+  }
+
+  // Rule 8. Only a cargo that's ready gets an invoice, and it does unless it's too large, which no
+  // real one is.
   claim if succeeds { is_ready(contract, cargo) }
+  claim if is_ready(contract, cargo) { succeeds or fails TooLarge(_) }
+  claim if fails TooLarge(_) { is_too_large(contract, cargo) }
   claim if is_ready(contract, cargo)
       and weighed_kg(cargo) <= shipload_kg
       and has_plausible_terms(contract)
       and are_plausible(cargo.payments) {
     succeeds
   }
-
-  claim if fails TooLarge(_) { is_too_large(contract, cargo) }
 
   // Unsound papers are refused, before any dispute, and a refusal names a mistake that's there.
   claim if not are_sound(contract, cargo) { fails Mistake(_) }
@@ -131,106 +229,6 @@ pub fn Invoice.issue(contract: Contract, cargo: Cargo) -> Invoice
       not are_sound(contract, cargo) and is_mistake_in(mistake, contract, cargo)
     }
   }
-
-  // Sound papers with an open dispute are sent to the umpire, and not refused.
-  claim if are_sound(contract, cargo) and any lot in cargo.lots { is_disputed(lot, contract) } {
-    fails AwaitingUmpire(_)
-  }
-
-  // An open dispute blocks the invoice, and an umpire is never asked for without one.
-  claim if any lot in cargo.lots { is_disputed(lot, contract) } { fails }
-  claim if fails AwaitingUmpire(_) {
-    any lot in cargo.lots { is_disputed(lot, contract) }
-  }
-
-  // The list has every open dispute, once, with its own lot and figures, and nothing else.
-  claim if fails AwaitingUmpire(waiting) {
-    are_all_open(waiting.disputes, cargo.lots, contract)
-      and leaves_none_out(waiting.disputes, cargo.lots, contract)
-      and has_no_repeats(waiting.disputes)
-  }
-
-  // The text takes its heading, prices and tolerances from these.
-  claim if succeeds { result.contract == contract and result.barge == cargo.barge }
-
-  // The payments that it credits are the cargo's, in their order, and none is there twice.
-  claim if succeeds { result.payments == cargo.payments }
-  claim if succeeds { result.payments.all_distinct(payment => payment.reference) }
-
-  // Each lot is listed once, and is settled from its own certificates.
-  claim if succeeds {
-    result.lots.size == cargo.lots.size
-      and every i, lot in cargo.lots { is_settlement_of(result.lots[i], lot, contract) }
-  }
-
-  // No lot is on the invoice twice.
-  claim if succeeds { is_in_order(cargo) }
-  claim if succeeds { result.lots.all_distinct(settled => settled.lot.name) }
-
-  // Neither party's laboratory is an umpire, on the lot that it tested or on any other.
-  claim if succeeds { has_independent_umpires(cargo) }
-  claim if succeeds {
-    every settled in result.lots, tested in result.lots {
-      settled.lot.umpire?.laboratory != tested.lot.seller.laboratory
-        and settled.lot.umpire?.laboratory != tested.lot.buyer?.laboratory
-    }
-  }
-
-  // Nor is a laboratory that the contract's list leaves out.
-  claim if succeeds { has_agreed_umpires(cargo, contract) }
-
-  // No certificate stands twice, in one lot or in two.
-  claim if succeeds { uses_each_certificate_once(cargo) }
-
-  // No figure in the papers is outside its range, so no lot is ever settled outside one.
-  claim if succeeds {
-    every lot in cargo.lots { is_in_ranges(lot, contract) }
-  }
-
-  claim if succeeds {
-    every settled in result.lots {
-      is_within(settled.nickel.value, contract.nickel.range)
-        and is_within(settled.moisture.value, contract.moisture.range)
-        and every i, terms in contract.impurities {
-          is_within(settled.impurities[i].value, terms.range)
-        }
-    }
-  }
-
-  // Dry mass plus water is the weighed mass.
-  claim if succeeds {
-    every i, lot in cargo.lots {
-      result.lots[i].mass.dry_kg + result.lots[i].mass.water_kg == lot.wet_kg
-    }
-  }
-
-  // A lot is left out just when its settled nickel is below the limit, and then isn't in the blend.
-  claim if succeeds {
-    every i, lot in cargo.lots {
-      result.lots[i].is_left_out == settles_below_limit(lot, contract)
-    }
-  }
-
-  claim if succeeds {
-    is_blend_of(result.blend, accepted(result.lots.map(lot => lot.ore())), contract.impurities.size)
-  }
-
-  // Every kilogram that was weighed is either billed or reported as left out.
-  claim if succeeds {
-    result.blend.mass.wet_kg + result.left_out_kg == weighed_kg(cargo)
-  }
-
-  claim if succeeds { is_pricing_of(result.pricing, result.blend, contract) }
-  claim if succeeds {
-    result.pricing.total.units == total_cents(result.blend, contract)
-  }
-
-  // No bonus is paid twice, and no limit or threshold is one that its own range rules out.
-  claim if succeeds { has_sound_terms(contract) }
-  claim if succeeds { result.pricing.bonuses.all_distinct(line => line.rate) }
-
-  // The buyer never pays for more metal than there is ore.
-  claim if succeeds { result.pricing.nickel_kg <= result.blend.mass.dry_kg }
 
   lots = settle_cargo(contract, cargo)
   prove lots.all_distinct(settled => settled.lot.name)

@@ -1,9 +1,8 @@
 // Bills a share of a cargo's value before all of its results are settled.
 import ./blend { Blend, is_blend_of }
-import ./cargo { Cargo }
+import ./cargo { Cargo, weighed_kg }
 import ./checks { are_sound_so_far, is_mistake_in }
-import ./contract { Contract, Share }
-import ./invoice { is_within, weighed_kg }
+import ./contract { Contract, Share, is_within }
 import ./mistakes { Mistake }
 import ./payments { Payment, advance_cents, advance_on, due_of, net_paid, paid_cents }
 import ./pricing {
