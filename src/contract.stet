@@ -1,7 +1,7 @@
 // The terms that the buyer and the seller have agreed.
 import json { Json }
 import ./names { are_distinct_impurities, reads_as_nickel_or_moisture }
-import ./units { Amount, Grade, Name, Percent }
+import ./units { Amount, Grade, Name, Percent, short }
 
 // Something that the laboratories test for.
 pub type Analyte = nickel | moisture | impurity(Name)
@@ -70,6 +70,11 @@ pub type ImpurityName = Name where not reads_as_nickel_or_moisture(it), "isn't a
 // So many dollars on each dry tonne, for each step by which the cargo's grade is above a threshold.
 // A part of a step counts pro rata.
 pub data Rate { above: Percent, step: Step, usd_per_dry_tonne: Amount }
+
+// The caller writes the amount, since an invoice has commas in it and a refusal doesn't.
+internal fn Rate.wording(self, amount: Str) -> Text {
+  "{amount} per dry t for each {short(@step)} above {short(@above)}"
+}
 
 pub type Step = Percent where it > 0
 

@@ -55,8 +55,8 @@ pub Mistake is Shown {
       :term_out_of_range(term, analyte, figure, range) =>
         "the {term.label}, {short(figure)}, is outside the contract's {analyte} range "
           + "of {short(range.from)} to {short(range.to)}"
-      :repeated_bonus(rate) => "a bonus is listed twice: {rate.usd_per_dry_tonne} per dry t "
-        + "for each {short(rate.step)} above {short(rate.above)}"
+      :repeated_bonus(rate) =>
+        "a bonus is listed twice: {rate.wording(rate.usd_per_dry_tonne.text())}"
     }
   }
 }

@@ -1,39 +1,50 @@
 // Writes either kind of invoice, or the disputes that block a final one, as plain text.
+//
+// Names come from the other party's papers, so none may add a line or a terminal escape.
+// `format_table` sees to that for its cells.
 import decimal
 import printf
 import unicode { format_table }
 import ./assay { Results, Settled }
 import ./blend { Blend }
 import ./cargo { Certificate, Lot }
-import ./contract { Analyte, Contract }
+import ./contract { Analyte, Contract, Rate }
 import ./invoice { Invoice }
 import ./mass { Mass }
 import ./payments { Payment }
-import ./pricing { Adjustment, Pricing }
+import ./pricing { Pricing }
 import ./provisional { ProvisionalInvoice }
 import ./settlement { Dispute, SettledLot }
 import ./stand_ins { Figure, ProvisionalLot }
 import ./units { Grade, Percent, Usd, short }
 
-// Names come from the other party's papers, so none may add a line or a terminal escape.
-// `format_table` sees to that for its cells.
 pub fn invoice_text(invoice: Invoice) -> Text {
-  contract = invoice.contract
-  var text = "FINAL INVOICE\n" + heading_text(contract, invoice.barge)
-  for lot in invoice.lots { text += "\n" + settled_lot_text(lot, contract) }
-  text += "\n" + cargo_text(invoice.blend, contract)
-  if invoice.lots.any(lot => lot.is_left_out) { text += left_out_text(invoice.left_out_kg) }
-  text + "\n" + price_text(invoice.pricing, contract, balance_rows(invoice))
+  sheet = Sheet {
+    heading: heading_text("FINAL INVOICE", invoice.contract, invoice.barge),
+    figure_column: "Settled %",
+    contract: invoice.contract,
+    lots: invoice.lots[..],
+    blend: invoice.blend,
+    left_out_kg: invoice.left_out_kg,
+    pricing: invoice.pricing,
+  }
+
+  sheet_text(sheet, closing_rows: () => balance_rows(invoice))
 }
 
 pub fn provisional_text(invoice: ProvisionalInvoice) -> Text {
-  contract = invoice.contract
-  var text = "PROVISIONAL INVOICE\n" + heading_text(contract, invoice.barge)
-  text += "\nUnsettled results: {invoice.unsettled_count()}\n"
-  for lot in invoice.lots { text += "\n" + provisional_lot_text(lot, contract) }
-  text += "\n" + cargo_text(invoice.blend, contract)
-  if invoice.lots.any(lot => lot.is_left_out) { text += left_out_text(invoice.left_out_kg) }
-  text + "\n" + price_text(invoice.pricing, contract, advance_rows(invoice))
+  sheet = Sheet {
+    heading: heading_text("PROVISIONAL INVOICE", invoice.contract, invoice.barge)
+      + "\nUnsettled results: {invoice.unsettled_count()}\n",
+    figure_column: "Figure %",  // It may hold stand-ins, so it can't call them settled.
+    contract: invoice.contract,
+    lots: invoice.lots[..],
+    blend: invoice.blend,
+    left_out_kg: invoice.left_out_kg,
+    pricing: invoice.pricing,
+  }
+
+  sheet_text(sheet, closing_rows: () => advance_rows(invoice))
 }
 
 pub fn disputes_text(disputes: [Dispute]) -> Text {
@@ -54,54 +65,101 @@ pub fn disputes_text(disputes: [Dispute]) -> Text {
     + format_table(rows, [:left, :left, :right, :right, :right, :right])
 }
 
-fn heading_text(contract: Contract, barge: Str) -> Text {
-  format_table([["Contract", contract.reference], ["Barge", barge]], [])
+// What's printed of either kind of invoice.
+data Sheet<L: Printable> {
+  heading: Text,
+  figure_column: Str,
+  contract: read Contract,
+  lots: [L],
+  blend: read Blend,
+  left_out_kg: i128,
+  pricing: read Pricing,
 }
 
-fn settled_lot_text(settled: SettledLot, contract: Contract) -> Text {
-  proved require settled.impurities.size == contract.impurities.size
-  proved require if settled.is_left_out { contract.nickel.reject_below is not none }
+// What's printed of either kind of lot. The impurities are in the contract's order.
+data PrintedLot {
+  papers: read Lot,
+  mass: Mass,
+  nickel: Figure,
+  moisture: Figure,
+  impurities: List<Figure>,
+  is_left_out: Bool,
+}
 
-  var results: List<List<Text>> = [
-    result_headings("Settled %"),
-    settled_row(:nickel, settled.nickel, contract.nickel.tolerance),
-    settled_row(:moisture, settled.moisture, contract.moisture.tolerance),
-  ]
-  for i, terms in contract.impurities {
-    results.push(settled_row(:impurity(terms.name), settled.impurities[i], terms.tolerance))
+trait Printable { printed(self) -> PrintedLot }
+
+SettledLot is Printable {
+  fn printed(self) -> PrintedLot {
+    PrintedLot {
+      papers: @lot,
+      mass: @mass,
+      nickel: :settled(@nickel),
+      moisture: :settled(@moisture),
+      impurities: @impurities.map(settled => Figure.settled(settled)),
+      is_left_out: @is_left_out,
+    }
+  }
+}
+
+ProvisionalLot is Printable {
+  fn printed(self) -> PrintedLot {
+    ProvisionalLot { lot, mass, nickel, moisture, impurities, is_left_out } = self
+    PrintedLot { papers: lot, mass, nickel, moisture, impurities, is_left_out }
+  }
+}
+
+// The closing rows are made last, which takes less memory when there are many payments.
+fn sheet_text<L: Printable>(sheet: Sheet<L>, closing_rows: fn() -> List<List<Text>>) -> Text {
+  proved require sheet.blend.impurities.size == sheet.contract.impurities.size
+  proved require every lot in sheet.lots { fits_contract(lot.printed(), sheet.contract) }
+
+  var text = sheet.heading, is_any_left_out = false
+  for lot in sheet.lots {
+    printed = lot.printed()
+    text += "\n"
+    text += lot_text(printed, sheet.figure_column, sheet.contract)
+    if printed.is_left_out { is_any_left_out = true }
   }
 
-  text = lot_text(settled.lot, settled.mass, results)
-  if settled.is_left_out { text + rejection_text(contract, is_for_now: false) } else { text }
+  text += "\n" + cargo_text(sheet.blend, sheet.contract)
+  if is_any_left_out { text += "Left out: {tonnes(sheet.left_out_kg)} wet\n" }
+  text + "\n" + price_text(sheet.pricing, sheet.contract, closing_rows())
 }
 
-fn provisional_lot_text(provisional: ProvisionalLot, contract: Contract) -> Text {
-  proved require provisional.impurities.size == contract.impurities.size
-  proved require if provisional.is_left_out { contract.nickel.reject_below is not none }
+fn heading_text(title: Str, contract: Contract, barge: Str) -> Text {
+  "{title}\n" + format_table([["Contract", contract.reference], ["Barge", barge]], [])
+}
 
-  // The column may hold stand-ins, so its heading can't call them settled.
+// The contract has terms for each of the lot's impurities, and a limit if the lot is left out.
+spec fn fits_contract(lot: PrintedLot, contract: Contract) -> Bool {
+  lot.impurities.size == contract.impurities.size
+    and if lot.is_left_out { contract.nickel.reject_below is not none }
+}
+
+fn lot_text(lot: PrintedLot, figure_column: Str, contract: Contract) -> Text {
+  proved require fits_contract(lot, contract)
+
   var results: List<List<Text>> = [
-    result_headings("Figure %"),
-    figure_row(:nickel, provisional.nickel, contract.nickel.tolerance),
-    figure_row(:moisture, provisional.moisture, contract.moisture.tolerance),
+    ["Result", "Seller %", "Buyer %", "Tolerance", "Umpire %", figure_column, "Used"],
+    figure_row(:nickel, lot.nickel, contract.nickel.tolerance),
+    figure_row(:moisture, lot.moisture, contract.moisture.tolerance),
   ]
   for i, terms in contract.impurities {
-    results.push(figure_row(:impurity(terms.name), provisional.impurities[i], terms.tolerance))
+    results.push(figure_row(:impurity(terms.name), lot.impurities[i], terms.tolerance))
   }
 
-  text = lot_text(provisional.lot, provisional.mass, results)
-  if not provisional.is_left_out { return text }
-  text + rejection_text(contract, is_for_now: provisional.nickel.is_stand_in())
-}
-
-fn lot_text(lot: Lot, mass: Mass, results: [List<Text>]) -> Text {
-  var certificates: List<List<Text>> = [certificate_row("Seller", lot.seller)]
-  if lot.buyer is some(buyer) { certificates.push(certificate_row("Buyer", buyer)) }
-  if lot.umpire is some(umpire) { certificates.push(certificate_row("Umpire", umpire)) }
-
-  "Lot {printf.replace_control_chars(lot.name)}: {mass_text(mass)}\n"
-    + indented(certificates, [])
+  text = "Lot {printf.replace_control_chars(lot.papers.name)}: {mass_text(lot.mass)}\n"
+    + certificates_text(lot.papers)
     + indented(results, [:left, :right, :right, :right, :right, :right])
+  if not lot.is_left_out { return text }
+  text + rejection_text(contract, is_for_now: lot.nickel.is_stand_in())
+}
+
+fn certificates_text(lot: Lot) -> Text {
+  var rows: List<List<Text>> = [certificate_row("Seller", lot.seller)]
+  if lot.buyer is some(buyer) { rows.push(certificate_row("Buyer", buyer)) }
+  if lot.umpire is some(umpire) { rows.push(certificate_row("Umpire", umpire)) }
+  indented(rows, [])
 }
 
 fn rejection_text(contract: Contract, is_for_now: Bool) -> Text {
@@ -114,10 +172,6 @@ fn rejection_text(contract: Contract, is_for_now: Bool) -> Text {
 
 fn certificate_row(role: Str, certificate: Certificate) -> List<Text> {
   [role, certificate.laboratory, "certificate {certificate.number}"]
-}
-
-fn result_headings(figure: Str) -> List<Text> {
-  ["Result", "Seller %", "Buyer %", "Tolerance", "Umpire %", figure, "Used"]
 }
 
 fn settled_row(analyte: Analyte, settled: Settled, tolerance: Percent) -> List<Text> {
@@ -169,8 +223,6 @@ fn cargo_text(blend: Blend, contract: Contract) -> Text {
   "Cargo: {mass_text(blend.mass)}\n" + indented(rows, [:left, :right])
 }
 
-fn left_out_text(wet_kg: i128) -> Text { "Left out: {tonnes(wet_kg)} wet\n" }
-
 // The closing rows begin with the total.
 fn price_text(pricing: Pricing, contract: Contract, closing_rows: [List<Text>]) -> Text {
   terms = contract.nickel
@@ -178,11 +230,11 @@ fn price_text(pricing: Pricing, contract: Contract, closing_rows: [List<Text>]) 
     + "{short(terms.payable)} payable"
   var rows: List<List<Text>> = [["Contained nickel", working, money(pricing.metal_value)]]
   for line in pricing.bonuses {
-    rows.push(["Bonus, {line.analyte}", rate_text(line), money(line.amount)])
+    rows.push(["Bonus, {line.analyte}", rate_text(line.rate), money(line.amount)])
   }
 
   for line in pricing.penalties {
-    rows.push(["Penalty, {line.analyte}", rate_text(line), money(-line.amount)])
+    rows.push(["Penalty, {line.analyte}", rate_text(line.rate), money(-line.amount)])
   }
 
   "Price in US dollars\n" + indented(rows + closing_rows, [:left, :left, :right])
@@ -223,10 +275,7 @@ fn payment_rows(payments: [Payment], paid: Usd) -> List<List<Text>> {
   rows
 }
 
-fn rate_text(line: Adjustment) -> Text {
-  rate = line.rate
-  "{money(rate.usd_per_dry_tonne)} per dry t for each {short(rate.step)} above {short(rate.above)}"
-}
+fn rate_text(rate: Rate) -> Text { rate.wording(money(rate.usd_per_dry_tonne)) }
 
 fn mass_text(mass: Mass) -> Text {
   "{tonnes(mass.wet_kg)} wet = {tonnes(mass.dry_kg)} dry + {tonnes(mass.water_kg)} water"
