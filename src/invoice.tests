@@ -19,8 +19,8 @@ test "a dispute blocks the invoice until the umpire reports" {
 
 // A lot's figures are drawn close together, so that agreements, ties and disputes are all common.
 type Offset = Int where 0 <= it <= 4
-data Drawn { seller: Offset, buyer: Offset, umpire: Offset? }
-data DrawnLot { wet_kg: u32, nickel: Drawn, moisture: Drawn, iron: Drawn }
+data CloseResults { seller: Offset, buyer: Offset, umpire: Offset? }
+data CloseLot { wet_kg: u32, nickel: CloseResults, moisture: CloseResults, iron: CloseResults }
 
 // Where each analyte's figures start and how far apart they are, in parts per million. Two steps
 // are exactly the sample contract's tolerance.
@@ -34,7 +34,7 @@ fn Scale.ppm(self, offset: Offset) -> Int { @start + @step * offset }
 
 fn Scale.percent(self, offset: Offset) -> Percent { units.FourPlaces.units(@ppm(offset)) }
 
-fn DrawnLot.papers(self, index: Int) -> Lot {
+fn CloseLot.papers(self, index: Int) -> Lot {
   number: Name = "{index}"
   var umpire = Certificate { laboratory: "Third Lab", number }
   umpire.nickel = @nickel.umpire.map(offset => Scale.nickel.percent(offset))
@@ -43,13 +43,13 @@ fn DrawnLot.papers(self, index: Int) -> Lot {
   Lot {
     name: "L{index}",
     wet_kg: Int(@wet_kg) + 1,
-    seller: drawn_certificate("Mine Lab", number, @nickel.seller, @moisture.seller, @iron.seller),
-    buyer: drawn_certificate("Smelter Lab", number, @nickel.buyer, @moisture.buyer, @iron.buyer),
+    seller: close_certificate("Mine Lab", number, @nickel.seller, @moisture.seller, @iron.seller),
+    buyer: close_certificate("Smelter Lab", number, @nickel.buyer, @moisture.buyer, @iron.buyer),
     umpire,
   }
 }
 
-fn drawn_certificate(
+fn close_certificate(
   laboratory: Name,
   number: Name,
   nickel: Offset,
@@ -65,12 +65,12 @@ fn drawn_certificate(
   )
 }
 
-fn drawn_cargo(lots: [DrawnLot]) -> Cargo {
+fn close_cargo(lots: [CloseLot]) -> Cargo {
   cargo_of(List.filled_by(lots.size, i => lots[i].papers(i)))
 }
 
 // The model works in tenths of a part per million, and calls nothing of the library's.
-fn model_settle(drawn: Drawn, scale: Scale) -> i128? {
+fn model_settle(drawn: CloseResults, scale: Scale) -> i128? {
   if (drawn.seller - drawn.buyer).abs() > 2 { return i128(10 * scale.ppm(try drawn.umpire)) }
   i128(5 * (scale.ppm(drawn.seller) + scale.ppm(drawn.buyer)))
 }
@@ -80,7 +80,7 @@ fn nearest(numerator: i128, denominator: i128) -> i128 {
 }
 
 // The total in cents under the sample contract, or none if an umpire is needed.
-fn model_total(lots: [DrawnLot]) -> i128? {
+fn model_total(lots: [CloseLot]) -> i128? {
   var dry: i128 = 0, nickel: i128 = 0, iron: i128 = 0
   for lot in lots {
     solids = 10_000_000 - (try model_settle(lot.moisture, :moisture))
@@ -97,8 +97,8 @@ fn model_total(lots: [DrawnLot]) -> i128? {
   metal + bonus - penalty
 }
 
-fn total_of(lots: [DrawnLot]) -> i128? {
-  invoice = Invoice.issue(sample_contract(), drawn_cargo(lots)) catch AwaitingUmpire(_) {
+fn invoiced_cents(lots: [CloseLot]) -> i128? {
+  invoice = Invoice.issue(sample_contract(), close_cargo(lots)) catch AwaitingUmpire(_) {
     return none
   }
 
@@ -106,7 +106,7 @@ fn total_of(lots: [DrawnLot]) -> i128? {
 }
 
 // A long cargo nearly always has a dispute, so this gives every result an umpire's figure.
-fn DrawnLot.umpired(self) -> DrawnLot {
+fn CloseLot.umpired(self) -> CloseLot {
   var lot = self
   lot.nickel.umpire = @nickel.umpire else 2
   lot.moisture.umpire = @moisture.umpire else 2
@@ -114,22 +114,22 @@ fn DrawnLot.umpired(self) -> DrawnLot {
   lot
 }
 
-test "the total matches a plain model" (first: DrawnLot, rest: List<DrawnLot>) {
+test "the total matches a plain model" (first: CloseLot, rest: List<CloseLot>) {
   lots = [first] + rest
-  expect total_of(lots) == model_total(lots)
+  expect invoiced_cents(lots) == model_total(lots)
 
   umpired = lots.map(lot => lot.umpired())
-  expect total_of(umpired) is not none
-  expect total_of(umpired) == model_total(umpired)
-  expect total_of(umpired.reversed()) == total_of(umpired)
+  expect invoiced_cents(umpired) is not none
+  expect invoiced_cents(umpired) == model_total(umpired)
+  expect invoiced_cents(umpired.reversed()) == invoiced_cents(umpired)
 }
 
 test "the cargo's grade is between its poorest and richest lots'" (
-  first: DrawnLot,
-  rest: List<DrawnLot>,
+  first: CloseLot,
+  rest: List<CloseLot>,
 ) {
   lots = ([first] + rest).map(lot => lot.umpired())
-  invoice = Invoice.issue(sample_contract(), drawn_cargo(lots))
+  invoice = Invoice.issue(sample_contract(), close_cargo(lots))
   expect invoice.lots.any(lot => lot.nickel.value <= invoice.blend.nickel)
   expect invoice.lots.any(lot => lot.nickel.value >= invoice.blend.nickel)
 }

@@ -1,15 +1,15 @@
 // Compares all that's printed for generated papers with a plain model, which is written from the
 // README and calls nothing of the library's.
-import ./drawn {
-  DrawnContract, DrawnLot, DrawnLots, DrawnPayment, DrawnPayments, DrawnRate, Ppm, analytes,
-  drawn_cargo, lot_name, payment_reference,
-}
 import ./invoice { Invoice }
 import ./mistakes { Mistake }
 import ./provisional { ProvisionalInvoice }
 import ./report
 import ./settlement { AwaitingUmpire }
 import ./units
+import ./varied {
+  Ppm, VariedContract, VariedLot, VariedLots, VariedPayment, VariedPayments, VariedRate, analytes,
+  lot_name, payment_reference, varied_cargo,
+}
 
 // The lines that aren't empty, with one space between words, so that a column's width is ignored.
 fn plain_lines(text: Str) -> List<Text> {
@@ -17,12 +17,12 @@ fn plain_lines(text: Str) -> List<Text> {
 }
 
 fn printed(
-  terms: DrawnContract,
-  lots: [DrawnLot],
-  payments: [DrawnPayment] = [],
+  terms: VariedContract,
+  lots: [VariedLot],
+  payments: [VariedPayment] = [],
   limit: Ppm? = none,
 ) -> List<Text> {
-  invoice = Invoice.issue(terms.papers(limit), drawn_cargo(terms, lots, payments)) catch e {
+  invoice = Invoice.issue(terms.papers(limit), varied_cargo(terms, lots, payments)) catch e {
     return match e {
       AwaitingUmpire { disputes } => plain_lines(report.disputes_text(disputes))
       Mistake(mistake) => [mistake.text()]
@@ -34,12 +34,12 @@ fn printed(
 }
 
 fn printed_provisionally(
-  terms: DrawnContract,
-  lots: [DrawnLot],
-  payments: [DrawnPayment],
+  terms: VariedContract,
+  lots: [VariedLot],
+  payments: [VariedPayment],
   limit: Ppm? = none,
 ) -> List<Text> {
-  papers = drawn_cargo(terms, lots, payments)
+  papers = varied_cargo(terms, lots, payments)
   invoice = ProvisionalInvoice.issue(terms.papers(limit), papers) catch Mistake(mistake) {
     return [mistake.text()]
   }
@@ -53,24 +53,24 @@ fn fixed(count: Int, places: Int) -> Text {
   "{sign}{(count.abs() / scale).with_commas()}.{(count.abs() % scale).zero_pad(places)}"
 }
 
-fn gap(terms: DrawnContract, lot: DrawnLot, analyte: Int) -> Int {
+fn gap(terms: VariedContract, lot: VariedLot, analyte: Int) -> Int {
   results = lot.results[analyte]
   (results.seller - results.buyer_ppm(terms.tolerances[analyte])).abs()
 }
 
-fn is_wide(terms: DrawnContract, lot: DrawnLot, analyte: Int) -> Bool {
+fn is_wide(terms: VariedContract, lot: VariedLot, analyte: Int) -> Bool {
   gap(terms, lot, analyte) > terms.tolerances[analyte]
 }
 
 // The start of a result's row, as in "nickel 1.8600 1.8300".
-fn parties_cells(terms: DrawnContract, lot: DrawnLot, analyte: Int) -> Text {
+fn parties_cells(terms: VariedContract, lot: VariedLot, analyte: Int) -> Text {
   results = lot.results[analyte]
   buyer = fixed(results.buyer_ppm(terms.tolerances[analyte]), 4)
   "{analytes[analyte]} {fixed(results.seller, 4)} {if lot.buyer_has(analyte) { buyer } else { "-" }}"
 }
 
 // The refusal of the first bonus that repeats an earlier one, which comes before any dispute.
-fn model_repeated_bonus(terms: DrawnContract) -> Text? {
+fn model_repeated_bonus(terms: VariedContract) -> Text? {
   for at, rate in terms.bonuses {
     if terms.bonuses[..at].has(rate) { return "a bonus is listed twice: {rate_cells(rate)}" }
   }
@@ -78,7 +78,7 @@ fn model_repeated_bonus(terms: DrawnContract) -> Text? {
   none
 }
 
-fn model_disputes(terms: DrawnContract, lots: [DrawnLot]) -> List<Text> {
+fn model_disputes(terms: VariedContract, lots: [VariedLot]) -> List<Text> {
   var rows = List<Text>()
   for at, lot in lots {
     for i in 0..terms.analyte_count() {
@@ -92,11 +92,11 @@ fn model_disputes(terms: DrawnContract, lots: [DrawnLot]) -> List<Text> {
 }
 
 test "the printed disputes match a plain model" (
-  terms: DrawnContract,
-  drawn: DrawnLots,
-  payments: DrawnPayments,
+  terms: VariedContract,
+  drawn: VariedLots,
+  payments: VariedPayments,
 ) {
-  lots = drawn.map(lot => DrawnLot { ..lot, buyer: :complete })
+  lots = drawn.map(lot => VariedLot { ..lot, buyer: :complete })
   rows = model_disputes(terms, lots)
   heading: List<Text> = [
     "NO FINAL INVOICE: these results need an umpire",
@@ -114,7 +114,7 @@ test "the printed disputes match a plain model" (
 
 // The buyer reports on everything. The umpire reports on just what's in dispute, besides anything
 // that it has already reported.
-fn umpired(terms: DrawnContract, take lot: DrawnLot) -> DrawnLot {
+fn umpired(terms: VariedContract, take lot: VariedLot) -> VariedLot {
   lot.buyer = :complete
   for i in 0..terms.analyte_count() {
     if is_wide(terms, lot, i) { lot.results[i].has_reported = true }
@@ -124,7 +124,7 @@ fn umpired(terms: DrawnContract, take lot: DrawnLot) -> DrawnLot {
 }
 
 // The figure that's used, in tenths of a part per million, and how it's marked.
-fn figure(terms: DrawnContract, lot: DrawnLot, analyte: Int) -> (Int, Text) {
+fn figure(terms: VariedContract, lot: VariedLot, analyte: Int) -> (Int, Text) {
   results = lot.results[analyte]
   seller = 10 * results.seller
   buyer = 10 * results.buyer_ppm(terms.tolerances[analyte])
@@ -142,7 +142,7 @@ fn nearest(numerator: i128, denominator: i128) -> Int {
   Int((2 * numerator + denominator) / (2 * denominator))
 }
 
-fn dry_kg(terms: DrawnContract, lot: DrawnLot) -> Int {
+fn dry_kg(terms: VariedContract, lot: VariedLot) -> Int {
   nearest(i128(lot.wet_kg) * (10_000_000 - figure(terms, lot, 1).0), 10_000_000)
 }
 
@@ -150,7 +150,7 @@ fn masses(wet: Int, dry: Int) -> Text {
   "{fixed(wet, 3)} t wet = {fixed(dry, 3)} t dry + {fixed(wet - dry, 3)} t water"
 }
 
-fn model_lot(terms: DrawnContract, lot: DrawnLot, name: Str, column: Str) -> List<Text> {
+fn model_lot(terms: VariedContract, lot: VariedLot, name: Str, column: Str) -> List<Text> {
   var lines: List<Text> = [
     "Lot {name}: {masses(lot.wet_kg, dry_kg(terms, lot))}",
     "Seller Mine {name} certificate S-{name}",
@@ -176,7 +176,7 @@ fn short_percent(ppm: Int) -> Text {
 }
 
 // The line that ends a lot that's left out, or none if it's accepted.
-fn model_rejection(terms: DrawnContract, lot: DrawnLot, limit: Ppm?) -> Text? {
+fn model_rejection(terms: VariedContract, lot: VariedLot, limit: Ppm?) -> Text? {
   least = try limit
   (nickel, used) = figure(terms, lot, 0)
   if nickel >= 10 * least { return none }
@@ -184,17 +184,17 @@ fn model_rejection(terms: DrawnContract, lot: DrawnLot, limit: Ppm?) -> Text? {
   "{if is_settled { "Rejected" } else { "Left out for now" }}: nickel is below {short_percent(least)}"
 }
 
-fn rate_cells(rate: DrawnRate) -> Text {
+fn rate_cells(rate: VariedRate) -> Text {
   steps = "{short_percent(rate.step)} above {short_percent(rate.above)}"
   "{fixed(rate.cents, 2)} per dry t for each {steps}"
 }
 
-fn cents_at(rate: DrawnRate, grade: Int, dry: Int) -> Int {
+fn cents_at(rate: VariedRate, grade: Int, dry: Int) -> Int {
   nearest(i128(dry) * max(grade - 10 * rate.above, 0) * rate.cents, 10_000 * rate.step)
 }
 
 // The lines before the total, and the total. The grades are in the order of `analytes`.
-fn model_price(terms: DrawnContract, grades: [Int], dry: Int) -> (List<Text>, Int) {
+fn model_price(terms: VariedContract, grades: [Int], dry: Int) -> (List<Text>, Int) {
   nickel_kg = nearest(i128(dry) * grades[0], 10_000_000)
   var total = nearest(i128(nickel_kg) * terms.payable * terms.cents_per_tonne, 1_000_000_000)
   price = "{fixed(terms.cents_per_tonne, 2)} per t, {short_percent(terms.payable)} payable"
@@ -215,7 +215,7 @@ fn model_price(terms: DrawnContract, grades: [Int], dry: Int) -> (List<Text>, In
 }
 
 // The payments' lines, and what's been paid.
-fn model_payments(payments: [DrawnPayment]) -> (List<Text>, Int) {
+fn model_payments(payments: [VariedPayment]) -> (List<Text>, Int) {
   var lines = List<Text>(), paid = 0
   for at, payment in payments {
     payer = if payment.is_refund { "seller" } else { "buyer" }
@@ -230,7 +230,7 @@ fn model_payments(payments: [DrawnPayment]) -> (List<Text>, Int) {
   (lines, paid)
 }
 
-fn model_balance(total: Int, payments: [DrawnPayment]) -> List<Text> {
+fn model_balance(total: Int, payments: [VariedPayment]) -> List<Text> {
   if payments.is_empty() {
     return ["Total owed by the {if total < 0 { "seller" } else { "buyer" }} {fixed(total, 2)}"]
   }
@@ -240,7 +240,7 @@ fn model_balance(total: Int, payments: [DrawnPayment]) -> List<Text> {
   ["Total {fixed(total, 2)}"] + listed + ["Balance {owed} {fixed(total - paid, 2)}"]
 }
 
-fn model_advance(total: Int, share: Int, payments: [DrawnPayment]) -> List<Text> {
+fn model_advance(total: Int, share: Int, payments: [VariedPayment]) -> List<Text> {
   (listed, paid) = model_payments(payments)
   advance = if total < 0 { 0 } else { nearest(i128(total) * share, 1_000_000) }
   ["Total {fixed(total, 2)}", "Advance {short_percent(share)} share {fixed(advance, 2)}"]
@@ -248,7 +248,7 @@ fn model_advance(total: Int, share: Int, payments: [DrawnPayment]) -> List<Text>
     + ["Due now {fixed(max(advance - paid, 0), 2)}"]
 }
 
-fn unsettled_in(terms: DrawnContract, lot: DrawnLot) -> Int {
+fn unsettled_in(terms: VariedContract, lot: VariedLot) -> Int {
   var count = 0
   for i in 0..terms.analyte_count() {
     is_disputed = is_wide(terms, lot, i) and not lot.results[i].has_reported
@@ -265,9 +265,9 @@ table Kind    | heading: Str          | column: Str {
 
 fn model_invoice(
   kind: Kind,
-  terms: DrawnContract,
-  lots: [DrawnLot],
-  payments: [DrawnPayment],
+  terms: VariedContract,
+  lots: [VariedLot],
+  payments: [VariedPayment],
   limit: Ppm? = none,
 ) -> List<Text> {
   if model_repeated_bonus(terms) is some(refusal) { return [refusal] }
@@ -317,9 +317,9 @@ fn model_invoice(
 }
 
 test "every line of the invoice matches a plain model" (
-  terms: DrawnContract,
-  lots: DrawnLots,
-  payments: DrawnPayments,
+  terms: VariedContract,
+  lots: VariedLots,
+  payments: VariedPayments,
 ) {
   final = lots.map(lot => umpired(terms, lot))
   expect printed(terms, final) == model_invoice(:final, terms, final, [])
@@ -327,9 +327,9 @@ test "every line of the invoice matches a plain model" (
 }
 
 test "every line of the provisional invoice matches a plain model" (
-  terms: DrawnContract,
-  lots: DrawnLots,
-  payments: DrawnPayments,
+  terms: VariedContract,
+  lots: VariedLots,
+  payments: VariedPayments,
 ) {
   expect printed_provisionally(terms, lots, payments)
     == model_invoice(:provisional, terms, lots, payments)
@@ -341,7 +341,7 @@ test "every line of the provisional invoice matches a plain model" (
 
 // The drawn limit, and those at and around each lot's nickel, so that ties and near misses are
 // tried.
-fn limits_for(terms: DrawnContract, lots: [DrawnLot], drawn: Ppm) -> List<Ppm> {
+fn limits_for(terms: VariedContract, lots: [VariedLot], drawn: Ppm) -> List<Ppm> {
   var limits: List<Ppm> = [drawn]
   for lot in lots {
     nickel = figure(terms, lot, 0).0 / 10
@@ -354,9 +354,9 @@ fn limits_for(terms: DrawnContract, lots: [DrawnLot], drawn: Ppm) -> List<Ppm> {
 }
 
 test "under a nickel limit, every line of both invoices matches a plain model" (
-  terms: DrawnContract,
-  lots: DrawnLots,
-  payments: DrawnPayments,
+  terms: VariedContract,
+  lots: VariedLots,
+  payments: VariedPayments,
   drawn: Ppm,
 ) {
   for limit in limits_for(terms, lots, drawn) {
@@ -372,17 +372,17 @@ test "under a nickel limit, every line of both invoices matches a plain model" (
 }
 
 test "a nickel limit changes no list of disputes" (
-  terms: DrawnContract,
-  drawn: DrawnLots,
+  terms: VariedContract,
+  drawn: VariedLots,
   limit: Ppm,
 ) {
-  lots = drawn.map(lot => DrawnLot { ..lot, buyer: :complete })
+  lots = drawn.map(lot => VariedLot { ..lot, buyer: :complete })
   if not model_disputes(terms, lots).is_empty() {
     expect printed(terms, lots, [], limit) == printed(terms, lots)
   }
 }
 
-test "papers that need a stand-in get no final invoice" (terms: DrawnContract, lots: DrawnLots) {
+test "papers that need a stand-in get no final invoice" (terms: VariedContract, lots: VariedLots) {
   if lots.any(lot => unsettled_in(terms, lot) > 0) {
     expect printed(terms, lots)[0] != "FINAL INVOICE"
   }

@@ -1,5 +1,6 @@
-// Draws papers whose laboratories and numbers often clash. A plain model lists all their mistakes:
-// there has to be an invoice if there are none, and otherwise a refusal that names one of them.
+// Tries the rules for certificates and umpires, on generated papers whose laboratories and numbers
+// often clash. A plain model lists all their mistakes: there has to be an invoice if there are
+// none, and otherwise a refusal that names one of them.
 import ./cargo { Cargo, Certificate, Lot }
 import ./contract { Contract }
 import ./invoice { Invoice }
@@ -26,31 +27,31 @@ table Number  | plain: Str | retyped: Str {
   second_line | "K-11/2"   | "K-11/\u{ff12}"
 }
 
-data DrawnCertificate { laboratory: Laboratory, number: Number, is_retyped: Bool }
+data ClashingCertificate { laboratory: Laboratory, number: Number, is_retyped: Bool }
 
-data DrawnLot {
-  seller: DrawnCertificate,
-  buyer: DrawnCertificate,
+data ClashingLot {
+  seller: ClashingCertificate,
+  buyer: ClashingCertificate,
   has_buyer: Bool,
-  umpire: DrawnCertificate?,
+  umpire: ClashingCertificate?,
 }
 
-type DrawnLots = List<DrawnLot> where 1 <= it.size <= 3
-type DrawnUmpires = List<Laboratory> where 1 <= it.size <= 4
+type ClashingLots = List<ClashingLot> where 1 <= it.size <= 3
+type ClashingUmpires = List<Laboratory> where 1 <= it.size <= 4
 
-fn DrawnCertificate.typed_laboratory(self) -> Text {
+fn ClashingCertificate.typed_laboratory(self) -> Text {
   if @is_retyped { @laboratory.retyped } else { @laboratory.plain }
 }
 
-fn DrawnCertificate.typed_number(self) -> Text {
+fn ClashingCertificate.typed_number(self) -> Text {
   if @is_retyped { @number.retyped } else { @number.plain }
 }
 
-fn DrawnCertificate.papers(self) -> Certificate {
+fn ClashingCertificate.papers(self) -> Certificate {
   certificate(@typed_laboratory(), 1.8, 30, 18, number: @typed_number())
 }
 
-fn drawn_cargo(lots: [DrawnLot]) -> Cargo {
+fn clashing_cargo(lots: [ClashingLot]) -> Cargo {
   cargo_of(List.filled_by(lots.size, i => Lot {
     name: "L{i}",
     wet_kg: 1000,
@@ -60,7 +61,7 @@ fn drawn_cargo(lots: [DrawnLot]) -> Cargo {
   }))
 }
 
-fn drawn_contract(agreed: DrawnUmpires?) -> Contract {
+fn clashing_contract(agreed: ClashingUmpires?) -> Contract {
   var contract = Contract { ..sample_contract(), provisional_share: 90 }
   if agreed is some(listed) {
     contract.umpires = listed.map(laboratory => Name(laboratory.retyped))
@@ -70,9 +71,9 @@ fn drawn_contract(agreed: DrawnUmpires?) -> Contract {
 }
 
 // The model sees a cargo as one list of certificates.
-data Entry { lot: Text, role: Text, drawn: DrawnCertificate }
+data Entry { lot: Text, role: Text, drawn: ClashingCertificate }
 
-fn entries_of(lots: [DrawnLot]) -> List<Entry> {
+fn entries_of(lots: [ClashingLot]) -> List<Entry> {
   var entries = List<Entry>()
   for i, lot in lots {
     entries.push(Entry { lot: "L{i}", role: "seller", drawn: lot.seller })
@@ -122,7 +123,7 @@ fn own_umpires(entries: [Entry]) -> List<Text> {
 }
 
 // The parties always agree here, so no umpire's figure is needed.
-fn unlisted_umpires(entries: [Entry], agreed: DrawnUmpires?) -> List<Text> {
+fn unlisted_umpires(entries: [Entry], agreed: ClashingUmpires?) -> List<Text> {
   listed = agreed else return []
   entries
     .filter(entry => entry.role == "umpire" and not listed.has(entry.drawn.laboratory))
@@ -132,17 +133,17 @@ fn unlisted_umpires(entries: [Entry], agreed: DrawnUmpires?) -> List<Text> {
     })
 }
 
-fn mistakes_in(lots: [DrawnLot], agreed: DrawnUmpires?) -> List<Text> {
+fn mistakes_in(lots: [ClashingLot], agreed: ClashingUmpires?) -> List<Text> {
   entries = entries_of(lots)
   repeated_certificates(entries) + own_umpires(entries) + unlisted_umpires(entries, agreed)
 }
 
 test "papers are refused just when they have a mistake, and one is named" (
-  drawn: DrawnLots,
-  agreed: DrawnUmpires?,
+  drawn: ClashingLots,
+  agreed: ClashingUmpires?,
 ) {
-  lots = drawn.map(lot => DrawnLot { ..lot, has_buyer: true })
-  _ = Invoice.issue(drawn_contract(agreed), drawn_cargo(lots)) catch Mistake(mistake) {
+  lots = drawn.map(lot => ClashingLot { ..lot, has_buyer: true })
+  _ = Invoice.issue(clashing_contract(agreed), clashing_cargo(lots)) catch Mistake(mistake) {
     expect mistakes_in(lots, agreed).has(mistake.text())
     return
   }
@@ -151,10 +152,13 @@ test "papers are refused just when they have a mistake, and one is named" (
 }
 
 test "the same mistakes bar a provisional invoice, with or without the buyer's certificates" (
-  lots: DrawnLots,
-  agreed: DrawnUmpires?,
+  lots: ClashingLots,
+  agreed: ClashingUmpires?,
 ) {
-  _ = ProvisionalInvoice.issue(drawn_contract(agreed), drawn_cargo(lots)) catch Mistake(mistake) {
+  _ = ProvisionalInvoice.issue(
+    clashing_contract(agreed),
+    clashing_cargo(lots),
+  ) catch Mistake(mistake) {
     expect mistakes_in(lots, agreed).has(mistake.text())
     return
   }

@@ -1,4 +1,5 @@
-// Generated contracts and cargoes, held as plain numbers so that a model can work on them.
+// Generated papers for printed.tests, in which every term and figure varies widely. They're held as
+// plain numbers, so that its model can work on them.
 import ./cargo { Cargo, Certificate, Lot }
 import ./contract { Contract, ImpurityTerms, MoistureTerms, NickelTerms, Rate }
 import ./payments { Payment }
@@ -12,16 +13,16 @@ pub type StepPpm = Ppm where it > 0
 // of the impurities as it has penalties.
 pub const analytes: List<Text> = ["nickel", "moisture", "Fe", "Co", "CO"]
 
-pub data DrawnRate { above: Ppm, step: StepPpm, cents: u16 }
-pub type DrawnRates = List<DrawnRate> where it.size <= 3
+pub data VariedRate { above: Ppm, step: StepPpm, cents: u16 }
+pub type VariedRates = List<VariedRate> where it.size <= 3
 
-pub data DrawnContract {
+pub data VariedContract {
   number: u8,
   tolerances: [Ppm; 5],
   cents_per_tonne: u32,
   payable: Ppm,
-  bonuses: DrawnRates,
-  penalties: DrawnRates,
+  bonuses: VariedRates,
+  penalties: VariedRates,
   share: StepPpm,
 }
 
@@ -29,21 +30,21 @@ pub data DrawnContract {
 pub type BuyerFigure = at_tolerance(is_higher: Bool) | just_beyond(is_higher: Bool) | exactly(Ppm)
 
 // The umpire's figure is on its certificate only if it has reported.
-pub data DrawnResults { seller: Ppm, buyer: BuyerFigure, umpire: Ppm, has_reported: Bool }
+pub data VariedResults { seller: Ppm, buyer: BuyerFigure, umpire: Ppm, has_reported: Bool }
 
 // A certificate from the buyer may have only some of its results.
 pub type BuyerProgress = no_certificate | partial(has_result: [Bool; 5]) | complete
 
-pub data DrawnLot { wet_kg: u32, results: [DrawnResults; 5], buyer: BuyerProgress }
-pub type DrawnLots = List<DrawnLot> where 1 <= it.size <= 4
+pub data VariedLot { wet_kg: u32, results: [VariedResults; 5], buyer: BuyerProgress }
+pub type VariedLots = List<VariedLot> where 1 <= it.size <= 4
 
 pub type Cents = Int where 1 <= it <= 1_000_000_000_000
-pub data DrawnPayment { cents: Cents, is_refund: Bool }
-pub type DrawnPayments = List<DrawnPayment> where it.size <= 4
+pub data VariedPayment { cents: Cents, is_refund: Bool }
+pub type VariedPayments = List<VariedPayment> where it.size <= 4
 
-pub fn DrawnContract.analyte_count(self) -> Int { 2 + @penalties.size }
+pub fn VariedContract.analyte_count(self) -> Int { 2 + @penalties.size }
 
-pub fn DrawnResults.buyer_ppm(self, tolerance: Ppm) -> Int {
+pub fn VariedResults.buyer_ppm(self, tolerance: Ppm) -> Int {
   figure = match @buyer {
     :at_tolerance(is_higher) => @seller + if is_higher { tolerance } else { -tolerance }
     :just_beyond(is_higher) => @seller + if is_higher { tolerance + 1 } else { -tolerance - 1 }
@@ -53,9 +54,9 @@ pub fn DrawnResults.buyer_ppm(self, tolerance: Ppm) -> Int {
   figure.clamp(0, 1_000_000)
 }
 
-pub fn DrawnLot.has_umpire(self) -> Bool { @results.any(results => results.has_reported) }
+pub fn VariedLot.has_umpire(self) -> Bool { @results.any(results => results.has_reported) }
 
-pub fn DrawnLot.buyer_has(self, analyte: Int) -> Bool {
+pub fn VariedLot.buyer_has(self, analyte: Int) -> Bool {
   match @buyer {
     :no_certificate => false
     :partial(has_result) => has_result[analyte]
@@ -63,7 +64,7 @@ pub fn DrawnLot.buyer_has(self, analyte: Int) -> Bool {
   }
 }
 
-pub fn DrawnContract.papers(self, limit: Ppm? = none) -> Contract {
+pub fn VariedContract.papers(self, limit: Ppm? = none) -> Contract {
   Contract {
     reference: "C-{@number}",
     nickel: NickelTerms {
@@ -83,7 +84,7 @@ pub fn DrawnContract.papers(self, limit: Ppm? = none) -> Contract {
   }
 }
 
-fn DrawnRate.papers(self) -> Rate {
+fn VariedRate.papers(self) -> Rate {
   Rate {
     above: FourPlaces.units(@above),
     step: FourPlaces.units(@step),
@@ -97,7 +98,7 @@ pub fn lot_name(index: Int) -> Text { "L{9 - index}" }
 
 pub fn payment_reference(index: Int) -> Text { "TT-{9 - index}" }
 
-pub fn drawn_cargo(terms: DrawnContract, lots: [DrawnLot], payments: [DrawnPayment]) -> Cargo {
+pub fn varied_cargo(terms: VariedContract, lots: [VariedLot], payments: [VariedPayment]) -> Cargo {
   Cargo {
     barge: "BG {lots.size}",
     lots: List.filled_by(lots.size, i => lots[i].papers(terms, lot_name(i))),
@@ -109,26 +110,26 @@ pub fn drawn_cargo(terms: DrawnContract, lots: [DrawnLot], payments: [DrawnPayme
   }
 }
 
-fn DrawnLot.papers(self, terms: DrawnContract, name: Str) -> Lot {
-  umpire = certificate("Referee {name}", "U-{name}", i => {
+fn VariedLot.papers(self, terms: VariedContract, name: Str) -> Lot {
+  umpire = varied_certificate("Referee {name}", "U-{name}", i => {
     if @results[i].has_reported { @results[i].umpire } else { none }
   })
 
-  buyer = certificate("Smelter {name}", "B-{name}", i => {
+  buyer = varied_certificate("Smelter {name}", "B-{name}", i => {
     if @buyer_has(i) { @results[i].buyer_ppm(terms.tolerances[i]) } else { none }
   })
 
   Lot {
     name,
     wet_kg: @wet_kg,
-    seller: certificate("Mine {name}", "S-{name}", i => @results[i].seller),
+    seller: varied_certificate("Mine {name}", "S-{name}", i => @results[i].seller),
     buyer: if @buyer == :no_certificate { none } else { buyer },
     umpire: if @has_umpire() { umpire } else { none },
   }
 }
 
 // The impurities are in the opposite order to the contract's.
-fn certificate(laboratory: Str, number: Str, ppm_of: fn(Int) -> Int?) -> Certificate {
+fn varied_certificate(laboratory: Str, number: Str, ppm_of: fn(Int) -> Int?) -> Certificate {
   var made = Certificate { laboratory, number }
   made.nickel = ppm_of(0).map(ppm => FourPlaces.units(ppm))
   made.moisture = ppm_of(1).map(ppm => FourPlaces.units(ppm))
